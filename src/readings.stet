@@ -1,0 +1,25 @@
+// What a post hears. A reading says where a call came from, and never which bird made it.
+import ./geometry { Point }
+
+// Seconds since dusk. A night lasts a day at most.
+pub type Time = Int where 0 <= it <= 86_400
+
+// Metres a second.
+pub type Speed = Int where 1 <= it <= 1000
+
+// A post's place in the scenario's list.
+pub type PostId = Size
+
+// Readings are numbered in the order of their time and then their post, which real posts could
+// compare without sharing a counter.
+pub type ReadingId = distinct Int
+
+// A track is named after the reading that began it, and keeps that name from post to post.
+pub type TrackId = distinct Int
+
+pub data Reading { id: ReadingId, post: PostId, time: Time, position: Point }
+
+// Whether a track may go straight from one reading on to the other.
+pub fn can_fly(from: Reading, to: Reading, max_speed: Speed) -> Bool {
+  from.time < to.time and from.position.is_within(max_speed * (to.time - from.time), to.position)
+}

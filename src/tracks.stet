@@ -1,0 +1,79 @@
+// The final tracks, which are put together at dawn from the posts' memory cards.
+import ./readings { Reading, ReadingId, Speed, TrackId, can_fly }
+
+pub data Filing { track: TrackId, reading: Reading }
+
+// What a post writes down for the morning. It survives a crash and a flat battery.
+pub data Card {
+  begun: List<TrackId> = [],  // Only these add to the count.
+  filed: List<Filing> = [],
+}
+
+pub data Track { id: TrackId, readings: List<Reading> }
+
+// The speed limit, in the spec's terms: time goes forward, and distance <= speed * time.
+pub spec fn is_flyable(from: Reading, to: Reading, max_speed: Int) -> Bool {
+  east = to.position.x - from.position.x
+  north = to.position.y - from.position.y
+  reach = max_speed * (to.time - from.time)
+  from.time < to.time and east * east + north * north <= reach * reach
+}
+
+pub spec fn keeps_to_speed(readings: [Reading], max_speed: Int) -> Bool {
+  every i in 1..readings.size { is_flyable(readings[i - 1], readings[i], max_speed) }
+}
+
+pub type FinalTracks {
+  pub readonly max_speed: Speed,
+  pub readonly tracks: List<Track> = [],
+  holders: Map<ReadingId, Int> = Map(),  // Where in `tracks` each reading is.
+}
+  // No track exceeds the stated flight speed.
+  claim every track in @tracks { keeps_to_speed(track.readings, @max_speed) }
+  claim every at, track in @tracks {
+    every reading in track.readings { @holders.get(reading.id) == at }
+  }
+
+// Each reading belongs to at most one final track.
+pub proof fn no_reading_is_shared(final: FinalTracks, a: Size, b: Size) {
+  require a < b < final.tracks.size
+  claim every one in final.tracks[a].readings {
+    every other in final.tracks[b].readings { one.id != other.id }
+  }
+}
+
+// Adds a reading to the end of a track, unless that would break a rule.
+fn FinalTracks.extend(edit self, at: Size, reading: Reading) {
+  require at < @tracks.size
+  spec before = (old @tracks)[at].readings
+  spec fits = not (old @holders).has(reading.id)
+    and (before.size == 0 or is_flyable(before[before.size - 1], reading, old @max_speed))
+  claim @tracks.size == old @tracks.size and @max_speed == old @max_speed
+  claim @tracks[at].readings == if fits { before + [reading] } else { before }
+
+  if @holders.has(reading.id) { return }
+  if @tracks[at].readings.last() is some(last) and not can_fly(last, reading, @max_speed) { return }
+  @holders[reading.id] = at
+  @tracks[at].readings.push(reading)
+}
+
+// Several posts file readings for one track as it's passed along, and two may do so in the same
+// second, so the rules are applied here to the whole of it. The tracks are in the order they began.
+pub fn gather(cards: [Card], max_speed: Speed) -> FinalTracks {
+  claim result.max_speed == max_speed
+
+  // However many posts have filed readings for a track, it counts once, where it was begun.
+  claim result.tracks.size == cards.sum(card => card.begun.size)
+
+  ids = cards.flat_map(card => card.begun).sorted_by(id => Int(id))
+  var final = FinalTracks { max_speed, tracks: ids.map(id => Track { id, readings: [] }) }
+  var places = Map<TrackId, Size>()
+  for at, id in ids { places[id] = at }
+
+  for filing in cards.flat_map(card => card.filed).sorted_by(filing => filing.reading.time) {
+    // A track that was withdrawn has filings, but is no longer listed as begun.
+    if places.get(filing.track) is some(at) { final.extend(at, filing.reading) }
+  }
+
+  final
+}

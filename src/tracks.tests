@@ -1,0 +1,40 @@
+import ./samples { reading }
+
+fn card(begun: [Int], filed: [(Int, Reading)]) -> Card {
+  Card {
+    begun: begun.map(id => TrackId(id)),
+    filed: filed.map(((id, heard)) => Filing { track: TrackId(id), reading: heard }),
+  }
+}
+
+fn reading_ids(cards: [Card]) -> List<List<Int>> {
+  gather(cards, 20).tracks.map(track => track.readings.map(heard => Int(heard.id)))
+}
+
+test "a track that several posts followed is put together in order of time" {
+  later = card([], [(1, reading(3, 10, 150)), (1, reading(4, 15, 220))])
+  earlier = card([1], [(1, reading(1, 0, 0)), (1, reading(2, 5, 70))])
+  expect reading_ids([later, earlier]) == [[1, 2, 3, 4]]
+}
+
+test "a reading that was filed under two tracks, or twice, is used once" {
+  shared = reading(3, 5, 50)
+  one = card([1], [(1, reading(1, 0, 0)), (1, shared), (1, shared)])
+  other = card([2], [(2, reading(2, 0, 100)), (2, shared)])
+  expect reading_ids([other, one]) == [[1], [2, 3]]
+}
+
+test "a track may fly at the stated speed, but not a metre further" {
+  start = (1, reading(1, 0, 0))
+  expect reading_ids([card([1], [start, (1, reading(2, 5, 60, 80))])]) == [[1, 2]]
+  expect reading_ids([card([1], [start, (1, reading(2, 5, 100, 1))])]) == [[1]]
+}
+
+test "a track has one reading for a call that two posts heard" {
+  expect reading_ids([card([1], [(1, reading(1, 0, 0)), (1, reading(2, 0, 0))])]) == [[1]]
+}
+
+test "readings of a withdrawn track make no track" {
+  expect reading_ids([card([], [(1, reading(1, 0, 0))])]).is_empty()
+  expect reading_ids([]).is_empty()
+}
