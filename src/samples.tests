@@ -1,9 +1,20 @@
 // Values that the tests of several modules share.
 import ./geometry { Point }
 import ./readings { Reading, ReadingId }
+import ./search { Trail }
 
 pub fn point(x: Int, y: Int) -> Point { Point { x, y } }
 
 pub fn reading(id: Int, time: Int, x: Int, y: Int = 0) -> Reading {
   Reading { id: ReadingId(id), post: 0, time, position: point(x, y) }
+}
+
+// A bird that sets off from (x, 0) at 15 m/s, and is heard four times in 15 seconds.
+pub fn eastbound(start: Int, x: Int) -> Trail {
+  var trail = Trail(reading(start, start, x))
+  for seconds in [5, 10, 15] {
+    expect trail.add(reading(start + seconds, start + seconds, x + 15 * seconds), 25)
+  }
+
+  trail
 }

@@ -1,0 +1,102 @@
+// Predicts where a bird is heading, and how widely to listen for it.
+import json { Json }
+import ./geometry { Point }
+import ./readings { Reading, Speed, Time, can_fly }
+
+pub type ReadingError = Int where 0 <= it <= 1000
+
+// What the posts take for granted about birds and microphones.
+pub data Assumptions {
+  max_speed: Speed = 25,
+  reading_error: ReadingError = 15,  // A reading is at most this many metres from the bird.
+  give_up_after: Time = 90,          // A track is lost after this many seconds without a reading.
+  same_bird_within: Time = 600,      // A bird that's heard again any later is on another flight.
+}
+
+pub Assumptions is Json
+
+// Whether one bird could have made both readings, given that either may be off.
+pub fn Assumptions.could_be_one_bird(self, a: Reading, b: Reading) -> Bool {
+  a.position.is_within(@max_speed * (a.time - b.time).abs() + 2 * @reading_error, b.position)
+}
+
+// Enough readings to even out their errors, and few enough to follow a turn.
+const trail_size = 4
+
+// A track's latest readings. They're all that a post needs to follow it, so they're all that's
+// sent.
+pub type Trail { recent: List<Reading> } where recent.size > 0
+
+pub data Area { centre: Point, radius: Int }
+
+pub fn Trail.new(first: Reading) -> Trail { Trail { recent: [first] } }
+
+pub fn Trail.last(self) -> Reading { @recent[@recent.size - 1] }
+
+// Until then a track is tentative: its heading is a guess, and it may repeat another track.
+pub fn Trail.is_established(self) -> Bool { @recent.size >= trail_size }
+
+// Returns false, and changes nothing, if the reading is out of order or would break the speed
+// limit.
+pub fn Trail.add(edit self, reading: Reading, max_speed: Speed) -> Bool {
+  claim result == can_fly((old self).last(), reading, max_speed)
+  claim if result { @last() == reading } else { self == old self }
+
+  if not can_fly(@last(), reading, max_speed) { return false }
+  if @is_established() { _ = @recent.remove(0) }
+  @recent.push(reading)
+  true
+}
+
+fn Trail.span(self) -> Int { @last().time - @recent[0].time }
+
+// The bird is expected to keep its average heading and speed.
+pub fn Trail.predict(self, time: Int) -> Point {
+  first = @recent[0]
+  if @span() <= 0 { return first.position }
+  first.position.toward(@last().position, time - first.time, @span())
+}
+
+// How many metres a second the bird may stray from the prediction.
+fn Trail.drift(self, assumptions: Assumptions) -> Int {
+  claim result >= 1
+
+  if @span() <= 0 { return assumptions.max_speed }
+  from_turning = assumptions.max_speed.ceil_div(5)
+  from_errors = (2 * assumptions.reading_error).ceil_div(@span())
+  from_turning + from_errors
+}
+
+fn Trail.search_radius(self, time: Int, assumptions: Assumptions) -> Int {
+  silence = (time - @last().time).abs()
+  2 * assumptions.reading_error + @drift(assumptions) * silence
+}
+
+// The search widens with every second that a bird goes unheard.
+pub proof fn search_widens(trail: Trail, sooner: Time, later: Time, assumptions: Assumptions) {
+  require trail.last().time <= sooner < later
+  claim trail.search_radius(sooner, assumptions) < trail.search_radius(later, assumptions)
+}
+
+pub fn Trail.search_area(self, time: Int, assumptions: Assumptions) -> Area {
+  Area { centre: @predict(time), radius: @search_radius(time, assumptions) }
+}
+
+// Returns how badly a reading fits this track, or none if it's outside the search. A wide search
+// counts against a track, so that one which has lost its bird doesn't take another's.
+pub fn Trail.misfit(self, reading: Reading, assumptions: Assumptions) -> Int? {
+  area = @search_area(reading.time, assumptions)
+  if not area.centre.is_within(area.radius, reading.position) { return none }
+  if not assumptions.could_be_one_bird(@last(), reading) { return none }
+  area.centre.distance(reading.position) + area.radius / 2
+}
+
+pub fn Trail.covers(self, reading: Reading, assumptions: Assumptions) -> Bool {
+  @misfit(reading, assumptions) is not none
+}
+
+// A tentative track's search widens fast, so it's given up sooner.
+pub fn Trail.is_lost(self, now: Time, assumptions: Assumptions) -> Bool {
+  patience = assumptions.give_up_after
+  now - @last().time > if @is_established() { patience } else { patience / 3 }
+}
