@@ -1,4 +1,5 @@
 // Values that the tests of several modules share.
+import ./coast { Coast, Colony, Site }
 import ./geometry { Point }
 import ./readings { Reading, ReadingId }
 import ./search { Trail }
@@ -17,4 +18,12 @@ pub fn eastbound(start: Int, x: Int) -> Trail {
   }
 
   trail
+}
+
+// Posts 400 m apart along the x axis, with a sentry at the first and the colony at the last.
+pub fn straight_coast(posts: Int) -> Coast {
+  Coast {
+    sites: List.filled_by(posts, id => Site { position: point(400 * id, 0), sentry: id == 0 }),
+    colony: Colony { position: point(400 * (posts - 1), 0) },
+  }
 }
