@@ -1,0 +1,10 @@
+// What happened in the night, for the log and the totals. No post ever reads these.
+import ./readings { PostId, Time, TrackId }
+
+pub type Action =
+  | began(track: TrackId)
+  | withdrew(track: TrackId, kept: TrackId)
+  | arrived(track: TrackId)
+  | lost(track: TrackId)
+
+pub data Event { time: Time, post: PostId, action: Action }
