@@ -4,6 +4,9 @@ import ./readings { PostId, Time, TrackId }
 pub type Action =
   | began(track: TrackId)
   | withdrew(track: TrackId, kept: TrackId)
+  | offered(track: TrackId, to: PostId)
+  | retried(track: TrackId, to: PostId)
+  | took_over(track: TrackId, from: PostId)
   | arrived(track: TrackId)
   | lost(track: TrackId)
 

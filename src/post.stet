@@ -2,6 +2,7 @@
 // sent. Each second it's given its messages, then its readings, and then a tick.
 import ./coast { Coast }
 import ./events { Action, Event }
+import ./handover { Custody, Outlook, Term, Unavailable }
 import ./messages { Envelope, Message, Notice }
 import ./readings { PostId, Reading, Time, TrackId }
 import ./search { Assumptions, Trail }
@@ -10,6 +11,7 @@ import ./tracks { Card, Filing }
 // These are in seconds.
 const wake_ahead = 15  // Helpers are woken this long before the bird can be in earshot.
 const wake_every = 4
+const offer_ahead = 10  // A track is offered by where its bird should be this much later.
 
 // What every post is told before dusk.
 pub data Briefing { coast: Coast, assumptions: Assumptions, longest_delay: Time }
@@ -17,29 +19,36 @@ pub data Briefing { coast: Coast, assumptions: Assumptions, longest_delay: Time 
 // A helper trusts a notice for this long, so that a few lost ones in a row do no harm.
 fn Briefing.lease(self) -> Int { 4 * wake_every + @longest_delay }
 
-// A track that this post is responsible for.
-data Held { trail: Trail, wake_due: Int = 0 }
+fn Briefing.round_trip(self) -> Int { 2 * @longest_delay }
+
+// A track that this post follows, as its owner or while it stands in for the next.
+data Held { trail: Trail, custody: Custody, wake_due: Int = 0 }
 
 // Another post's track, which this one was woken to help with.
-data Watch { owner: PostId, trail: Trail, woken_at: Time }
+data Watch { owner: PostId, term: Term, trail: Trail, woken_at: Time }
 
 pub data Outbox { envelopes: List<Envelope> = [], events: List<Event> = [] }
 
 pub type Post {
   id: PostId,
   outbox: Outbox = Outbox {},
+  pub is_battery_low: Bool = false,
 
   // These are kept in flash memory.
   pub readonly card: Card = Card {},
   held: Map<TrackId, Held> = Map(),
+  terms_taken: Map<TrackId, Term> = Map(),  // The last grant of each track that it has acted on.
 
   // These are lost in a crash.
   watches: Map<TrackId, Watch> = Map(),
+  unavailable: Unavailable = Map(),
 }
 
 pub fn Post.new(id: PostId) -> Post { Post { id } }
 
-pub fn Post.owns(self, track: TrackId) -> Bool { @held.has(track) }
+pub fn Post.owns(self, track: TrackId) -> Bool {
+  @held.get(track) is some(held) and held.custody.is_owner()
+}
 
 // A sleeping post hears no birds, but its radio can still wake it.
 pub fn Post.is_listening(self, briefing: Briefing) -> Bool {
@@ -49,9 +58,10 @@ pub fn Post.is_listening(self, briefing: Briefing) -> Bool {
 pub fn Post.take_outbox(edit self) -> Outbox { replace(edit @outbox, Outbox {}) }
 
 pub fn Post.crash(edit self) {
-  claim @card == old @card
+  claim @card == old @card and @held == old @held and @terms_taken == old @terms_taken
 
   @watches.clear()
+  @unavailable.clear()
 }
 
 fn Post.send(edit self, to: PostId, take message: Message) {
@@ -78,7 +88,7 @@ pub fn Post.hear(edit self, reading: Reading, briefing: Briefing) {
     track = TrackId(Int(reading.id))
     @card.begun.push(track)
     @card.filed.push(Filing { track, reading })
-    @held[track] = Held { trail: Trail(reading) }
+    @held[track] = Held { trail: Trail(reading), custody: Custody(0, now) }
     @log(now, :began(track))
   }
 }
@@ -126,17 +136,72 @@ pub fn Post.receive(edit self, envelope: Envelope, now: Time, briefing: Briefing
   // No message adds a bird to the count, however often it comes.
   claim @card.begun.size <= old @card.begun.size
 
+  from = envelope.from
   match envelope.message {
-    :wake(notice) => @wake(envelope.from, notice, now, briefing)
+    :wake(notice) => @wake(from, notice, now, briefing)
     :heard(filing) => @file(filing, now, briefing)
-    :ended(track) => _ = @watches.swap_remove(track)
+    :ended(track, term) => @forget(track, term)
+    :offer(track, term) =>
+      @send(from, if @is_battery_low { :decline(track, term) } else { :accept(track, term) })
+    :accept(track, term) => {
+      if edit @held.get(track) is some(held)
+          and held.custody.accepted(from, term, now, briefing.round_trip()) {
+        @send_grant(track, from)
+      }
+    }
+    :decline(track, term) => {
+      if edit @held.get(track) is some(held) {
+        held.custody.declined(from, term, now, edit @unavailable)
+      }
+    }
+    :grant(notice) => @take_over(from, notice, now)
+    :confirm(track, term) => {
+      if @held.get(track) is some(held) and held.custody.term < term {
+        @wake(from, Notice { track, term, trail: held.trail }, now, briefing)
+      }
+    }
   }
+}
+
+fn Post.send_grant(edit self, track: TrackId, heir: PostId) {
+  held = @held[track]
+  notice = Notice { track, term: held.custody.term + 1, trail: held.trail }
+  @send(heir, :grant(notice))
+}
+
+fn Post.take_over(edit self, from: PostId, notice: Notice, now: Time) {
+  // A grant is acted on once, even if it comes again after the track has been passed on or ended.
+  claim if notice.term > ((old @terms_taken).get(notice.track) else 0) {
+    @owns(notice.track) and @terms_taken.get(notice.track) == notice.term
+  } else {
+    @held == old @held and @terms_taken == old @terms_taken
+  }
+
+  claim @card == old @card
+
+  // The first confirmation may have been lost, so every copy gets one.
+  @send(from, :confirm(notice.track, notice.term))
+  if notice.term <= (@terms_taken.get(notice.track) else 0) { return }
+  @terms_taken[notice.track] = notice.term
+  @held[notice.track] = Held { trail: notice.trail, custody: Custody(notice.term, now) }
+  _ = @watches.swap_remove(notice.track)
+  @log(now, :took_over(notice.track, from))
+}
+
+// Drops what this post knows of a track, unless it's from a later term.
+fn Post.forget(edit self, track: TrackId, term: Term) {
+  if @watches.get(track) is some(watch) and watch.term <= term { _ = @watches.swap_remove(track) }
+  if @held.get(track) is some(held) and held.custody.term < term { _ = @held.swap_remove(track) }
 }
 
 fn Post.wake(edit self, owner: PostId, notice: Notice, now: Time, briefing: Briefing) {
   claim @card.begun.size <= old @card.begun.size
 
-  @watches[notice.track] = Watch { owner, trail: notice.trail, woken_at: now }
+  // Word from a later term ends a stand-in's job, even if the confirmation was lost.
+  @forget(notice.track, notice.term)
+  if @held.has(notice.track) or @watches.has(notice.track) { return }
+
+  @watches[notice.track] = Watch { owner, term: notice.term, trail: notice.trail, woken_at: now }
   for track in @held.keys() {
     if gives_way(track, @held[track].trail, notice, briefing.assumptions) {
       @card.begun.retain(begun => begun != track)
@@ -160,12 +225,42 @@ pub fn Post.tick(edit self, now: Time, briefing: Briefing) {
 
   // A helper listens on after its lease, so that if the owner has crashed, it finds the bird again.
   @watches.retain((_, watch) => now - watch.woken_at <= 2 * briefing.lease())
+  @unavailable.retain((_, until) => now < until)
+  if @is_battery_low { @unavailable[@id] = now + 1 }
+
   for track in @held.keys() {
     if @held[track].trail.is_lost(now, briefing.assumptions) {
       @log(now, :lost(track))
       @end(track, now, briefing)
     } else {
       @wake_helpers(track, now, briefing)
+      @hand_over(track, now, briefing)
+    }
+  }
+}
+
+fn Post.hand_over(edit self, track: TrackId, now: Time, briefing: Briefing) {
+  edit held = @held[track]
+
+  // A tentative track stays where it began, so that only that post can withdraw it.
+  if not held.trail.is_established() { return }
+
+  predicted = held.trail.predict(now + offer_ahead)
+  outlook = Outlook { now, me: @id, predicted, round_trip: briefing.round_trip() }
+  term = held.custody.term
+  move = held.custody.next_move(outlook, briefing.coast, edit @unavailable) else return
+  match move {
+    :offer(to) => {
+      @send(to, :offer(track, term))
+      @log(now, :offered(track, to))
+    }
+    :repeat_offer(to) => {
+      @send(to, :offer(track, term))
+      @log(now, :retried(track, to))
+    }
+    :repeat_grant(to) => {
+      @send_grant(track, to)
+      @log(now, :retried(track, to))
     }
   }
 }
@@ -179,11 +274,13 @@ fn Post.wake_helpers(edit self, track: TrackId, now: Time, briefing: Briefing) {
   edit held = @held[track]
   if now < held.wake_due { return }
   held.wake_due = now + wake_every
-  notice = Notice { track, trail: held.trail }
+  notice = Notice { track, term: held.custody.term, trail: held.trail }
   for helper in @helpers(notice.trail, now, briefing) { @send(helper, :wake(notice)) }
 }
 
 fn Post.end(edit self, track: TrackId, now: Time, briefing: Briefing) {
   held = @held.swap_remove(track) else panic("only a track that's held is ended")
-  for helper in @helpers(held.trail, now, briefing) { @send(helper, :ended(track)) }
+  for helper in @helpers(held.trail, now, briefing) {
+    @send(helper, :ended(track, held.custody.term))
+  }
 }

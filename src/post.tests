@@ -29,7 +29,9 @@ fn Post.woken_by_tick(edit self, now: Time) -> List<PostId> {
   @sent().filter(((_, message)) => message is :wake(_)).map(((to, _)) => to)
 }
 
-fn wake_for(track: Int, trail: Trail) -> Message { :wake(Notice { track: TrackId(track), trail }) }
+fn wake_for(track: Int, trail: Trail) -> Message {
+  :wake(Notice { track: TrackId(track), term: 0, trail })
+}
 
 test "a post begins one track for a bird, and files its readings" {
   post = first_owner()
@@ -122,4 +124,94 @@ test "a crash loses what a post was helping with, but not its own tracks" {
   post.crash()
   helper.crash()
   expect post.owns(bird) and not helper.is_listening(briefing)
+}
+
+// Delivers the handover messages that `from` has for `to`, and returns them. The rest are lost.
+fn relay(edit from: Post, edit to: Post, now: Time) -> List<Message> {
+  messages = from.sent().filter_map(((post, message)) => {
+    if post == to.id and message.is_handover() { some(message) } else { none }
+  })
+
+  for message in messages { to.deliver(from.id, message, now) }
+  messages
+}
+
+// Posts 0 and 1 at 17 seconds, when the grant is waiting in post 0's outbox.
+fn about_to_grant() -> (Post, Post) {
+  var owner = first_owner(), heir = Post(1)
+  owner.tick(15, briefing)
+  expect relay(edit owner, edit heir, 16) == [:offer(bird, 0)]
+  expect owner.owns(bird) and not heir.owns(bird)
+  expect relay(edit heir, edit owner, 17) == [:accept(bird, 0)]
+  (owner, heir)
+}
+
+test "a track is handed over by offer, accept, grant and confirm" {
+  var (owner, heir) = about_to_grant()
+  expect not owner.owns(bird) and not heir.owns(bird)
+  expect relay(edit owner, edit heir, 18) is [:grant(_)]
+  expect relay(edit heir, edit owner, 19) == [:confirm(bird, 1)]
+  expect heir.owns(bird) and heir.card.begun.is_empty()
+
+  heard = reading(20, 20, 300)
+  owner.hear(heard, briefing)
+  expect owner.sent() == [(1, :heard(Filing { track: bird, reading: heard }))]
+}
+
+test "while a grant is lost, the old owner follows the bird, and sends the grant again" {
+  var (owner, heir) = about_to_grant()
+  _ = owner.sent()
+  owner.hear(reading(20, 20, 300), briefing)
+  owner.crash()
+  owner.tick(22, briefing)
+  expect relay(edit owner, edit heir, 23) is [:grant(notice)] and notice.trail.last().time == 20
+  expect heir.owns(bird) and not owner.owns(bird)
+  expect owner.card.begun == [bird] and owner.card.filed.size == 5
+}
+
+test "a grant that comes again, after a crash and after the track has ended, is only confirmed" {
+  var (owner, heir) = about_to_grant()
+  [grant] = relay(edit owner, edit heir, 18) else panic("one grant is sent")
+  heir.crash()
+  heir.tick(200, briefing)
+  _ = heir.sent()
+  heir.deliver(0, grant, 201)
+  expect not heir.owns(bird) and heir.sent() == [(0, :confirm(bird, 1))]
+}
+
+test "a stand-in that missed the confirmation stops when the new owner wakes it" {
+  var (owner, _) = about_to_grant()
+  _ = owner.sent()
+  owner.deliver(1, :wake(Notice { track: bird, term: 1, trail: eastbound(0, 0) }), 19)
+  owner.tick(30, briefing)
+  expect owner.sent().is_empty()
+}
+
+test "a helper keeps to the newer owner when an older one's notices come late" {
+  var helper = Post(2)
+  helper.deliver(1, :wake(Notice { track: bird, term: 1, trail: eastbound(0, 0) }), 19)
+  helper.deliver(0, wake_for(0, eastbound(0, 0)), 20)
+  helper.deliver(0, :ended(bird, 0), 20)
+  helper.hear(reading(25, 25, 375), briefing)
+  expect helper.sent() is [(1, :heard(_))]
+}
+
+test "a post with a low battery declines, and the next nearest is asked" {
+  var owner = first_owner(), weak = Post(1), next = Post(2)
+  weak.is_battery_low = true
+  owner.tick(15, briefing)
+  _ = relay(edit owner, edit weak, 16)
+  expect relay(edit weak, edit owner, 17) == [:decline(bird, 0)]
+  owner.tick(17, briefing)
+  expect relay(edit owner, edit next, 18) == [:offer(bird, 0)]
+}
+
+test "an owner with a low battery offers a track that it's nearest to itself" {
+  var owner = Post(0), next = Post(1)
+  for time in [0, 5, 10, 15] { owner.hear(reading(time, time, time), briefing) }
+  owner.tick(15, briefing)
+  expect relay(edit owner, edit next, 16).is_empty()
+  owner.is_battery_low = true
+  owner.tick(16, briefing)
+  expect relay(edit owner, edit next, 17) == [:offer(bird, 0)]
 }
