@@ -1,0 +1,64 @@
+// A post's battery, and where its energy went. Energy is in whole millijoules.
+import json { Json }
+
+pub type Millijoules = Int where 0 <= it <= 1_000_000_000_000
+
+pub data Power {
+  battery: Millijoules = 10_000_000,  // What each post starts with.
+  sleeping: Millijoules = 1,          // For a second.
+  listening: Millijoules = 60,        // For a second.
+  sending: Millijoules = 20,          // For a message.
+}
+
+pub Power is Json
+
+pub type Load = sleeping | listening | sending
+
+pub type Battery {
+  pub readonly power: Power,
+  pub readonly on_sleeping: Millijoules = 0,
+  pub readonly on_listening: Millijoules = 0,
+  pub readonly on_sending: Millijoules = 0,
+  pub readonly is_flat: Bool = false,
+}
+  // No post spends more energy than its battery holds.
+  claim @on_sleeping + @on_listening + @on_sending <= @power.battery
+
+pub fn Battery.new(power: Power) -> Battery { Battery { power } }
+
+pub fn Battery.used(self) -> Int { @on_sleeping + @on_listening + @on_sending }
+
+// With under a tenth left, a post takes no more tracks, and passes on those that it has.
+pub fn Battery.is_low(self) -> Bool { (@power.battery - @used()) * 10 < @power.battery }
+
+table cost(power: Power, load: Load) -> Millijoules {
+  _ | :sleeping  => power.sleeping
+  _ | :listening => power.listening
+  _ | :sending   => power.sending
+}
+
+// Returns false if the battery can't supply the load. It's then flat for the rest of the night.
+pub fn Battery.supply(edit self, load: Load) -> Bool {
+  claim result == (not old @is_flat and (old self).used() + cost(@power, load) <= @power.battery)
+  claim @used() == (old self).used() + if result { cost(@power, load) } else { 0 }
+  claim @is_flat == not result and @power == old @power
+
+  amount = cost(@power, load)
+  if @used() + amount > @power.battery { @is_flat = true }
+  if @is_flat { return false }
+  match load {
+    :sleeping => @on_sleeping += amount
+    :listening => @on_listening += amount
+    :sending => @on_sending += amount
+  }
+
+  true
+}
+
+test "a battery runs low, then flat, and stays flat" {
+  var battery = Battery(Power { battery: 150 })
+  expect battery.supply(:listening) and battery.supply(:listening) and not battery.is_low()
+  expect battery.supply(:sending) and battery.supply(:sleeping) and battery.is_low()
+  expect not battery.supply(:sending) and not battery.supply(:sleeping)
+  expect (battery.on_sleeping, battery.on_listening, battery.on_sending) == (1, 120, 20)
+}
