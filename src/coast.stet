@@ -1,18 +1,18 @@
 // The map that every post carries: where the posts are, and where the colony is.
 import json { Json }
-import ./geometry { Point }
+import ./geometry { Place, Point }
 import ./readings { PostId }
 import ./search { Area }
 
 pub type Metres = Int where 0 <= it <= 10_000_000
 
 pub data Site {
-  position: Point,
+  position: Place,
   range: Metres = 450,   // How far away the post can hear a call.
   sentry: Bool = false,  // A sentry listens all night. The others sleep until they're woken.
 }
 
-pub data Colony { position: Point, radius: Metres = 150 }
+pub data Colony { position: Place, radius: Metres = 150 }
 pub data Coast { sites: List<Site>, colony: Colony }
 
 pub Site is Json

@@ -7,6 +7,10 @@ pub type Coordinate = Int where -1_000_000_000 <= it <= 1_000_000_000
 pub data Point { x: Coordinate, y: Coordinate }
 pub Point is Json
 
+// A point that a scenario may name. It leaves room to predict a day's flight past it at any speed.
+pub type Place = Point
+  where it.x.abs() <= 10_000_000 and it.y.abs() <= 10_000_000, "must be within 10,000 km of 0"
+
 pub fn Point.squared_distance(self, other: Point) -> Int {
   claim result == (@x - other.x) * (@x - other.x) + (@y - other.y) * (@y - other.y)
 
