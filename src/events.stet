@@ -9,5 +9,8 @@ pub type Action =
   | took_over(track: TrackId, from: PostId)
   | arrived(track: TrackId)
   | lost(track: TrackId)
+  | crashed
+  | restarted
+  | went_flat
 
 pub data Event { time: Time, post: PostId, action: Action }

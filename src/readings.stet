@@ -10,8 +10,8 @@ pub type Speed = Int where 1 <= it <= 1000
 // A post's place in the scenario's list.
 pub type PostId = Size
 
-// Readings are numbered in the order of their time and then their post, which real posts could
-// compare without sharing a counter.
+// The simulation numbers readings in order of time. Posts only compare these numbers, so real ones
+// could use the time and their own id, and wouldn't need to share a counter.
 pub type ReadingId = distinct Int
 
 // A track is named after the reading that began it, and keeps that name from post to post.

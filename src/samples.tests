@@ -1,7 +1,9 @@
 // Values that the tests of several modules share.
+import ./birds { Bird, Waypoint }
 import ./coast { Coast, Colony, Site }
 import ./geometry { Point }
 import ./readings { Reading, ReadingId }
+import ./scenario { Scenario }
 import ./search { Trail }
 
 pub fn point(x: Int, y: Int) -> Point { Point { x, y } }
@@ -27,3 +29,17 @@ pub fn straight_coast(posts: Int) -> Coast {
     colony: Colony { position: point(400 * (posts - 1), 0) },
   }
 }
+
+// A bird that passes through these (time, x, y).
+pub fn flight(route: [(Int, Int, Int)]) -> Bird {
+  Bird { route: route.map(((time, x, y)) => Waypoint { time, position: point(x, y) }) }
+}
+
+// Ten minutes on a straight coast of ten posts, with the colony at (3600, 0), and no faults.
+pub fn calm_night(birds: [Bird]) -> Scenario {
+  coast = straight_coast(10)
+  Scenario { duration: 600, colony: coast.colony, posts: coast.sites, birds: copy birds }
+}
+
+// Flies the length of that coast in four minutes.
+pub fn commuter() -> Bird { flight([(0, 0, 0), (240, 3600, 0)]) }

@@ -1,0 +1,144 @@
+// Runs a scenario a second at a time. It stands for the world around the posts: the birds, the
+// radio, the batteries and the crashes. The same scenario always gives the same night.
+import random
+import ./battery { Battery, Load }
+import ./birds { blur }
+import ./coast { Coast }
+import ./events { Action, Event }
+import ./post { Briefing, Post }
+import ./radio { Radio }
+import ./readings { PostId, Reading, ReadingId, Time }
+import ./scenario { Scenario }
+import ./tracks { FinalTracks, gather }
+
+pub data Station { post: Post, battery: Battery, is_crashed: Bool = false }
+
+fn Station.is_up(self) -> Bool { not @is_crashed and not @battery.is_flat }
+
+// A reading, with the truth that the posts are never told: which of the scenario's birds it was.
+pub data Call { reading: Reading, bird: Size }
+
+pub type Night {
+  pub readonly scenario: Scenario,
+  pub readonly now: Time = 0,
+  pub readonly stations: List<Station>,
+  pub readonly radio: Radio,
+  pub readonly calls: List<Call> = [],  // A reading's id is its place here.
+  pub readonly events: List<Event> = [],
+  briefing: Briefing,
+  noise: random.Rng,
+}
+
+pub fn Night.new(scenario: Scenario) -> Night {
+  Night {
+    scenario,
+    stations: List.filled_by(scenario.posts.size, id => Station {
+      post: Post(id),
+      battery: Battery(scenario.power),
+    }),
+    radio: Radio(scenario.radio, random.stream(scenario.seed, 0)),
+    noise: random.stream(scenario.seed, 1),
+    briefing: Briefing {
+      coast: Coast { sites: scenario.posts, colony: scenario.colony },
+      assumptions: scenario.assumptions,
+      longest_delay: scenario.radio.longest_delay,
+    },
+  }
+}
+
+pub fn run(scenario: Scenario) -> Night {
+  var night = Night(scenario)
+  while not night.is_over() { night.step() }
+  night
+}
+
+pub fn Night.is_over(self) -> Bool { @now >= @scenario.duration }
+
+pub fn Night.step(edit self) {
+  require not @is_over()
+
+  @crash_and_restart()
+  for envelope in @radio.take_arrivals(@now) {
+    edit station = @stations[envelope.to]
+    if station.is_up() { station.post.receive(envelope, @now, @briefing) }
+  }
+
+  @hear_calls(@power_microphones())
+  for id in 0..@stations.size {
+    if @stations[id].is_up() { @stations[id].post.tick(@now, @briefing) }
+    @transmit(id)
+  }
+
+  @now += 1
+}
+
+// Every post's card is collected, even if the post is down.
+pub fn Night.final_tracks(self) -> FinalTracks {
+  claim result.max_speed == @scenario.assumptions.max_speed
+
+  gather(@stations.map(station => station.post.card), @scenario.assumptions.max_speed)
+}
+
+fn Night.log(edit self, post: PostId, take action: Action) {
+  @events.push(Event { time: @now, post, action })
+}
+
+fn Night.crash_and_restart(edit self) {
+  down = @scenario.crashes.filter(crash => crash.down.contains(@now)).map(crash => crash.post)
+  for id in 0..@stations.size {
+    edit station = @stations[id]
+    if station.battery.is_flat or station.is_crashed == down.has(id) { continue }
+    station.is_crashed = not station.is_crashed
+    if station.is_crashed {
+      station.post.crash()
+      @log(id, :crashed)
+    } else {
+      @log(id, :restarted)
+    }
+  }
+}
+
+// Returns false if the post is down, or goes flat trying.
+fn Night.draw_power(edit self, id: PostId, load: Load) -> Bool {
+  edit station = @stations[id]
+  if not station.is_up() { return false }
+  is_supplied = station.battery.supply(load)
+  station.post.is_battery_low = station.battery.is_low()
+  if not is_supplied { @log(id, :went_flat) }
+  is_supplied
+}
+
+// Charges each post for this second, and returns those that are listening.
+fn Night.power_microphones(edit self) -> List<PostId> {
+  var listeners = List<PostId>()
+  for id in 0..@stations.size {
+    is_listening = @stations[id].post.is_listening(@briefing)
+    if @draw_power(id, if is_listening { :listening } else { :sleeping }) and is_listening {
+      listeners.push(id)
+    }
+  }
+
+  listeners
+}
+
+fn Night.hear_calls(edit self, listeners: [PostId]) {
+  for bird in 0..@scenario.birds.size {
+    position = @scenario.birds[bird].call_at(@now) else continue
+    for post in listeners {
+      site = @scenario.posts[post]
+      if not site.position.is_within(site.range, position) { continue }
+      heard_at = blur(position, @scenario.assumptions.reading_error, edit @noise)
+      reading = Reading { id: ReadingId(@calls.size), post, time: @now, position: heard_at }
+      @calls.push(Call { reading, bird })
+      @stations[post].post.hear(reading, @briefing)
+    }
+  }
+}
+
+fn Night.transmit(edit self, id: PostId) {
+  outbox = @stations[id].post.take_outbox()
+  @events.extend(outbox.events)
+  for envelope in outbox.envelopes {
+    if @draw_power(id, :sending) { @radio.send(envelope, @now) }
+  }
+}

@@ -1,0 +1,71 @@
+import ./battery { Power }
+import ./birds { Bird, Period }
+import ./radio { Conditions }
+import ./samples { calm_night, commuter }
+import ./scenario { Crash }
+
+fn Night.owners(self) -> List<PostId> {
+  @events.filter(event => event.action is :began(_) | :took_over(_, _)).map(event => event.post)
+}
+
+// The first and last second of each track.
+fn Night.spans(self) -> List<(Int, Int)> {
+  @final_tracks().tracks
+    .map(track => (Int(track.readings[0].time), Int(track.readings[track.readings.size - 1].time)))
+}
+
+fn Night.arrivals(self) -> Int { @events.count(event => event.action is :arrived(_)) }
+
+fn crashing(post: PostId, from: Time, until: Time) -> Scenario {
+  Scenario { ..calm_night([commuter()]), crashes: [Crash { post, down: Period { from, until } }] }
+}
+
+test "a bird is handed along the coast from post to post" {
+  night = run(calm_night([commuter()]))
+  expect night.owners() == [0, 1, 2, 3, 4, 5, 6, 7, 8, 9]
+  expect night.spans() == [(0, 235)] and night.arrivals() == 1
+}
+
+test "with no birds, the sentry listens and the others sleep" {
+  night = run(calm_night([]))
+  expect night.stations.map(station => station.battery.used()) == [36_000] + List.filled(9, 600)
+  expect night.radio.traffic.sent == 0
+}
+
+test "a post that's down is offered the track, and then passed over" {
+  night = run(crashing(4, 0, 600))
+  expect night.events.any(event => event.action is :offered(_, 4))
+  expect not night.owners().has(4) and night.spans().size == 1 and night.arrivals() == 1
+  expect night.stations[4].battery.used() == 0
+}
+
+test "an owner that restarts soon carries on with its track" {
+  night = run(crashing(4, 100, 108))
+  expect night.spans().size == 1 and night.arrivals() == 1
+}
+
+test "when an owner stays down, a helper begins a new track" {
+  night = run(crashing(4, 100, 600))
+  expect night.spans().size == 2 and night.arrivals() == 1
+}
+
+test "a bird that goes quiet for a minute is found again, for more energy" {
+  quiet = run(calm_night([Bird { ..commuter(), silences: [Period { from: 60, until: 120 }] }]))
+  steady = run(calm_night([commuter()]))
+  expect quiet.spans().size == 1 and quiet.arrivals() == 1
+  expect quiet.stations.sum(station => station.battery.on_listening)
+    > steady.stations.sum(station => station.battery.on_listening)
+}
+
+test "if every handover is lost, the first owner follows the bird through its helpers" {
+  night = run(Scenario { ..calm_night([commuter()]), radio: Conditions { handover_loss: 100 } })
+  expect night.owners() == [0] and night.arrivals() == 1
+}
+
+test "a post whose battery is flat does nothing more" {
+  night = run(Scenario { ..calm_night([commuter()]), power: Power { battery: 600 } })
+  flat = night.events.first_where(event => event.post == 0 and event.action is :went_flat)
+    else panic("it goes flat")
+  expect not night.calls.any(call => call.reading.post == 0 and call.reading.time > flat.time)
+  expect not night.events.any(event => event.post == 0 and event.time > flat.time)
+}
