@@ -1,4 +1,5 @@
 // The final tracks, which are put together at dawn from the posts' memory cards.
+import ./coast { Colony }
 import ./readings { Reading, ReadingId, Speed, TrackId, can_fly }
 
 pub data Filing { track: TrackId, reading: Reading }
@@ -10,6 +11,10 @@ pub data Card {
 }
 
 pub data Track { id: TrackId, readings: List<Reading> }
+
+pub fn Track.has_reached(self, colony: Colony) -> Bool {
+  @readings.any(reading => colony.contains(reading.position))
+}
 
 // The speed limit, in the spec's terms: time goes forward, and distance <= speed * time.
 pub spec fn is_flyable(from: Reading, to: Reading, max_speed: Int) -> Bool {

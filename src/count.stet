@@ -1,0 +1,174 @@
+// Counts the flights, and marks where the count is in doubt. It works from the final tracks and not
+// from what the posts noticed, so a lost message can't hide a doubt.
+import ./coast { Colony }
+import ./geometry { Point }
+import ./readings { Reading, Time, TrackId }
+import ./search { Assumptions, Trail }
+import ./tracks { FinalTracks, Track }
+
+// `track` may be a second track for the bird of `earlier`.
+pub data Duplicate { track: TrackId, earlier: TrackId }
+
+// Between these times, two tracks may have swapped birds.
+pub data Crossing { one: TrackId, other: TrackId, from: Time, to: Time, near: Point }
+
+pub data Count {
+  fewest: Int,          // If every possible duplicate is one.
+  most: Int,            // If none is.
+  reached_colony: Int,  // Of the fewest.
+  possible_duplicates: List<Duplicate>,
+  ambiguous_crossings: List<Crossing>,
+}
+
+pub fn count(final: FinalTracks, colony: Colony, assumptions: Assumptions) -> Count {
+  claim result.most == final.tracks.size
+  claim result.fewest == result.most - result.possible_duplicates.size
+
+  flights = final.tracks.map(track => Flight(track, colony, assumptions))
+  pairs = pairs_close_in_time(flights, assumptions)
+  groups = group_duplicates(flights, pairs, assumptions)
+  var crossings = List<Crossing>(), arrivals = Set<Int>()
+  for (a, b) in pairs {
+    if groups.leaders[a] != groups.leaders[b]
+        and crossing(flights[a], flights[b], assumptions) is some(found) {
+      crossings.push(found)
+    }
+  }
+
+  for at, flight in flights {
+    if flight.has_arrived { arrivals.add(groups.leaders[at]) }
+  }
+
+  Count {
+    fewest: flights.size - groups.duplicates.size,
+    most: flights.size,
+    reached_colony: arrivals.size,
+    possible_duplicates: groups.duplicates,
+    ambiguous_crossings: crossings,
+  }
+}
+
+// A final track, with what its owner knew after each of its readings.
+data Flight { id: TrackId, trails: List<Trail>, has_arrived: Bool } where trails.size > 0
+
+fn Flight.new(track: Track, colony: Colony, assumptions: Assumptions) -> Flight {
+  var trail = Trail(track.readings.first() else panic("a track has the reading that began it"))
+  var trails: List<Trail> = [trail]
+  for reading in track.readings[1..] {
+    if not trail.add(reading, assumptions.max_speed) { panic("a final track keeps to the speed") }
+    trails.push(trail)
+  }
+
+  Flight { id: track.id, trails, has_arrived: track.has_reached(colony) }
+}
+
+fn Flight.first(self) -> Reading { @trails[0].last() }
+fn Flight.last(self) -> Reading { @trails[@trails.size - 1].last() }
+
+fn Flight.readings_before(self, time: Time) -> Int {
+  @trails.partition_point(trail => trail.last().time < time)
+}
+
+// The trail as it stood when that second began, or else as it began.
+fn Flight.trail_at(self, time: Time) -> read Trail { @trails[max(@readings_before(time) - 1, 0)] }
+
+// Each pair of places in `flights`, earlier first, that are close enough in time to bear on each
+// other.
+fn pairs_close_in_time(flights: [Flight], assumptions: Assumptions) -> List<(Int, Int)> {
+  var pairs = List<(Int, Int)>()
+  for a, flight in flights {
+    wait = if flight.has_arrived {
+      0
+    } else {
+      max(assumptions.same_bird_within, assumptions.give_up_after)
+    }
+
+    for b in a + 1..flights.size {
+      if flights[b].first().time > flight.last().time + wait { break }
+      pairs.push((a, b))
+    }
+  }
+
+  pairs
+}
+
+// Whether one bird could have made every reading of both tracks. A flight ends at the colony.
+fn could_be_one_bird(a: Flight, b: Flight, assumptions: Assumptions) -> Bool {
+  if a.has_arrived and b.first().time > a.last().time { return false }
+  if b.has_arrived and a.first().time > b.last().time { return false }
+  b.trails.all(trail => {
+    next = a.readings_before(trail.last().time)
+    either_side = a.trails[max(next - 1, 0)..min(next + 1, a.trails.size)]
+    either_side.all(other => assumptions.could_be_one_bird(other.last(), trail.last()))
+  })
+}
+
+// Tracks with the same leader may all be one bird.
+data Groups { leaders: List<Int>, duplicates: List<Duplicate> = [] }
+
+// Joins the likeliest pairs first: those where the later track began nearest to where the earlier
+// was expected. Every two tracks in a group have to fit one bird, so a track that was lost accounts
+// for one later flight, and not for them all.
+fn group_duplicates(flights: [Flight], pairs: [(Int, Int)], assumptions: Assumptions) -> Groups {
+  candidates = pairs.filter(((a, b)) => {
+    flights[b].first().time - flights[a].last().time <= assumptions.same_bird_within
+      and could_be_one_bird(flights[a], flights[b], assumptions)
+  })
+
+  var groups = Groups { leaders: List.filled_by(flights.size, at => at) }
+  var members = List.filled_by(flights.size, at => List.filled(1, Int(at)))
+  for (a, b) in candidates.sorted_by(((a, b)) => surprise(flights[a], flights[b].first())) {
+    leader = groups.leaders[a]
+    joiner = groups.leaders[b]
+    if leader == joiner { continue }
+    all_fit = members[leader].all(one => {
+      members[joiner].all(other => could_be_one_bird(flights[one], flights[other], assumptions))
+    })
+
+    if not all_fit { continue }
+
+    for member in replace(edit members[joiner], []) {
+      groups.leaders[member] = leader
+      members[leader].push(member)
+    }
+
+    groups.duplicates.push(Duplicate { track: flights[b].id, earlier: flights[a].id })
+  }
+
+  groups.duplicates.sort_by(duplicate => Int(duplicate.track))
+  groups
+}
+
+// How many metres a reading is from where the track was expected to be, and then, to settle a tie,
+// how long the track had gone unheard.
+fn surprise(flight: Flight, reading: Reading) -> (Int, Int) {
+  trail = flight.trail_at(reading.time)
+  (trail.predict(reading.time).distance(reading.position), reading.time - trail.last().time)
+}
+
+// The readings of `flight` that were also inside the search for `rival`.
+fn contested(flight: Flight, rival: Flight, assumptions: Assumptions) -> List<Reading> {
+  flight.trails.map(trail => trail.last()).filter(reading => {
+    search = rival.trail_at(reading.time)
+    is_over = if rival.has_arrived {
+      reading.time > rival.last().time
+    } else {
+      search.is_lost(reading.time, assumptions)
+    }
+
+    reading.time >= rival.first().time and not is_over and search.covers(reading, assumptions)
+  })
+}
+
+fn crossing(one: Flight, other: Flight, assumptions: Assumptions) -> Crossing? {
+  readings = (contested(one, other, assumptions) + contested(other, one, assumptions)).sorted_by(
+    reading => reading.time
+  )
+  Crossing {
+    one: one.id,
+    other: other.id,
+    from: (try readings.first()).time,
+    to: (try readings.last()).time,
+    near: readings[readings.size / 2].position,
+  }
+}

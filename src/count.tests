@@ -1,0 +1,90 @@
+import ./samples { point, reading }
+import ./tracks { Card, Filing, gather }
+
+// A straight track with a reading every five seconds, and its speed east and north.
+data Leg { from: Int, to: Int, x: Int = 0, y: Int = 0, east: Int = 15, north: Int = 0 }
+
+// The tracks are named 0, 1, 2 and so on, and the colony is at (3600, 0).
+fn count_legs(legs: [Leg]) -> Count {
+  var card = Card {}
+  for id, leg in legs {
+    card.begun.push(TrackId(id))
+    for time in leg.from..=leg.to by 5 {
+      flown = time - leg.from
+      heard = reading(card.filed.size, time, leg.x + leg.east * flown, leg.y + leg.north * flown)
+      card.filed.push(Filing { track: TrackId(id), reading: heard })
+    }
+  }
+
+  count(gather([card], 25), Colony { position: point(3600, 0) }, Assumptions {})
+}
+
+fn Count.numbers(self) -> (Int, Int, Int) { (@fewest, @most, @reached_colony) }
+
+fn duplicate(track: Int, earlier: Int) -> Duplicate {
+  Duplicate { track: TrackId(track), earlier: TrackId(earlier) }
+}
+
+test "no tracks are no flights" { expect count_legs([]).numbers() == (0, 0, 0) }
+
+test "flights that keep apart are counted without doubt" {
+  result =
+    count_legs([Leg { from: 0, to: 235 }, Leg { from: 60, to: 295 }, Leg { from: 600, to: 835 }])
+  expect result.numbers() == (3, 3, 3) and result.ambiguous_crossings.is_empty()
+}
+
+test "a track that takes up where a lost one left off is a possible duplicate" {
+  result = count_legs([Leg { from: 0, to: 100 }, Leg { from: 130, to: 235, x: 1950 }])
+  expect result.numbers() == (1, 2, 1) and result.possible_duplicates == [duplicate(1, 0)]
+  expect result.ambiguous_crossings.is_empty()
+}
+
+test "it isn't if the bird couldn't have got there, or if it's too long after" {
+  lost = Leg { from: 0, to: 100 }
+  expect count_legs([lost, Leg { from: 110, to: 150, x: 1781 }]).fewest == 2
+  expect count_legs([lost, Leg { from: 110, to: 150, x: 1780 }]).fewest == 1
+  expect count_legs([lost, Leg { from: 701, to: 750 }]).fewest == 2
+  expect count_legs([lost, Leg { from: 700, to: 750 }]).fewest == 1
+}
+
+test "a lost track accounts for only the likeliest of two later flights" {
+  result = count_legs([
+    Leg { from: 0, to: 100 },
+    Leg { from: 170, to: 400 },
+    Leg { from: 180, to: 235, x: 2700 },
+  ])
+  expect result.numbers() == (2, 3, 2) and result.possible_duplicates == [duplicate(2, 0)]
+}
+
+test "three pieces may be one flight" {
+  result = count_legs([
+    Leg { from: 0, to: 50 },
+    Leg { from: 80, to: 130, x: 1200 },
+    Leg { from: 160, to: 235, x: 2400 },
+  ])
+  expect result.numbers() == (1, 3, 1)
+  expect result.possible_duplicates == [duplicate(1, 0), duplicate(2, 1)]
+}
+
+test "two tracks that stay side by side may be one bird" {
+  expect count_legs([Leg { from: 0, to: 235 }, Leg { from: 0, to: 235, y: 20 }]).numbers()
+    == (1, 2, 1)
+}
+
+test "flights that cross are two, and are marked where they may have swapped" {
+  result = count_legs([
+    Leg { from: 0, to: 100, y: -500, north: 10 },
+    Leg { from: 0, to: 100, y: 500, north: -10 },
+  ])
+  expect result.fewest == 2
+  expect result.ambiguous_crossings
+    == [Crossing { one: TrackId(0), other: TrackId(1), from: 50, to: 50, near: point(750, 0) }]
+}
+
+test "paths that cross at different times aren't ambiguous" {
+  result = count_legs([
+    Leg { from: 0, to: 100, y: -500, north: 10 },
+    Leg { from: 30, to: 130, y: 500, north: -10 },
+  ])
+  expect result.fewest == 2 and result.ambiguous_crossings.is_empty()
+}
