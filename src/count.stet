@@ -1,5 +1,6 @@
 // Counts the flights, and marks where the count is in doubt. It works from the final tracks and not
 // from what the posts noticed, so a lost message can't hide a doubt.
+import json { Json }
 import ./coast { Colony }
 import ./geometry { Point }
 import ./readings { Reading, Time, TrackId }
@@ -19,6 +20,8 @@ pub data Count {
   possible_duplicates: List<Duplicate>,
   ambiguous_crossings: List<Crossing>,
 }
+
+pub Count is Json
 
 pub fn count(final: FinalTracks, colony: Colony, assumptions: Assumptions) -> Count {
   claim result.most == final.tracks.size

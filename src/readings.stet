@@ -1,4 +1,5 @@
 // What a post hears. A reading says where a call came from, and never which bird made it.
+import json { Json }
 import ./geometry { Point }
 
 // Seconds since dusk. A night lasts a day at most.
@@ -18,6 +19,10 @@ pub type ReadingId = distinct Int
 pub type TrackId = distinct Int
 
 pub data Reading { id: ReadingId, post: PostId, time: Time, position: Point }
+
+pub ReadingId is Json
+pub TrackId is Json
+pub Reading is Json
 
 // Whether a track may go straight from one reading on to the other.
 pub fn can_fly(from: Reading, to: Reading, max_speed: Speed) -> Bool {

@@ -1,0 +1,129 @@
+// Writes the report and the log for people to read.
+import unicode
+import ./count { Count }
+import ./events { Action, Event }
+import ./geometry { Point }
+import ./readings { Time, TrackId }
+import ./report { Energy, Report, TrackReport }
+
+pub fn report_text(report: Report) -> Text {
+  sections: List<Text> = [
+    count_text(report),
+    tracks_text(report),
+    energy_text(report.energy),
+    radio_text(report),
+  ]
+  sections.filter(section => not section.is_empty()).join("\n")
+}
+
+fn count_text(report: Report) -> Text {
+  count = report.count
+  flights = if count.fewest == count.most {
+    "{count.most}"
+  } else {
+    "{count.fewest} to {count.most}"
+  }
+
+  var text = "Flights counted: {flights} ({count.reached_colony} heard reaching the colony)\n"
+  for duplicate in count.possible_duplicates {
+    text.add(
+      "  possible duplicate: {name(duplicate.track)} may be the bird of {name(duplicate.earlier)}\n"
+    )
+  }
+
+  for crossing in count.ambiguous_crossings {
+    text.add("  ambiguous crossing: {name(crossing.one)} and {name(crossing.other)}, ")
+    text.add("{clock(crossing.from)} to {clock(crossing.to)}, near {place(crossing.near)}\n")
+  }
+
+  text + "Birds simulated: {report.truth.birds_flown} ({report.truth.birds_heard} heard)\n"
+}
+
+fn tracks_text(report: Report) -> Text {
+  if report.tracks.is_empty() { return "" }
+  var rows: List<List<Text>> = [
+    ["Track", "First heard", "Last heard", "Readings", "Colony", "Marks", "Owners"],
+  ]
+  for track in report.tracks {
+    first = track.readings[0]
+    last = track.readings[track.readings.size - 1]
+    rows.push([
+      name(track.id),
+      "{clock(first.time)} {place(first.position)}",
+      "{clock(last.time)} {place(last.position)}",
+      "{track.readings.size}",
+      if track.reached_colony { "yes" } else { "no" },
+      marks(track, report.count),
+      track.owners.map(post => "{post}").join(">"),
+    ])
+  }
+
+  unicode.format_table(rows, [:left, :left, :left, :right])
+}
+
+fn marks(track: TrackReport, count: Count) -> Text {
+  is_duplicate = count.possible_duplicates.any(duplicate => duplicate.track == track.id)
+  is_crossed = count.ambiguous_crossings.any(
+    crossing => crossing.one == track.id or crossing.other == track.id
+  )
+  match (is_duplicate, is_crossed) {
+    (true, true) => "duplicate? crossing?"
+    (true, false) => "duplicate?"
+    (false, true) => "crossing?"
+    (false, false) => "-"
+  }
+}
+
+fn energy_text(energy: Energy) -> Text {
+  var rows: List<List<Text>> = [["Post", "Sleeping", "Listening", "Sending"]]
+  for post in energy.posts {
+    var row: List<Text> = [
+      "{post.post}",
+      joules(post.sleeping),
+      joules(post.listening),
+      joules(post.sending),
+    ]
+    if post.is_flat { row.push("flat") }
+    rows.push(row)
+  }
+
+  "Energy used: {joules(energy.total)} (listening all night would take {joules(energy.if_always_listening)})\n"
+    + unicode.format_table(rows, [:left, :right, :right, :right])
+}
+
+fn radio_text(report: Report) -> Text {
+  messages = report.messages
+  "Handovers: {report.handovers.completed} completed, {report.handovers.retries} retried\n"
+    + "Messages: {messages.sent} sent, {messages.lost} lost, {messages.repeated} delivered twice\n"
+}
+
+pub fn log_text(events: [Event]) -> Text {
+  events.map(event => "{clock(event.time)} post {event.post} {describe(event.action)}\n").join("")
+}
+
+fn describe(action: Action) -> Text {
+  match action {
+    :began(track) => "begins {name(track)}"
+    :withdrew(track, kept) => "withdraws {name(track)}, which repeats {name(kept)}"
+    :offered(track, to) => "offers {name(track)} to post {to}"
+    :retried(track, to) => "retries handing {name(track)} to post {to}"
+    :took_over(track, from) => "takes {name(track)} over from post {from}"
+    :arrived(track) => "follows {name(track)} into the colony"
+    :lost(track) => "gives up on {name(track)}"
+    :crashed => "crashes"
+    :restarted => "restarts"
+    :went_flat => "runs out of energy"
+  }
+}
+
+fn name(track: TrackId) -> Text { "T{Int(track)}" }
+fn place(point: Point) -> Text { "({point.x}, {point.y})" }
+
+fn clock(time: Time) -> Text {
+  "{time / 3600}:{(time / 60 % 60).zero_pad(2)}:{(time % 60).zero_pad(2)}"
+}
+
+fn joules(millijoules: Int) -> Text { "{millijoules / 1000}.{(millijoules % 1000).zero_pad(3)} J" }
+
+expect clock(36_061) == "10:01:01"
+expect joules(12_034) == "12.034 J"
