@@ -29,15 +29,15 @@ pub fn count(final: FinalTracks, colony: Colony, assumptions: Assumptions) -> Co
 
   flights = final.tracks.map(track => Flight(track, colony, assumptions))
   pairs = pairs_close_in_time(flights, assumptions)
-  groups = group_duplicates(flights, pairs, assumptions)
+  var groups = group_duplicates(flights, pairs, assumptions)
   var crossings = List<Crossing>(), arrivals = Set<Int>()
   for (a, b) in pairs {
-    if groups.leaders[a] != groups.leaders[b]
-        and crossing(flights[a], flights[b], assumptions) is some(found) {
-      crossings.push(found)
-    }
+    if groups.leaders[a] == groups.leaders[b] { continue }
+    if crossing(flights[a], flights[b], assumptions) is some(found) { crossings.push(found) }
   }
 
+  groups.join_strays(flights, pairs, crossings, assumptions)
+  groups.duplicates.sort_by(duplicate => Int(duplicate.track))
   for at, flight in flights {
     if flight.has_arrived { arrivals.add(groups.leaders[at]) }
   }
@@ -107,7 +107,24 @@ fn could_be_one_bird(a: Flight, b: Flight, assumptions: Assumptions) -> Bool {
 }
 
 // Tracks with the same leader may all be one bird.
-data Groups { leaders: List<Int>, duplicates: List<Duplicate> = [] }
+data Groups { leaders: List<Int>, members: List<List<Int>>, duplicates: List<Duplicate> = [] }
+
+fn Groups.new(size: Size) -> Groups {
+  Groups { leaders: List.filled_by(size, at => at), members: List.filled_by(size, at => [at]) }
+}
+
+fn Groups.members_with(self, at: Int) -> [Int] { @members[@leaders[at]] }
+
+fn Groups.join(edit self, earlier: Int, later: Int, flights: [Flight]) {
+  leader = @leaders[earlier]
+  if leader == @leaders[later] { return }
+  for member in replace(edit @members[@leaders[later]], []) {
+    @leaders[member] = leader
+    @members[leader].push(member)
+  }
+
+  @duplicates.push(Duplicate { track: flights[later].id, earlier: flights[earlier].id })
+}
 
 // Joins the likeliest pairs first: those where the later track began nearest to where the earlier
 // was expected. Every two tracks in a group have to fit one bird, so a track that was lost accounts
@@ -118,28 +135,51 @@ fn group_duplicates(flights: [Flight], pairs: [(Int, Int)], assumptions: Assumpt
       and could_be_one_bird(flights[a], flights[b], assumptions)
   })
 
-  var groups = Groups { leaders: List.filled_by(flights.size, at => at) }
-  var members = List.filled_by(flights.size, at => List.filled(1, Int(at)))
+  var groups = Groups(flights.size)
   for (a, b) in candidates.sorted_by(((a, b)) => surprise(flights[a], flights[b].first())) {
-    leader = groups.leaders[a]
-    joiner = groups.leaders[b]
-    if leader == joiner { continue }
-    all_fit = members[leader].all(one => {
-      members[joiner].all(other => could_be_one_bird(flights[one], flights[other], assumptions))
+    all_fit = groups.members_with(a).all(one => {
+      groups.members_with(b)
+        .all(other => could_be_one_bird(flights[one], flights[other], assumptions))
     })
 
-    if not all_fit { continue }
-
-    for member in replace(edit members[joiner], []) {
-      groups.leaders[member] = leader
-      members[leader].push(member)
-    }
-
-    groups.duplicates.push(Duplicate { track: flights[b].id, earlier: flights[a].id })
+    if all_fit { groups.join(a, b, flights) }
   }
 
-  groups.duplicates.sort_by(duplicate => Int(duplicate.track))
   groups
+}
+
+// At a crossing, both tracks may go after the same bird, and the other bird gets a third track. No
+// two of those fit one bird from end to end, so a track that begins at a crossing is marked as
+// well.
+fn Groups.join_strays(
+  edit self,
+  flights: [Flight],
+  pairs: [(Int, Int)],
+  crossings: [Crossing],
+  assumptions: Assumptions,
+) {
+  var crossings_of = Map<TrackId, List<Crossing>>()
+  for found in crossings {
+    for track in [found.one, found.other] { crossings_of.get_or_insert(track, []).push(found) }
+  }
+
+  var marked = Set.of(@duplicates.map(duplicate => duplicate.track))
+  for (a, b) in pairs {
+    later = flights[b]
+    start = later.first()
+    was_crossing = (crossings_of.get(flights[a].id) else continue).any(found => {
+      found.one != later.id
+        and found.other != later.id
+        and found.from <= start.time <= found.to + assumptions.give_up_after
+    })
+
+    if was_crossing
+        and not marked.has(later.id)
+        and flights[a].trail_at(start.time).could_lead_to(start, assumptions) {
+      @join(a, b, flights)
+      marked.add(later.id)
+    }
+  }
 }
 
 // How many metres a reading is from where the track was expected to be, and then, to settle a tie,

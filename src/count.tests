@@ -88,3 +88,16 @@ test "paths that cross at different times aren't ambiguous" {
   ])
   expect result.fewest == 2 and result.ambiguous_crossings.is_empty()
 }
+
+test "a track that begins where two others cross may be a bird that one of them dropped" {
+  crossed: List<Leg> = [
+    Leg { from: 0, to: 100, y: -500, north: 10 },
+    Leg { from: 0, to: 100, y: 500, north: -10 },
+  ]
+  stray = Leg { from: 60, to: 235, x: 900 }
+  result = count_legs(crossed + [stray])
+  expect result.numbers() == (2, 3, 1) and result.possible_duplicates == [duplicate(2, 0)]
+
+  expect count_legs([crossed[0], stray]).fewest == 2
+  expect count_legs(crossed + [Leg { ..stray, x: 0 }]).fewest == 3
+}

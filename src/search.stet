@@ -95,6 +95,12 @@ pub fn Trail.covers(self, reading: Reading, assumptions: Assumptions) -> Bool {
   @misfit(reading, assumptions) is not none
 }
 
+// Whether the bird of any of these readings could have made that one, in case they're not all one
+// bird's.
+pub fn Trail.could_lead_to(self, reading: Reading, assumptions: Assumptions) -> Bool {
+  @recent.any(earlier => assumptions.could_be_one_bird(earlier, reading))
+}
+
 // A tentative track's search widens fast, so it's given up sooner.
 pub fn Trail.is_lost(self, now: Time, assumptions: Assumptions) -> Bool {
   patience = assumptions.give_up_after
