@@ -124,10 +124,13 @@ fn Night.power_microphones(edit self) -> List<PostId> {
 fn Night.hear_calls(edit self, listeners: [PostId]) {
   for bird in 0..@scenario.birds.size {
     position = @scenario.birds[bird].call_at(@now) else continue
-    for post in listeners {
-      site = @scenario.posts[post]
+    for post, site in @scenario.posts {
       if not site.position.is_within(site.range, position) { continue }
+
+      // The error is drawn even for a post that's asleep, so that nights which differ only in their
+      // faults have the same readings, and can be compared.
       heard_at = blur(position, @scenario.assumptions.reading_error, edit @noise)
+      if not listeners.has(post) { continue }
       reading = Reading { id: ReadingId(@calls.size), post, time: @now, position: heard_at }
       @calls.push(Call { reading, bird })
       @stations[post].post.hear(reading, @briefing)

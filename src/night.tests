@@ -23,7 +23,7 @@ fn crashing(post: PostId, from: Time, until: Time) -> Scenario {
 test "a bird is handed along the coast from post to post" {
   night = run(calm_night([commuter()]))
   expect night.owners() == [0, 1, 2, 3, 4, 5, 6, 7, 8, 9]
-  expect night.spans() == [(0, 235)] and night.arrivals() == 1
+  expect night.spans() == [(0, 230)] and night.arrivals() == 1
 }
 
 test "with no birds, the sentry listens and the others sleep" {

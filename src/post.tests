@@ -43,7 +43,7 @@ test "posts are woken before the bird is in earshot, and more of them while it's
   var post = first_owner()
   expect post.woken_by_tick(15) == [1, 2]  // Post 2 is 575 m from the bird, and hears 450 m.
   expect post.woken_by_tick(16).is_empty()
-  expect post.woken_by_tick(90) == [1, 2, 3, 4, 5, 6]
+  expect post.woken_by_tick(90) == [1, 2, 3, 4, 5, 6, 7]
 }
 
 test "a helper reports a reading to the owner of the one track that it fits best" {

@@ -62,7 +62,7 @@ fn Trail.drift(self, assumptions: Assumptions) -> Int {
   claim result >= 1
 
   if @span() <= 0 { return assumptions.max_speed }
-  from_turning = assumptions.max_speed.ceil_div(5)
+  from_turning = assumptions.max_speed.ceil_div(3)
   from_errors = (2 * assumptions.reading_error).ceil_div(@span())
   from_turning + from_errors
 }

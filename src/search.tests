@@ -47,3 +47,7 @@ test "a tentative track is given up sooner" {
   expect not tentative.is_lost(45, usual) and tentative.is_lost(46, usual)
   expect not eastbound(0, 0).is_lost(105, usual) and eastbound(0, 0).is_lost(106, usual)
 }
+
+test "a bird that turns by 35 degrees is still in a helper's search 15 seconds on" {
+  expect eastbound(0, 0).covers(reading(9, 30, 225 + 184, 129), usual)
+}
