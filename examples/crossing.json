@@ -1,6 +1,6 @@
 {
   "duration": 420,
-  "radio": {"loss": 10, "handover_loss": 30},
+  "radio": {"loss": 5, "handover_loss": 10},
   "colony": {"position": {"x": 2000, "y": 0}},
   "posts": [
     {"position": {"x": 0, "y": 0}, "sentry": true},

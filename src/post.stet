@@ -163,10 +163,14 @@ pub fn Post.receive(edit self, envelope: Envelope, now: Time, briefing: Briefing
   }
 }
 
-fn Post.send_grant(edit self, track: TrackId, heir: PostId) {
+fn Post.notice_of(self, track: TrackId) -> Notice {
   held = @held[track]
-  notice = Notice { track, term: held.custody.term + 1, trail: held.trail }
-  @send(heir, :grant(notice))
+  Notice { track, term: held.custody.term, trail: held.trail }
+}
+
+fn Post.send_grant(edit self, track: TrackId, heir: PostId) {
+  notice = @notice_of(track)
+  @send(heir, :grant(Notice { ..notice, term: notice.term + 1 }))
 }
 
 fn Post.take_over(edit self, from: PostId, notice: Notice, now: Time) {
@@ -199,7 +203,13 @@ fn Post.wake(edit self, owner: PostId, notice: Notice, now: Time, briefing: Brie
 
   // Word from a later term ends a stand-in's job, even if the confirmation was lost.
   @forget(notice.track, notice.term)
-  if @held.has(notice.track) or @watches.has(notice.track) { return }
+  if @held.has(notice.track) {
+    // The sender is a stand-in that's out of earshot by now, and so hasn't had that word.
+    @send(owner, :wake(@notice_of(notice.track)))
+    return
+  }
+
+  if @watches.has(notice.track) { return }
 
   @watches[notice.track] = Watch { owner, term: notice.term, trail: notice.trail, woken_at: now }
   for track in @held.keys() {
@@ -274,7 +284,7 @@ fn Post.wake_helpers(edit self, track: TrackId, now: Time, briefing: Briefing) {
   edit held = @held[track]
   if now < held.wake_due { return }
   held.wake_due = now + wake_every
-  notice = Notice { track, term: held.custody.term, trail: held.trail }
+  notice = @notice_of(track)
   for helper in @helpers(notice.trail, now, briefing) { @send(helper, :wake(notice)) }
 }
 

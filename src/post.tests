@@ -187,6 +187,14 @@ test "a stand-in that missed the confirmation stops when the new owner wakes it"
   expect owner.sent().is_empty()
 }
 
+test "an owner that's woken by a stand-in tells it of the newer term" {
+  var (owner, heir) = about_to_grant()
+  _ = relay(edit owner, edit heir, 18)
+  _ = heir.sent()
+  heir.deliver(0, wake_for(0, eastbound(0, 0)), 20)
+  expect heir.owns(bird) and heir.sent() is [(0, :wake(notice))] and notice.term == 1
+}
+
 test "a helper keeps to the newer owner when an older one's notices come late" {
   var helper = Post(2)
   helper.deliver(1, :wake(Notice { track: bird, term: 1, trail: eastbound(0, 0) }), 19)
