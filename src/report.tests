@@ -1,0 +1,143 @@
+// Whole nights, held against the rules in NOTES.md and against what the birds really did.
+import ./battery { Power }
+import ./birds { Bird, Period, Waypoint }
+import ./coast { Colony, Site }
+import ./invent { Recipe, invent }
+import ./night { run }
+import ./radio { Conditions, Percent }
+import ./samples { point }
+import ./scenario { Crash, Scenario }
+import ./search { Assumptions }
+
+// Runs a night, and checks each rule that holds whatever the birds and the faults are.
+fn check_rules(scenario: Scenario) {
+  var night = Night(scenario)
+  var begun = List<TrackId>(), events_seen = 0
+  while not night.is_over() {
+    night.step()
+    for event in night.events[events_seen..] {
+      if event.action is :began(track) { begun.push(track) }
+      if event.action is :withdrew(track, _) { begun.retain(other => other != track) }
+    }
+
+    events_seen = night.events.size
+    for track in begun {
+      expect night.stations.count(station => station.post.owns(track)) <= 1
+    }
+  }
+
+  // Only a reading begins a track, so the handovers have added none.
+  report = Report(night)
+  expect report.tracks.map(track => track.id) == begun.sorted_by(track => Int(track))
+  expect report.count.most == begun.size
+  expect min(begun.size, 1) <= report.count.fewest
+    and report.count.reached_colony <= report.count.fewest
+  expect report.energy.posts.all(
+    post => post.sleeping + post.listening + post.sending <= scenario.power.battery
+  )
+
+  // The posts keep readings apart by themselves, before the cards are gathered.
+  filed =
+    night.stations.flat_map(station => station.post.card.filed).map(filing => filing.reading.id)
+  expect Set.of(filed).size == filed.size
+
+  var used = Set<Int>()
+  for track in report.tracks {
+    for at, reading in track.readings {
+      expect reading == night.calls[Int(reading.id)].reading and not used.has(Int(reading.id))
+      used.add(Int(reading.id))
+      for earlier in track.readings[..at] {
+        metres = F64(reading.position.x - earlier.position.x)
+          .hypot(F64(reading.position.y - earlier.position.y))
+        expect metres <= F64(scenario.assumptions.max_speed * (reading.time - earlier.time))
+      }
+    }
+  }
+}
+
+type Few = Int where 0 <= it <= 6
+type Seconds = Int where 1 <= it <= 120
+type Step = Int where -8 <= it <= 8
+
+data Faults { loss: Percent, handover_loss: Percent, repeats: Percent, extra_delay: Few }
+
+fn Faults.conditions(self) -> Conditions {
+  Conditions {
+    loss: @loss,
+    handover_loss: @handover_loss,
+    repeats: @repeats,
+    longest_delay: 1 + @extra_delay,
+  }
+}
+
+test "the rules hold on made-up nights, whatever fails" (
+  seed: Int,
+  faults: Faults,
+  crashes: Few,
+  is_weak: Bool,
+) {
+  set_time_limit(120s)
+  made = invent(Recipe { seed, posts: 6, birds: 3, crashes })
+  check_rules(Scenario {
+    ..made,
+    radio: faults.conditions(),
+    power: Power { battery: if is_weak { 15_000 } else { 10_000_000 } },
+  })
+}
+
+// Posts may share a spot, and birds may hover, turn back, break the speed limit or fly through the
+// colony.
+test "the rules hold for any layout and any flights" (
+  faults: Faults,
+  assumptions: Assumptions,
+  sites: [(Step, Step, Bool); 4],
+  routes: [[(Seconds, Step, Step); 3]; 3],
+  outages: [(Few, Seconds, Seconds); 2],
+) {
+  set_time_limit(120s)
+  birds = routes.map(legs => {
+    var route = List<Waypoint>(), time = -1
+    for (seconds, x, y) in legs {
+      time += seconds
+      route.push(Waypoint { time, position: point(100 * x, 100 * y) })
+    }
+
+    Bird { route }
+  })
+
+  check_rules(Scenario {
+    duration: 300,
+    assumptions,
+    radio: faults.conditions(),
+    colony: Colony { position: point(600, 0) },
+    posts: sites.map(((x, y, sentry)) => Site { position: point(100 * x, 100 * y), sentry }),
+    birds,
+    crashes: outages.map(((post, from, seconds)) => Crash {
+      post: post % 4,
+      down: Period { from, until: from + seconds },
+    }),
+  })
+}
+
+test "a lone bird counts the same, however often its handovers are lost, retried and repeated" {
+  made = invent(Recipe { seed: each(0..20), posts: 13, birds: 1, crashes: 0 })
+  calm = Report(run(Scenario { ..made, radio: Conditions {} }))
+  for handover_loss in [50, 85, 100] {
+    rough = Report(run(Scenario { ..made, radio: Conditions { handover_loss, repeats: 50 } }))
+    expect rough.handovers.retries > 0 and calm.handovers.retries == 0
+    expect (rough.count.fewest, rough.count.most) == (calm.count.fewest, calm.count.most)
+  }
+}
+
+test "the count has the birds that were heard within its range, and marks the tracks that mix birds" {
+  night = run(invent(Recipe { seed: each(0..40), posts: 13, birds: 8, crashes: 3 }))
+  report = Report(night)
+  expect report.count.fewest <= report.truth.birds_heard <= report.count.most
+
+  marked = report.count.ambiguous_crossings.flat_map(crossing => [crossing.one, crossing.other])
+    + report.count.possible_duplicates.flat_map(duplicate => [duplicate.track, duplicate.earlier])
+  for track in report.tracks {
+    birds = Set.of(track.readings.map(reading => night.calls[Int(reading.id)].bird))
+    expect birds.size == 1 or marked.has(track.id)
+  }
+}
