@@ -203,10 +203,21 @@ fn contested(flight: Flight, rival: Flight, assumptions: Assumptions) -> List<Re
   })
 }
 
+// Before a track has a heading, it can jump to a second bird and leave its first to a later track.
+fn may_have_left(one: Flight, start: Reading, assumptions: Assumptions) -> Bool {
+  one.trails.any(trail => {
+    not trail.is_established()
+      and trail.last().time <= start.time
+      and not trail.is_lost(start.time, assumptions)
+      and trail.covers(start, assumptions)
+  })
+}
+
+// `one` is the track that began first.
 fn crossing(one: Flight, other: Flight, assumptions: Assumptions) -> Crossing? {
-  readings = (contested(one, other, assumptions) + contested(other, one, assumptions)).sorted_by(
-    reading => reading.time
-  )
+  var readings = contested(one, other, assumptions) + contested(other, one, assumptions)
+  if may_have_left(one, other.first(), assumptions) { readings.push(other.first()) }
+  readings.sort_by(reading => reading.time)
   Crossing {
     one: one.id,
     other: other.id,

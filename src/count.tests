@@ -101,3 +101,10 @@ test "a track that begins where two others cross may be a bird that one of them 
   expect count_legs([crossed[0], stray]).fewest == 2
   expect count_legs(crossed + [Leg { ..stray, x: 0 }]).fewest == 3
 }
+
+test "a track that begins within a new one's first search is marked as crossing it" {
+  expect count_legs([Leg { from: 0, to: 235 }, Leg { from: 30, to: 265 }]).ambiguous_crossings
+    == [Crossing { one: TrackId(0), other: TrackId(1), from: 30, to: 30, near: point(0, 0) }]
+  expect count_legs([Leg { from: 0, to: 235 }, Leg { from: 45, to: 280 }]).ambiguous_crossings
+    .is_empty()
+}
