@@ -158,26 +158,35 @@ fn Groups.join_strays(
   crossings: [Crossing],
   assumptions: Assumptions,
 ) {
+  ends = Map.of(flights, flight => (flight.id, flight.last().time))
   var crossings_of = Map<TrackId, List<Crossing>>()
   for found in crossings {
+    // If both tracks fly on long after they part, each has a bird of its own.
+    if min(ends[found.one], ends[found.other]) > found.to + assumptions.give_up_after { continue }
     for track in [found.one, found.other] { crossings_of.get_or_insert(track, []).push(found) }
   }
 
-  var marked = Set.of(@duplicates.map(duplicate => duplicate.track))
+  // A track can leave only one bird behind. Without that limit, a busy night would be one group.
+  var marked = Set.of(@duplicates.map(duplicate => duplicate.track)), spent = Set<TrackId>()
   for (a, b) in pairs {
+    earlier = flights[a]
     later = flights[b]
+    if spent.has(earlier.id) or marked.has(later.id) { continue }
+
     start = later.first()
-    was_crossing = (crossings_of.get(flights[a].id) else continue).any(found => {
+    was_crossing = (crossings_of.get(earlier.id) else continue).any(found => {
       found.one != later.id
         and found.other != later.id
         and found.from <= start.time <= found.to + assumptions.give_up_after
     })
 
+    trail = earlier.trail_at(start.time)
     if was_crossing
-        and not marked.has(later.id)
-        and flights[a].trail_at(start.time).could_lead_to(start, assumptions) {
+        and not trail.is_lost(start.time, assumptions)
+        and trail.could_lead_to(start, assumptions) {
       @join(a, b, flights)
       marked.add(later.id)
+      spent.extend([earlier.id, later.id])
     }
   }
 }

@@ -99,6 +99,7 @@ test "a track that begins where two others cross may be a bird that one of them 
   expect result.numbers() == (2, 3, 1) and result.possible_duplicates == [duplicate(2, 0)]
 
   expect count_legs([crossed[0], stray]).fewest == 2
+  expect count_legs(crossed.map(leg => Leg { ..leg, to: 145 }) + [stray]).fewest == 3
   expect count_legs(crossed + [Leg { ..stray, x: 0 }]).fewest == 3
 }
 
@@ -107,4 +108,13 @@ test "a track that begins within a new one's first search is marked as crossing 
     == [Crossing { one: TrackId(0), other: TrackId(1), from: 30, to: 30, near: point(0, 0) }]
   expect count_legs([Leg { from: 0, to: 235 }, Leg { from: 45, to: 280 }]).ambiguous_crossings
     .is_empty()
+}
+
+test "each track at a crossing accounts for one stray at most" {
+  crossed: List<Leg> = [
+    Leg { from: 0, to: 100, y: -500, north: 10 },
+    Leg { from: 0, to: 100, y: 500, north: -10 },
+  ]
+  strays = List.filled_by(4, at => Leg { from: 60 + at, to: 160, x: 900, north: 12 * at - 18 })
+  expect count_legs(crossed + strays).numbers() == (3, 6, 0)
 }
