@@ -223,3 +223,23 @@ test "an owner with a low battery offers a track that it's nearest to itself" {
   owner.tick(16, briefing)
   expect relay(edit owner, edit next, 17) == [:offer(bird, 0)]
 }
+
+fn Post.offered_by_tick(edit self, now: Time) -> List<PostId> {
+  @tick(now, briefing)
+  @sent().filter(((_, message)) => message is :offer(_, _)).map(((to, _)) => to)
+}
+
+test "a track is offered by where its bird is heading, and not where it was heard" {
+  var owner = Post(0)
+  for time in [0, 5, 10, 15] { owner.hear(reading(time, time, 10 * time), briefing) }
+  expect owner.offered_by_tick(15) == [1]  // It was heard at 150 m, and is expected at 250 m.
+}
+
+test "a post that declined is asked again after half a minute" {
+  var owner = Post(0)
+  for time in [0, 5, 10, 15] { owner.hear(reading(time, time, 300), briefing) }
+  expect owner.offered_by_tick(15) == [1]
+  owner.deliver(1, :decline(bird, 0), 17)
+  expect owner.offered_by_tick(46).is_empty()
+  expect owner.offered_by_tick(47) == [1]
+}
