@@ -3,11 +3,14 @@ import json { Json }
 
 pub type Millijoules = Int where 0 <= it <= 1_000_000_000_000
 
+// Small enough that a day of it, over every post, can be added up.
+pub type Cost = Millijoules where it <= 1_000_000
+
 pub data Power {
   battery: Millijoules = 10_000_000,  // What each post starts with.
-  sleeping: Millijoules = 1,          // For a second.
-  listening: Millijoules = 60,        // For a second.
-  sending: Millijoules = 20,          // For a message.
+  sleeping: Cost = 1,                 // For a second.
+  listening: Cost = 60,               // For a second.
+  sending: Cost = 20,                 // For a message.
 }
 
 pub Power is Json
@@ -31,7 +34,7 @@ pub fn Battery.used(self) -> Int { @on_sleeping + @on_listening + @on_sending }
 // With under a tenth left, a post takes no more tracks, and passes on those that it has.
 pub fn Battery.is_low(self) -> Bool { (@power.battery - @used()) * 10 < @power.battery }
 
-table cost(power: Power, load: Load) -> Millijoules {
+table cost(power: Power, load: Load) -> Cost {
   _ | :sleeping  => power.sleeping
   _ | :listening => power.listening
   _ | :sending   => power.sending

@@ -33,7 +33,10 @@ pub fn count(final: FinalTracks, colony: Colony, assumptions: Assumptions) -> Co
   var crossings = List<Crossing>(), arrivals = Set<Int>()
   for (a, b) in pairs {
     if groups.leaders[a] == groups.leaders[b] { continue }
-    if crossing(flights[a], flights[b], assumptions) is some(found) { crossings.push(found) }
+    crossings.push(crossing(flights[a], flights[b], assumptions) else continue)
+    if groups.is_fragment(a, flights) or groups.is_fragment(b, flights) {
+      groups.join(a, b, flights)
+    }
   }
 
   groups.join_strays(flights, pairs, crossings, assumptions)
@@ -114,6 +117,11 @@ fn Groups.new(size: Size) -> Groups {
 }
 
 fn Groups.members_with(self, at: Int) -> [Int] { @members[@leaders[at]] }
+
+// A few readings that no group accounts for. Near another track, they're too little to be sure of.
+fn Groups.is_fragment(self, at: Int, flights: [Flight]) -> Bool {
+  @members_with(at).size == 1 and not flights[at].trails.any(trail => trail.is_established())
+}
 
 fn Groups.join(edit self, earlier: Int, later: Int, flights: [Flight]) {
   leader = @leaders[earlier]

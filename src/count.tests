@@ -118,3 +118,9 @@ test "each track at a crossing accounts for one stray at most" {
   strays = List.filled_by(4, at => Leg { from: 60 + at, to: 160, x: 900, north: 12 * at - 18 })
   expect count_legs(crossed + strays).numbers() == (3, 6, 0)
 }
+
+test "a few readings that cross another track are a possible duplicate, even if they don't fit it" {
+  result =
+    count_legs([Leg { from: 0, to: 235 }, Leg { from: 50, to: 60, x: 750, y: 40, north: 15 }])
+  expect result.numbers() == (1, 2, 1) and result.ambiguous_crossings.size == 1
+}
