@@ -2,9 +2,14 @@
 
 ## Open questions about the spec
 - **What makes a post "available"?** An owner can't see that another post has crashed. Here a post
-  counts as available unless it has lately declined an offer from this owner, or left one unanswered.
-  So an offer can go to a crashed post first, and then moves on to the next nearest.
+  counts as available unless, in the last 30 seconds, it declined this owner's offer or left it
+  unanswered three times. So an offer can go to a crashed post first, and then moves on to the next
+  nearest. Heartbeats would avoid that, at a cost in energy.
+- **How far does "retrying never adds another bird" reach?** No handover or retry ever begins a
+  track. But lost handovers change which post hears what and when, so where birds fly close together,
+  a night can end with more or fewer tracks than it would have without the loss.
 - **What is "the stated flight speed"?** The spec gives no number, so each scenario states its own.
+  It applies to readings as they were heard, errors included.
 
 ## Rules that must always hold
 1. Each reading belongs to at most one final track.
@@ -14,3 +19,25 @@
 5. No two posts own the same track at once, whatever is lost or crashes.
 6. The count marks its doubts: flights that may have been mixed up, and tracks that may be one bird.
 7. No post spends more energy than its battery holds.
+
+## Other rules
+- Every post's radio reaches every other. Receiving costs no energy, and nor does being down.
+- A bird is only found by a post that's listening, so a coast needs a sentry.
+- A track has one reading a second at most. Other posts' readings of the same call are on no track.
+- A flight ends with its first reading inside the colony. A bird that's first heard there, or within
+  twice the reading error of its edge, isn't counted.
+- A track is tentative until it has four readings. Until then it isn't handed over, it's given up in
+  a third of the usual time, and it's withdrawn, uncounted, if another track explains it.
+- Helpers are woken for where the bird may be now and in 15 seconds. A track is offered by where it
+  should be in 10 seconds, and a new owner keeps it for at least 8.
+- An owner keeps a track if it's the nearest itself. A tie goes to the post that's listed first.
+- Once a track is granted, the old owner stands in and follows the bird until the grant is confirmed.
+- A post with under a tenth of its battery left declines tracks and offers its own. A flat one stays down.
+- A crash keeps a post's own tracks and what it has filed, and loses what it was helping with.
+  Nobody takes over from a crashed owner: a helper begins a new track if it hears the bird.
+- Two tracks are an ambiguous crossing if a reading of one was inside the search for the other.
+- A track is a possible duplicate if one bird could have made both it and an earlier track, if it
+  begins at a crossing that may have left a bird behind, or if one of two crossing tracks stayed tentative.
+- "Listening all night" in the energy report leaves out messages and the batteries' limit.
+- Positions are within 10,000 km of 0 on each axis, the stated speed is at most 1,000 m/s, a reading's
+  error at most 1,000 m, a battery at most 10^9 J and a cost at most 1,000 J, so that arithmetic is exact.
