@@ -43,6 +43,10 @@ pub type Post {
   watches: Map<TrackId, Watch> = Map(),
   unavailable: Unavailable = Map(),
 }
+  // Nothing makes a post forget a grant that it has acted on.
+  claim every method {
+    every track, term in old @terms_taken { @terms_taken.get(track) is some(kept) and kept >= term }
+  }
 
 pub fn Post.new(id: PostId) -> Post { Post { id } }
 
@@ -135,6 +139,7 @@ fn Post.file(edit self, filing: Filing, now: Time, briefing: Briefing) {
 pub fn Post.receive(edit self, envelope: Envelope, now: Time, briefing: Briefing) {
   // No message adds a bird to the count, however often it comes.
   claim @card.begun.size <= old @card.begun.size
+  claim every track in @card.begun { (old @card.begun).has(track) }
 
   from = envelope.from
   match envelope.message {
