@@ -23,11 +23,11 @@ pub data Count {
 
 pub Count is Json
 
-pub fn count(final: FinalTracks, colony: Colony, assumptions: Assumptions) -> Count {
+pub fn count(final: FinalTracks, assumptions: Assumptions) -> Count {
   claim result.most == final.tracks.size
   claim result.fewest == result.most - result.possible_duplicates.size
 
-  flights = final.tracks.map(track => Flight(track, colony, assumptions))
+  flights = final.tracks.map(track => Flight(track, final.colony, assumptions))
   pairs = pairs_close_in_time(flights, assumptions)
   var groups = group_duplicates(flights, pairs, assumptions)
   var crossings = List<Crossing>(), arrivals = Set<Int>()

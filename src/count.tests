@@ -16,7 +16,7 @@ fn count_legs(legs: [Leg]) -> Count {
     }
   }
 
-  count(gather([card], 25), Colony { position: point(3600, 0) }, Assumptions {})
+  count(gather([card], 25, Colony { position: point(3600, 0) }), Assumptions {})
 }
 
 fn Count.numbers(self) -> (Int, Int, Int) { (@fewest, @most, @reached_colony) }

@@ -74,9 +74,10 @@ pub fn Night.step(edit self) {
 
 // Every post's card is collected, even if the post is down.
 pub fn Night.final_tracks(self) -> FinalTracks {
-  claim result.max_speed == @scenario.assumptions.max_speed
+  claim result.max_speed == @scenario.assumptions.max_speed and result.colony == @scenario.colony
 
-  gather(@stations.map(station => station.post.card), @scenario.assumptions.max_speed)
+  cards = @stations.map(station => station.post.card)
+  gather(cards, @scenario.assumptions.max_speed, @scenario.colony)
 }
 
 fn Night.log(edit self, post: PostId, take action: Action) {

@@ -37,7 +37,7 @@ pub fn Report.new(night: Night) -> Report {
   final = night.final_tracks()
   owners = owners_by_track(night)
   Report {
-    count: count(final, scenario.colony, scenario.assumptions),
+    count: count(final, scenario.assumptions),
     truth: Truth {
       birds_flown: scenario.birds.count(bird => bird.route[0].time < scenario.duration),
       birds_heard: Set.of(night.calls.map(call => call.bird)).size,

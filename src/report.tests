@@ -47,6 +47,7 @@ fn check_rules(scenario: Scenario) {
       expect reading == night.calls[Int(reading.id)].reading and not used.has(Int(reading.id))
       used.add(Int(reading.id))
       for earlier in track.readings[..at] {
+        expect not scenario.colony.contains(earlier.position)
         metres = F64(reading.position.x - earlier.position.x)
           .hypot(F64(reading.position.y - earlier.position.y))
         expect metres <= F64(scenario.assumptions.max_speed * (reading.time - earlier.time))

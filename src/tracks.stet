@@ -1,5 +1,6 @@
 // The final tracks, which are put together at dawn from the posts' memory cards.
 import ./coast { Colony }
+import ./geometry { Point }
 import ./readings { Reading, ReadingId, Speed, TrackId, can_fly }
 
 pub data Filing { track: TrackId, reading: Reading }
@@ -28,13 +29,30 @@ pub spec fn keeps_to_speed(readings: [Reading], max_speed: Int) -> Bool {
   every i in 1..readings.size { is_flyable(readings[i - 1], readings[i], max_speed) }
 }
 
+// The colony's edge is inside it. This doesn't call the code's own test, so a slip there can't
+// hide.
+spec fn is_outside(colony: Colony, point: Point) -> Bool {
+  east = point.x - colony.position.x
+  north = point.y - colony.position.y
+  east * east + north * north > colony.radius * colony.radius
+}
+
+pub spec fn stops_at_colony(readings: [Reading], colony: Colony) -> Bool {
+  every i in 1..readings.size { is_outside(colony, readings[i - 1].position) }
+}
+
 pub type FinalTracks {
   pub readonly max_speed: Speed,
+  pub readonly colony: Colony,
   pub readonly tracks: List<Track> = [],
   holders: Map<ReadingId, Int> = Map(),  // Where in `tracks` each reading is.
 }
   // No track exceeds the stated flight speed.
   claim every track in @tracks { keeps_to_speed(track.readings, @max_speed) }
+
+  // A flight ends with its first reading inside the colony.
+  claim every track in @tracks { stops_at_colony(track.readings, @colony) }
+
   claim every at, track in @tracks {
     every reading in track.readings { @holders.get(reading.id) == at }
   }
@@ -53,7 +71,7 @@ fn FinalTracks.extend(edit self, at: Size, reading: Reading) {
   spec before = (old @tracks)[at].readings
   spec fits = not (old @holders).has(reading.id)
     and (before.size == 0 or is_flyable(before[before.size - 1], reading, old @max_speed))
-  claim @tracks.size == old @tracks.size and @max_speed == old @max_speed
+  claim @tracks.size == old @tracks.size and @max_speed == old @max_speed and @colony == old @colony
   claim @tracks[at].readings == if fits { before + [reading] } else { before }
 
   if @holders.has(reading.id) { return }
@@ -64,14 +82,14 @@ fn FinalTracks.extend(edit self, at: Size, reading: Reading) {
 
 // Several posts file readings for one track as it's passed along, and two may do so in the same
 // second, so the rules are applied here to the whole of it. The tracks are in the order they began.
-pub fn gather(cards: [Card], max_speed: Speed) -> FinalTracks {
-  claim result.max_speed == max_speed
+pub fn gather(cards: [Card], max_speed: Speed, colony: Colony) -> FinalTracks {
+  claim result.max_speed == max_speed and result.colony == colony
 
   // However many posts have filed readings for a track, it counts once, where it was begun.
   claim result.tracks.size == cards.sum(card => card.begun.size)
 
   ids = cards.flat_map(card => card.begun).sorted_by(id => Int(id))
-  var final = FinalTracks { max_speed, tracks: ids.map(id => Track { id, readings: [] }) }
+  var final = FinalTracks { max_speed, colony, tracks: ids.map(id => Track { id, readings: [] }) }
   var places = Map<TrackId, Size>()
   for at, id in ids { places[id] = at }
 

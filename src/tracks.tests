@@ -1,4 +1,4 @@
-import ./samples { reading }
+import ./samples { point, reading }
 
 fn card(begun: [Int], filed: [(Int, Reading)]) -> Card {
   Card {
@@ -7,8 +7,10 @@ fn card(begun: [Int], filed: [(Int, Reading)]) -> Card {
   }
 }
 
+const colony = Colony { position: point(1000, 0) }
+
 fn reading_ids(cards: [Card]) -> List<List<Int>> {
-  gather(cards, 20).tracks.map(track => track.readings.map(heard => Int(heard.id)))
+  gather(cards, 20, colony).tracks.map(track => track.readings.map(heard => Int(heard.id)))
 }
 
 test "a track that several posts followed is put together in order of time" {
