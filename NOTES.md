@@ -19,13 +19,16 @@
 5. No two posts own the same track at once, whatever is lost or crashes.
 6. The count marks its doubts: flights that may have been mixed up, and tracks that may be one bird.
 7. No post spends more energy than its battery holds.
+8. A flight ends with its first reading inside the colony. What's cut off belongs to no track, and
+   adds nothing to the count.
 
 ## Other rules
 - Every post's radio reaches every other. Receiving costs no energy, and nor does being down.
 - A bird is only found by a post that's listening, so a coast needs a sentry.
 - A track has one reading a second at most. Other posts' readings of the same call are on no track.
-- A flight ends with its first reading inside the colony. A bird that's first heard there, or within
-  twice the reading error of its edge, isn't counted.
+- A bird that's first heard inside the colony, or within twice the reading error of its edge, isn't counted.
+- A post that takes a track over just as it arrives is still among its owners, and the log shows
+  each post that followed it into the colony.
 - A track is tentative until it has four readings. Until then it isn't handed over, it's given up in
   a third of the usual time, and it's withdrawn, uncounted, if another track explains it.
 - Helpers are woken for where the bird may be now and in 15 seconds. A track is offered by where it

@@ -43,9 +43,10 @@ src/night.stet simulates the world around them. src/tracks.stet and src/count.st
 results at dawn.
 
 ## What's proved
-- Whatever the posts have written down, each reading belongs to at most one final track, and no
-  track exceeds the stated speed from one reading to the next. That the good readings are all
-  gathered, and that the report prints them, is only tested.
+- Whatever the posts have written down, each reading belongs to at most one final track, no track
+  exceeds the stated speed from one reading to the next, and only a track's last reading can be
+  inside the colony. That the good readings are all gathered, and that the report prints them, is
+  only tested.
 - When an owner chooses whom to offer a track to, it picks the post nearest the predicted position
   among those that it counts as available. Making the prediction, keeping the list of unavailable
   posts and sending the offer are only tested.

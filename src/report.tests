@@ -149,3 +149,19 @@ test "a flight that reaches the colony during a handover ends with its first rea
   last = track.readings[track.readings.size - 1]
   expect (last.time, last.position) == (442, point(4690, 143))
 }
+
+test "on 1,000 made-up nights, tracks stop at the colony, and the range nearly always holds" {
+  set_time_limit(120s)
+  var held = 0
+  for seed in 0..1000 {
+    scenario = invent(Recipe { seed, posts: 13, birds: 8, crashes: 3 })
+    report = Report(run(scenario))
+    if report.count.fewest <= report.truth.birds_heard <= report.count.most { held += 1 }
+    for track in report.tracks {
+      before_last = track.readings[..track.readings.size - 1]
+      expect not before_last.any(reading => scenario.colony.contains(reading.position))
+    }
+  }
+
+  expect held >= 990
+}

@@ -71,17 +71,22 @@ fn FinalTracks.extend(edit self, at: Size, reading: Reading) {
   spec before = (old @tracks)[at].readings
   spec fits = not (old @holders).has(reading.id)
     and (before.size == 0 or is_flyable(before[before.size - 1], reading, old @max_speed))
+    and (before.size == 0 or is_outside(old @colony, before[before.size - 1].position))
   claim @tracks.size == old @tracks.size and @max_speed == old @max_speed and @colony == old @colony
   claim @tracks[at].readings == if fits { before + [reading] } else { before }
 
   if @holders.has(reading.id) { return }
-  if @tracks[at].readings.last() is some(last) and not can_fly(last, reading, @max_speed) { return }
+  if @tracks[at].readings.last() is some(last) {
+    if @colony.contains(last.position) or not can_fly(last, reading, @max_speed) { return }
+  }
+
   @holders[reading.id] = at
   @tracks[at].readings.push(reading)
 }
 
-// Several posts file readings for one track as it's passed along, and two may do so in the same
-// second, so the rules are applied here to the whole of it. The tracks are in the order they began.
+// Several posts file readings for one track as it's passed along. Two may do so in the same second,
+// or one after another has seen it arrive, so the rules are applied here to the whole of it. The
+// tracks are in the order they began.
 pub fn gather(cards: [Card], max_speed: Speed, colony: Colony) -> FinalTracks {
   claim result.max_speed == max_speed and result.colony == colony
 

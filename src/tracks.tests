@@ -36,6 +36,12 @@ test "a track has one reading for a call that two posts heard" {
   expect reading_ids([card([1], [(1, reading(1, 0, 0)), (1, reading(2, 0, 0))])]) == [[1]]
 }
 
+test "a track ends with its first reading inside the colony, whoever files more" {
+  first = card([1], [(1, reading(1, 0, 849)), (1, reading(2, 5, 850))])
+  next = card([], [(1, reading(3, 10, 900)), (1, reading(4, 15, 820))])
+  expect reading_ids([next, first]) == [[1, 2]]
+}
+
 test "readings of a withdrawn track make no track" {
   expect reading_ids([card([], [(1, reading(1, 0, 0))])]).is_empty()
   expect reading_ids([]).is_empty()
