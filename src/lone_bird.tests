@@ -1,7 +1,9 @@
 // A lone bird that's steadily heard counts once, however it turns and whatever happens to its
 // handovers.
-import ./birds { Bird }
+import random
+import ./birds { Bird, Period, Waypoint }
 import ./coast { Colony, Site }
+import ./geometry { Point }
 import ./night { run }
 import ./radio { Conditions, Percent }
 import ./report { Report }
@@ -50,4 +52,80 @@ test "two birds that round it half a minute apart are still two" {
   birds = [round_the_corner(0, 92), round_the_corner(30, 92)]
   count = Report(run(headland(birds, each(0, 85)))).count
   expect (count.fewest, count.reached_colony) == (2, 2)
+}
+
+fn one_of(choices: [Int], edit rng: random.Rng) -> Int { choices[rng.below(choices.size)] }
+
+// A grid of posts that between them can hear all of it. The one at (0, 0) is always a sentry.
+fn draw_grid(columns: Int, rows: Int, spacing: Int, edit rng: random.Rng) -> List<Site> {
+  range = one_of([spacing * 3 / 4, spacing, 450], edit rng)
+  percent_sentries = one_of([0, 0, 30, 100], edit rng)
+  var posts = List.filled_by(columns * rows, at => Site {
+    position: point(at % columns * spacing, at / columns * spacing),
+    range,
+    sentry: at == 0 or rng.below(100) < percent_sentries,
+  })
+
+  rng.shuffle(edit posts)
+  posts
+}
+
+// Sets off from (0, 0), and takes each leg in the fewest whole seconds that its speed allows.
+fn route_through(places: [Point], speed: Int) -> List<Waypoint> {
+  var route: List<Waypoint> = [Waypoint { time: 0, position: point(0, 0) }]
+  for position in places {
+    last = route[route.size - 1]
+    var seconds = max(last.position.distance(position) / speed, 1)
+    while not last.position.is_within(speed * seconds, position) { seconds += 1 }
+    route.push(Waypoint { time: last.time + seconds, position })
+  }
+
+  route
+}
+
+// Its calls are regular or not, and from 1 to 10 seconds apart.
+fn draw_caller(route: List<Waypoint>, edit rng: random.Rng) -> Bird {
+  if rng.below(2) == 0 {
+    return Bird { route, calls_every: min(1 + rng.below(13), 10) }
+  }
+
+  var silences = List<Period>(), time = 0
+  while time < route[route.size - 1].time {
+    gap = one_of([1, 2, 3, 5, 9, 10, 10, 10], edit rng)
+    if gap > 1 { silences.push(Period { from: time + 1, until: time + gap }) }
+    time += gap
+  }
+
+  Bird { route, calls_every: 1, silences }
+}
+
+// A bird wanders over a grid, and then leaves by a corner for the colony. Dawn may cut it short.
+fn draw_lone_night(edit rng: random.Rng) -> Scenario {
+  columns = 2 + rng.below(6)
+  rows = 1 + rng.below(3)
+  spacing = one_of([60, 100, 150, 250, 400], edit rng)
+  far = point((columns - 1) * spacing, (rows - 1) * spacing)
+  colony = Colony { position: point(far.x + 201, 0) }
+  turns = List.filled_by(8, _ => point(rng.below(far.x + 1), rng.below(far.y + 1)))
+  speed = one_of([5, 13, 17, 17, 17], edit rng)
+  route = route_through(turns + [point(far.x, 0), colony.position], speed)
+  Scenario {
+    seed: rng.below(1_000_000),
+    duration: if rng.below(10) == 0 { 1 + rng.below(5) } else { route[route.size - 1].time + 30 },
+    radio: Conditions {
+      handover_loss: one_of([0, 0, 20, 50, 85, 100], edit rng),
+      repeats: one_of([0, 0, 50, 100], edit rng),
+    },
+    colony,
+    posts: draw_grid(columns, rows, spacing, edit rng) + [Site { position: colony.position }],
+    birds: [draw_caller(route, edit rng)],
+  }
+}
+
+test "any lone bird counts once, if it's in earshot and calls at least every 10 seconds" (
+  seed: Int,
+) {
+  set_time_limit(120s)
+  var rng = random.new(seed)
+  for _ in 0..20 { expect_one_bird(Report(run(draw_lone_night(edit rng)))) }
 }
