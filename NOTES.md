@@ -31,8 +31,11 @@
   each post that followed it into the colony.
 - A track is tentative until it has four readings. Until then it isn't handed over, it's given up in
   a third of the usual time, and it's withdrawn, uncounted, if another track explains it.
-- Helpers are woken for where the bird may be now and in 15 seconds. A track is offered by where it
-  should be in 10 seconds, and a new owner keeps it for at least 8.
+- A reading that's in no track's search is taken for a sharp turn, and begins no track, if a bird that
+  was heard in the last 24 seconds could have got there at two thirds of the stated speed (17 m/s).
+- Helpers are woken for where the bird may be now and in 15 seconds, and wherever a sharp turn could
+  take it before the next notice. A track is offered by where it should be in 10 seconds, and a new
+  owner keeps it for at least 8.
 - An owner keeps a track if it's the nearest itself. A tie goes to the post that's listed first.
 - Once a track is granted, the old owner stands in and follows the bird until the grant is confirmed.
 - A post with under a tenth of its battery left declines tracks and offers its own. A flat one stays down.

@@ -13,7 +13,7 @@ marks ambiguous crossings and possible duplicates.
 The first report begins like this, and examples/crossing.txt has the rest:
 
     Flights counted: 3 to 4 (3 heard reaching the colony)
-      possible duplicate: T166 may be the bird of T135
+      possible duplicate: T165 may be the bird of T134
       ambiguous crossing: T0 and T1, 0:00:40 to 0:00:41, near (505, -11)
     Birds simulated: 3 (3 heard)
 

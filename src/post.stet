@@ -5,7 +5,7 @@ import ./events { Action, Event }
 import ./handover { Custody, Outlook, Term, Unavailable }
 import ./messages { Envelope, Message, Notice }
 import ./readings { PostId, Reading, Time, TrackId }
-import ./search { Assumptions, Trail }
+import ./search { Assumptions, Rank, Trail }
 import ./tracks { Card, Filing }
 
 // These are in seconds.
@@ -107,21 +107,17 @@ fn is_at_colony(reading: Reading, briefing: Briefing) -> Bool {
 }
 
 fn Post.best_track(self, reading: Reading, briefing: Briefing) -> TrackId? {
-  var fits = List<(Int, TrackId)>()
+  var fits = List<(Rank, TrackId)>()
   for track, held in @held {
-    if held.trail.misfit(reading, briefing.assumptions) is some(misfit) {
-      fits.push((misfit, track))
-    }
+    if held.trail.rank(reading, briefing.assumptions) is some(rank) { fits.push((rank, track)) }
   }
 
   for track, watch in @watches {
     if reading.time - watch.woken_at > briefing.lease() { continue }
-    if watch.trail.misfit(reading, briefing.assumptions) is some(misfit) {
-      fits.push((misfit, track))
-    }
+    if watch.trail.rank(reading, briefing.assumptions) is some(rank) { fits.push((rank, track)) }
   }
 
-  (try fits.min_by(((misfit, track)) => (misfit, Int(track)))).1
+  (try fits.min_by(((rank, track)) => (rank, Int(track)))).1
 }
 
 fn Post.file(edit self, filing: Filing, now: Time, briefing: Briefing) {
@@ -281,7 +277,10 @@ fn Post.hand_over(edit self, track: TrackId, now: Time, briefing: Briefing) {
 }
 
 fn Post.helpers(self, trail: Trail, now: Time, briefing: Briefing) -> List<PostId> {
-  areas = [now, now + wake_ahead].map(time => trail.search_area(time, briefing.assumptions))
+  var areas = [now, now + wake_ahead].map(time => trail.search_area(time, briefing.assumptions))
+
+  // A sentry that heard the bird turn before the next notice came would take it for a new one.
+  areas.push(trail.turning_area(now + wake_every + briefing.longest_delay, briefing.assumptions))
   briefing.coast.posts_in_earshot(areas).filter(post => post != @id)
 }
 

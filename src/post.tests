@@ -59,6 +59,24 @@ test "a helper reports a reading to the owner of the one track that it fits best
   expect helper.card == Card {}
 }
 
+test "a reading is only taken for a sharp turn if it's in no track's search" {
+  var helper = Post(1)
+  heard = reading(25, 25, 150)
+  helper.deliver(0, wake_for(0, eastbound(0, 0)), 16)
+  helper.hear(heard, briefing)
+  expect helper.sent() is [(0, :heard(_))]
+
+  helper.deliver(2, wake_for(1, Trail(reading(1, 0, -400))), 16)
+  helper.hear(heard, briefing)
+  expect helper.sent() is [(2, :heard(_))]
+}
+
+test "a post behind the bird is woken while the bird could double back to it" {
+  var post = Post(1)
+  for time in [0, 5, 10, 15] { post.hear(reading(time, time, 350 + 15 * time), briefing) }
+  expect post.woken_by_tick(15).has(0)  // It's 575 m from the bird, and hears 450 m.
+}
+
 test "an owner files a report once, and not if it breaks the speed limit" {
   var post = first_owner()
   for heard in [reading(20, 20, 351), reading(21, 20, 300), reading(21, 20, 300)] {

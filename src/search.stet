@@ -29,6 +29,8 @@ pub type Trail { recent: List<Reading> } where recent.size > 0
 
 pub data Area { centre: Point, radius: Int }
 
+fn Area.contains(self, position: Point) -> Bool { @centre.is_within(@radius, position) }
+
 pub fn Trail.new(first: Reading) -> Trail { Trail { recent: [first] } }
 
 pub fn Trail.last(self) -> Reading { @recent[@recent.size - 1] }
@@ -86,13 +88,41 @@ pub fn Trail.search_area(self, time: Int, assumptions: Assumptions) -> Area {
 // counts against a track, so that one which has lost its bird doesn't take another's.
 pub fn Trail.misfit(self, reading: Reading, assumptions: Assumptions) -> Int? {
   area = @search_area(reading.time, assumptions)
-  if not area.centre.is_within(area.radius, reading.position) { return none }
+  if not area.contains(reading.position) { return none }
   if not assumptions.could_be_one_bird(@last(), reading) { return none }
   area.centre.distance(reading.position) + area.radius / 2
 }
 
 pub fn Trail.covers(self, reading: Reading, assumptions: Assumptions) -> Bool {
   @misfit(reading, assumptions) is not none
+}
+
+// How old a post's last news can be of a bird that's heard every 10 seconds: those 10, another 4 in
+// which a reading's error can break the speed limit, 4 between notices, and 2 for each of three
+// messages. After a longer silence, only the search applies.
+const follow_turns_for = 24
+
+// Rounding two positions to whole metres can put them this much further apart.
+const rounding = 3
+
+// Wherever the bird may be heard, however it has turned. The stated speed leaves room for readings'
+// errors, and birds are taken to cruise at two thirds of it at most.
+pub fn Trail.turning_area(self, time: Int, assumptions: Assumptions) -> Area {
+  cruising_speed = (2 * assumptions.max_speed).ceil_div(3)
+  flown = cruising_speed * min((time - @last().time).abs(), follow_turns_for)
+  Area { centre: @last().position, radius: flown + 2 * assumptions.reading_error + rounding }
+}
+
+// A lower rank is a better fit, so a reading is only taken for a sharp turn if it's in no search.
+pub data Rank { is_sharp_turn: Bool, misfit: Int }
+pub Rank is Ordered
+
+// Returns none if the reading is to be taken for another bird's.
+pub fn Trail.rank(self, reading: Reading, assumptions: Assumptions) -> Rank? {
+  if @misfit(reading, assumptions) is some(misfit) { return Rank { is_sharp_turn: false, misfit } }
+  if reading.time - @last().time > follow_turns_for { return none }
+  if not @turning_area(reading.time, assumptions).contains(reading.position) { return none }
+  Rank { is_sharp_turn: true, misfit: @predict(reading.time).distance(reading.position) }
 }
 
 // Whether the bird of any of these readings could have made that one, in case they're not all one

@@ -51,3 +51,11 @@ test "a tentative track is given up sooner" {
 test "a bird that turns by 35 degrees is still in a helper's search 15 seconds on" {
   expect eastbound(0, 0).covers(reading(9, 30, 225 + 184, 129), usual)
 }
+
+test "a bird that has just been heard may double back, at up to 17 m/s" {
+  trail = eastbound(0, 0)
+  expect trail.rank(reading(9, 25, 225 - 203), usual) is some(rank) and rank.is_sharp_turn
+  expect trail.rank(reading(9, 25, 225 - 204), usual) is none
+  expect trail.rank(reading(9, 39, 0), usual) is not none
+  expect trail.rank(reading(9, 40, 0), usual) is none
+}
