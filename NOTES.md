@@ -31,6 +31,7 @@
   each post that followed it into the colony.
 - A track is tentative until it has four readings. Until then it isn't handed over, it's given up in
   a third of the usual time, and it's withdrawn, uncounted, if another track explains it.
+- Notices that are still in the air at dawn are delivered, so that such a track can still be withdrawn.
 - A reading that's in no track's search is taken for a sharp turn, and begins no track, if a bird that
   was heard in the last 24 seconds could have got there at two thirds of the stated speed (17 m/s).
 - Helpers are woken for where the bird may be now and in 15 seconds, and wherever a sharp turn could

@@ -48,6 +48,12 @@ test "so does one that doubles back" {
   expect_one_bird(Report(run(Scenario { ..headland([bird], each(0, 85, 100)), duration: 400 })))
 }
 
+test "so does one that two sentries first hear just before dawn" {
+  scenario = headland([flight([(each(298, 299), 1200, 200), (360, 1200, 1200)])], 0)
+  posts = scenario.posts.map(site => Site { ..site, sentry: true })
+  expect_one_bird(Report(run(Scenario { ..scenario, posts })))
+}
+
 test "two birds that round it half a minute apart are still two" {
   birds = [round_the_corner(0, 92), round_the_corner(30, 92)]
   count = Report(run(headland(birds, each(0, 85)))).count

@@ -70,6 +70,20 @@ pub fn Night.step(edit self) {
   }
 
   @now += 1
+  if @is_over() { @deliver_last_notices() }
+}
+
+// Posts that heard a new bird together just before dawn have each begun a track, and still have to
+// learn of each other's. Nothing more is heard or sent.
+fn Night.deliver_last_notices(edit self) {
+  for time in @now..@now + @briefing.longest_delay {
+    for envelope in @radio.take_arrivals(time) {
+      edit station = @stations[envelope.to]
+      if envelope.message is not :wake(_) or not station.is_up() { continue }
+      station.post.receive(envelope, @now, @briefing)
+      @events.extend(station.post.take_outbox().events)
+    }
+  }
 }
 
 // Every post's card is collected, even if the post is down.

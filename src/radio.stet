@@ -52,6 +52,6 @@ fn Radio.carry(edit self, envelope: Envelope, now: Time) {
   @in_the_air.get_or_insert(arrival, []).push(envelope)
 }
 
-pub fn Radio.take_arrivals(edit self, now: Time) -> List<Envelope> {
+pub fn Radio.take_arrivals(edit self, now: Int) -> List<Envelope> {
   @in_the_air.swap_remove(now) else []
 }
