@@ -30,7 +30,8 @@
 - A post that takes a track over just as it arrives is still among its owners, and the log shows
   each post that followed it into the colony.
 - A track is tentative until it has four readings. Until then it isn't handed over, it's given up in
-  a third of the usual time, and it's withdrawn, uncounted, if another track explains it.
+  a third of the usual time, and it's withdrawn, uncounted, if another track's search covers it and
+  one bird could have made the latest readings of both.
 - Notices that are still in the air at dawn are delivered, so that such a track can still be withdrawn.
 - A reading that's in no track's search is taken for a sharp turn, and begins no track, if a bird that
   was heard in the last 24 seconds could have got there at two thirds of the stated speed (17 m/s).

@@ -60,6 +60,14 @@ test "two birds that round it half a minute apart are still two" {
   expect (count.fewest, count.reached_colony) == (2, 2)
 }
 
+test "two that are 7 seconds apart, and seldom call, aren't taken for one that zigzags" {
+  birds = [0, 7].map(start => Bird { ..round_the_corner(start, 92), calls_every: 10 })
+  scenario = headland(birds, each(0, 85))
+  for seed in 1..=100 {
+    expect Report(run(Scenario { ..scenario, seed })).count.most >= 2
+  }
+}
+
 fn one_of(choices: [Int], edit rng: random.Rng) -> Int { choices[rng.below(choices.size)] }
 
 // A grid of posts that between them can hear all of it. The one at (0, 0) is always a sentry.

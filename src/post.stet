@@ -223,11 +223,13 @@ fn Post.wake(edit self, owner: PostId, notice: Notice, now: Time, briefing: Brie
 }
 
 // Posts that hear a new bird together each begin a track. A tentative track is withdrawn if it
-// wouldn't have been begun had the notice come sooner. Of two tentative ones, the older stays.
+// wouldn't have been begun had the notice come sooner, unless the readings show two birds. Of two
+// tentative ones, the older stays.
 fn gives_way(track: TrackId, trail: Trail, notice: Notice, assumptions: Assumptions) -> Bool {
   not trail.is_established()
     and (notice.trail.is_established() or Int(notice.track) < Int(track))
     and notice.trail.covers(trail.last(), assumptions)
+    and notice.trail.could_share_a_bird(trail, assumptions)
 }
 
 pub fn Post.tick(edit self, now: Time, briefing: Briefing) {

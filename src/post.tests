@@ -98,6 +98,14 @@ test "of two posts that begin a track for one call, the later withdraws" {
   expect second.card.begun.is_empty() and not second.owns(TrackId(1))
 }
 
+test "a tentative track isn't withdrawn for one whose bird was heard elsewhere at the time" {
+  var post = Post(1)
+  post.hear(reading(6, 6, 170), briefing)  // The other was at 75 m a second before.
+  expect eastbound(0, 0).covers(reading(6, 6, 170), briefing.assumptions)
+  post.deliver(0, wake_for(0, eastbound(0, 0)), 16)
+  expect post.card.begun == [TrackId(6)]
+}
+
 test "an established track is never withdrawn" {
   var post = first_owner()
   post.deliver(1, wake_for(-1, eastbound(0, 0)), 16)

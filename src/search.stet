@@ -131,6 +131,11 @@ pub fn Trail.could_lead_to(self, reading: Reading, assumptions: Assumptions) -> 
   @recent.any(earlier => assumptions.could_be_one_bird(earlier, reading))
 }
 
+// Whether one bird could have made all the readings of both.
+pub fn Trail.could_share_a_bird(self, other: Trail, assumptions: Assumptions) -> Bool {
+  @recent.all(ours => other.recent.all(theirs => assumptions.could_be_one_bird(ours, theirs)))
+}
+
 // A tentative track's search widens fast, so it's given up sooner.
 pub fn Trail.is_lost(self, now: Time, assumptions: Assumptions) -> Bool {
   patience = assumptions.give_up_after
