@@ -40,6 +40,8 @@
   owner keeps it for at least 8.
 - An owner keeps a track if it's the nearest itself. A tie goes to the post that's listed first.
 - Once a track is granted, the old owner stands in and follows the bird until the grant is confirmed.
+- A new owner is told of the latest readings that went to the old one. They steer its search, but are
+  only on the track if the old owner filed them.
 - A post with under a tenth of its battery left declines tracks and offers its own. A flat one stays down.
 - A crash keeps a post's own tracks and what it has filed, and loses what it was helping with.
   Nobody takes over from a crashed owner: a helper begins a new track if it hears the bird.

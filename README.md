@@ -14,7 +14,7 @@ The first report begins like this, and examples/crossing.txt has the rest:
 
     Flights counted: 3 to 4 (3 heard reaching the colony)
       possible duplicate: T165 may be the bird of T134
-      ambiguous crossing: T0 and T1, 0:00:40 to 0:00:41, near (505, -11)
+      ambiguous crossing: T0 and T1, 0:00:40 to 0:00:45, near (491, 9)
     Birds simulated: 3 (3 heard)
 
 The high end of the count is the number of tracks, and the low end takes off one for each possible

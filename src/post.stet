@@ -27,6 +27,9 @@ data Held { trail: Trail, custody: Custody, wake_due: Int = 0 }
 // Another post's track, which this one was woken to help with.
 data Watch { owner: PostId, term: Term, trail: Trail, woken_at: Time }
 
+// A reading that this post gave to a track, and the term that it knew of then.
+data Heard { reading: Reading, term: Term }
+
 pub data Outbox { envelopes: List<Envelope> = [], events: List<Event> = [] }
 
 pub type Post {
@@ -41,6 +44,7 @@ pub type Post {
 
   // These are lost in a crash.
   watches: Map<TrackId, Watch> = Map(),
+  last_heard: Map<TrackId, Heard> = Map(),
   unavailable: Unavailable = Map(),
 }
   // Nothing makes a post forget a grant that it has acted on.
@@ -65,6 +69,7 @@ pub fn Post.crash(edit self) {
   claim @card == old @card and @held == old @held and @terms_taken == old @terms_taken
 
   @watches.clear()
+  @last_heard.clear()
   @unavailable.clear()
 }
 
@@ -84,8 +89,10 @@ pub fn Post.hear(edit self, reading: Reading, briefing: Briefing) {
   if @best_track(reading, briefing) is some(track) {
     filing = Filing { track, reading }
     if @watches.get(track) is some(watch) {
+      @last_heard[track] = Heard { reading, term: watch.term }
       @send(watch.owner, :heard(filing))
     } else {
+      @last_heard[track] = Heard { reading, term: @held[track].custody.term }
       @file(filing, now, briefing)
     }
   } else if not is_at_colony(reading, briefing) {
@@ -141,6 +148,7 @@ pub fn Post.receive(edit self, envelope: Envelope, now: Time, briefing: Briefing
   match envelope.message {
     :wake(notice) => @wake(from, notice, now, briefing)
     :heard(filing) => @file(filing, now, briefing)
+    :missed(filing) => @catch_up(filing, briefing)
     :ended(track, term) => @forget(track, term)
     :offer(track, term) =>
       @send(from, if @is_battery_low { :decline(track, term) } else { :accept(track, term) })
@@ -155,7 +163,10 @@ pub fn Post.receive(edit self, envelope: Envelope, now: Time, briefing: Briefing
         held.custody.declined(from, term, now, edit @unavailable)
       }
     }
-    :grant(notice) => @take_over(from, notice, now)
+    :grant(notice) => {
+      @take_over(from, notice, now)
+      if @missed_by(notice) is some(filing) { @catch_up(filing, briefing) }
+    }
     :confirm(track, term) => {
       if @held.get(track) is some(held) and held.custody.term < term {
         @wake(from, Notice { track, term, trail: held.trail }, now, briefing)
@@ -193,6 +204,20 @@ fn Post.take_over(edit self, from: PostId, notice: Notice, now: Time) {
   @log(now, :took_over(notice.track, from))
 }
 
+// Readings go to the old owner until the new one's first notice comes, so the new one may lack the
+// latest. Left at that, a few handovers in a row could lose a bird that's steadily heard.
+fn Post.missed_by(self, notice: Notice) -> Filing? {
+  heard = try @last_heard.get(notice.track)
+  if heard.term >= notice.term or heard.reading.time <= notice.trail.last().time { return none }
+  Filing { track: notice.track, reading: heard.reading }
+}
+
+// The reading only moves the search on. It isn't filed, since the old owner may have done that.
+fn Post.catch_up(edit self, filing: Filing, briefing: Briefing) {
+  edit held = @held.get(filing.track) else return
+  _ = held.trail.add(filing.reading, briefing.assumptions.max_speed)
+}
+
 // Drops what this post knows of a track, unless it's from a later term.
 fn Post.forget(edit self, track: TrackId, term: Term) {
   if @watches.get(track) is some(watch) and watch.term <= term { _ = @watches.swap_remove(track) }
@@ -212,6 +237,7 @@ fn Post.wake(edit self, owner: PostId, notice: Notice, now: Time, briefing: Brie
 
   if @watches.has(notice.track) { return }
 
+  if @missed_by(notice) is some(filing) { @send(owner, :missed(filing)) }
   @watches[notice.track] = Watch { owner, term: notice.term, trail: notice.trail, woken_at: now }
   for track in @held.keys() {
     if gives_way(track, @held[track].trail, notice, briefing.assumptions) {
@@ -238,6 +264,7 @@ pub fn Post.tick(edit self, now: Time, briefing: Briefing) {
 
   // A helper listens on after its lease, so that if the owner has crashed, it finds the bird again.
   @watches.retain((_, watch) => now - watch.woken_at <= 2 * briefing.lease())
+  @last_heard.retain((track, _) => @held.has(track) or @watches.has(track))
   @unavailable.retain((_, until) => now < until)
   if @is_battery_low { @unavailable[@id] = now + 1 }
 

@@ -195,6 +195,41 @@ test "while a grant is lost, the old owner follows the bird, and sends the grant
   expect owner.card.begun == [bird] and owner.card.filed.size == 5
 }
 
+test "a new owner is told of a reading that went to the old one, and doesn't file it again" {
+  var (owner, heir) = about_to_grant()
+  var helper = Post(2)
+  helper.deliver(0, wake_for(0, eastbound(0, 0)), 16)
+  filing = Filing { track: bird, reading: reading(19, 19, 285) }
+  helper.hear(filing.reading, briefing)
+  expect helper.sent() == [(0, :heard(filing))]
+
+  _ = relay(edit owner, edit heir, 19)
+  helper.deliver(1, :wake(heir.notice_of(bird)), 20)
+  expect helper.sent() == [(1, :missed(filing))]
+  heir.deliver(2, :missed(filing), 21)
+  expect heir.notice_of(bird).trail.last() == filing.reading and heir.card.filed.is_empty()
+  helper.deliver(1, :wake(heir.notice_of(bird)), 24)
+  expect helper.sent().is_empty()
+}
+
+test "so is it of one that the stand-in heard after it sent the grant" {
+  var (owner, heir) = about_to_grant()
+  filing = Filing { track: bird, reading: reading(19, 19, 285) }
+  owner.hear(filing.reading, briefing)
+  _ = relay(edit owner, edit heir, 19)
+  _ = relay(edit heir, edit owner, 20)
+  owner.deliver(1, :wake(heir.notice_of(bird)), 20)
+  expect owner.sent() == [(1, :missed(filing))]
+}
+
+test "a new owner remembers what it heard itself while the grant was on its way" {
+  var (owner, heir) = about_to_grant()
+  heir.deliver(0, wake_for(0, eastbound(0, 0)), 17)
+  heir.hear(reading(18, 18, 270), briefing)
+  _ = relay(edit owner, edit heir, 19)
+  expect heir.notice_of(bird).trail.last().time == 18
+}
+
 test "a grant that comes again, after a crash and after the track has ended, is only confirmed" {
   var (owner, heir) = about_to_grant()
   [grant] = relay(edit owner, edit heir, 18) else panic("one grant is sent")
