@@ -22,7 +22,7 @@ fn Briefing.lease(self) -> Int { 4 * wake_every + @longest_delay }
 fn Briefing.round_trip(self) -> Int { 2 * @longest_delay }
 
 // A track that this post follows, as its owner or while it stands in for the next.
-data Held { trail: Trail, custody: Custody, wake_due: Int = 0 }
+data Held { trail: Trail, custody: Custody, wake_due: Int = 0, last_woken: List<PostId> = [] }
 
 // Another post's track, which this one was woken to help with.
 data Watch { owner: PostId, term: Term, trail: Trail, woken_at: Time }
@@ -318,12 +318,16 @@ fn Post.wake_helpers(edit self, track: TrackId, now: Time, briefing: Briefing) {
   if now < held.wake_due { return }
   held.wake_due = now + wake_every
   notice = @notice_of(track)
-  for helper in @helpers(notice.trail, now, briefing) { @send(helper, :wake(notice)) }
+  helpers = @helpers(notice.trail, now, briefing)
+  for helper in helpers { @send(helper, :wake(notice)) }
+  @held[track].last_woken = helpers
 }
 
 fn Post.end(edit self, track: TrackId, now: Time, briefing: Briefing) {
   held = @held.swap_remove(track) else panic("only a track that's held is ended")
-  for helper in @helpers(held.trail, now, briefing) {
-    @send(helper, :ended(track, held.custody.term))
-  }
+
+  // A helper that wasn't told would go on giving the bird's readings to a track that was withdrawn.
+  var helpers = Set.of(@helpers(held.trail, now, briefing))
+  helpers.extend(held.last_woken)
+  for helper in helpers { @send(helper, :ended(track, held.custody.term)) }
 }

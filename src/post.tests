@@ -98,6 +98,16 @@ test "of two posts that begin a track for one call, the later withdraws" {
   expect second.card.begun.is_empty() and not second.owns(TrackId(1))
 }
 
+test "every post that was woken for a withdrawn track is told, though its search has moved on" {
+  var post = Post(2)
+  post.hear(reading(1, 0, 800), briefing)
+  woken = post.woken_by_tick(0)
+  post.hear(reading(3, 1, 825), briefing)
+  post.deliver(1, wake_for(0, Trail(reading(0, 0, 810))), 2)
+  told = post.sent().filter(((_, message)) => message is :ended(_, _)).map(((to, _)) => to)
+  expect woken.has(0) and woken.all(helper => told.has(helper))
+}
+
 test "a tentative track isn't withdrawn for one whose bird was heard elsewhere at the time" {
   var post = Post(1)
   post.hear(reading(6, 6, 170), briefing)  // The other was at 75 m a second before.
