@@ -45,7 +45,8 @@
 - A post with under a tenth of its battery left declines tracks and offers its own. A flat one stays down.
 - A crash keeps a post's own tracks and what it has filed, and loses what it was helping with.
   Nobody takes over from a crashed owner: a helper begins a new track if it hears the bird.
-- Two tracks are an ambiguous crossing if a reading of one was inside the search for the other.
+- Two tracks are an ambiguous crossing if a reading of one was inside the search for the other, or
+  if one began in a search that the other left by a sharp turn or before it had a heading.
 - A track is a possible duplicate if one bird could have made both it and an earlier track, if it
   begins at a crossing that may have left a bird behind, or if one of two crossing tracks stayed tentative.
 - "Listening all night" in the energy report leaves out messages and the batteries' limit.

@@ -220,14 +220,18 @@ fn contested(flight: Flight, rival: Flight, assumptions: Assumptions) -> List<Re
   })
 }
 
-// Before a track has a heading, it can jump to a second bird and leave its first to a later track.
+// Before a track has a heading, or at what it takes for a sharp turn, it can jump to a second bird
+// and leave its first to a later track.
 fn may_have_left(one: Flight, start: Reading, assumptions: Assumptions) -> Bool {
-  one.trails.any(trail => {
-    not trail.is_established()
-      and trail.last().time <= start.time
-      and not trail.is_lost(start.time, assumptions)
-      and trail.covers(start, assumptions)
-  })
+  for at, trail in one.trails {
+    if trail.last().time > start.time { break }
+    if trail.is_lost(start.time, assumptions) or not trail.covers(start, assumptions) { continue }
+    if not trail.is_established() { return true }
+    next = (one.trails.get(at + 1) else break).last()
+    if next.time <= start.time and not trail.covers(next, assumptions) { return true }
+  }
+
+  false
 }
 
 // `one` is the track that began first.

@@ -2,13 +2,22 @@ import ./samples { point, reading }
 import ./tracks { Card, Filing, gather }
 
 // A straight track with a reading every five seconds, and its speed east and north.
-data Leg { from: Int, to: Int, x: Int = 0, y: Int = 0, east: Int = 15, north: Int = 0 }
+data Leg {
+  from: Int,
+  to: Int,
+  x: Int = 0,
+  y: Int = 0,
+  east: Int = 15,
+  north: Int = 0,
+  is_a_turn: Bool = false,  // It carries on the track before it.
+}
 
 // The tracks are named 0, 1, 2 and so on, and the colony is at (3600, 0).
 fn count_legs(legs: [Leg]) -> Count {
   var card = Card {}
-  for id, leg in legs {
-    card.begun.push(TrackId(id))
+  for leg in legs {
+    if not leg.is_a_turn { card.begun.push(TrackId(card.begun.size)) }
+    id = card.begun.size - 1
     for time in leg.from..=leg.to by 5 {
       flown = time - leg.from
       heard = reading(card.filed.size, time, leg.x + leg.east * flown, leg.y + leg.north * flown)
@@ -108,6 +117,16 @@ test "a track that begins within a new one's first search is marked as crossing 
     == [Crossing { one: TrackId(0), other: TrackId(1), from: 30, to: 30, near: point(0, 0) }]
   expect count_legs([Leg { from: 0, to: 235 }, Leg { from: 45, to: 280 }]).ambiguous_crossings
     .is_empty()
+}
+
+test "so is one that begins where another would have been, had it not turned sharply" {
+  turning: List<Leg> = [
+    Leg { from: 0, to: 60 },
+    Leg { from: 65, to: 100, x: 825, east: -15, is_a_turn: true },
+  ]
+  expect count_legs(turning + [Leg { from: 75, to: 235, x: 1125 }]).ambiguous_crossings
+    == [Crossing { one: TrackId(0), other: TrackId(1), from: 75, to: 75, near: point(1125, 0) }]
+  expect count_legs(turning + [Leg { from: 75, to: 235, x: 1500 }]).ambiguous_crossings.is_empty()
 }
 
 test "each track at a crossing accounts for one stray at most" {
