@@ -1,21 +1,21 @@
 # Notes
 
 ## Open questions about the spec
-- **What makes a post "available"?** An owner can't see that another post has crashed. Here a post
-  counts as available unless, in the last 30 seconds, it declined this owner's offer or left it
-  unanswered three times. So an offer can go to a crashed post first, and then moves on to the next
-  nearest. Heartbeats would avoid that, at a cost in energy.
-- **How far does "retrying never adds another bird" reach?** No handover or retry ever begins a
-  track. But lost handovers change which post hears what and when, so where birds fly close together,
-  a night can end with more or fewer tracks than it would have without the loss.
-- **What is "the stated flight speed"?** The spec gives no number, so each scenario states its own.
-  It applies to readings as they were heard, errors included.
+- **Where does a lone bird's "last approach" begin and end?** Here it's heard before it comes within
+  200 m of the colony's centre, and from then on doesn't fly away again. One that's first heard at the
+  colony isn't counted. One that arrives and then flies back out, to where a reading can be over 180 m
+  from the centre, may get a second track, since its flight has ended.
 
 ## Rules that must always hold
 1. Each reading belongs to at most one final track.
-2. No track exceeds the stated flight speed.
-3. A track is offered first to the available post nearest its predicted position.
-4. Retrying a handover never adds another bird to the count.
+2. No track exceeds the stated flight speed. Each scenario states its own, and it applies to readings
+   as they were heard, errors included.
+3. A track is offered first to the available post nearest its predicted position. Available means
+   that in the last 30 seconds it hasn't declined this owner's offer or left it unanswered three times.
+   There are no heartbeats, so an offer can go to a crashed post first.
+4. Retrying a handover never adds another bird to the count: no handover or retry begins a track, and
+   a lone bird that's steadily heard counts once, whatever happens to its handovers. README.md has the
+   conditions.
 5. No two posts own the same track at once, whatever is lost or crashes.
 6. The count marks its doubts: flights that may have been mixed up, and tracks that may be one bird.
 7. No post spends more energy than its battery holds.

@@ -21,6 +21,19 @@ The high end of the count is the number of tracks, and the low end takes off one
 duplicate. The JSON has every reading of each track. The exit code is 1 for a bad scenario, 2 for a
 bad option or an unreadable file, and 3 if output was lost.
 
+## When one bird counts as one
+No handover or retry ever begins a track. A bird that flies alone counts as exactly 1, with one track
+and no mark, however it turns and however many handover messages are lost or repeated, if:
+- the `assumptions` and the radio's `longest_delay` are the defaults, no post is down, and no other
+  messages are lost;
+- it flies at 17 m/s at most, and some listening post hears it at least every 10 seconds;
+- it comes within 200 m of the colony's centre (with the default radius) only on its last approach. It
+  has to be heard before that, and mustn't fly away again.
+
+Outside those conditions, lost handovers may still change what's heard, and so the count, up or down.
+That includes any night on which birds fly close together. Two birds whose calls could all be one
+bird's, such as a pair a few seconds apart, can count as one with no mark.
+
 ## A scenario
 It's JSON, in whole metres, seconds since dusk and millijoules. `invent` prints one with every field.
 The same scenario always gives the same night.
@@ -59,8 +72,9 @@ results at dawn.
 
 ## What's only tested
 - On whole nights with generated faults, layouts and flights, no track ever has two owners.
-- A lone bird counts the same however many of its handover messages are lost or repeated.
+- A lone bird counts as exactly 1 under the conditions above, at a headland and on nights with
+  generated posts, turns, calls and handover faults.
 - The marks, and whether the count's range holds the truth. Neither is guaranteed, since readings
   don't say which bird called. On `invent`'s seeds 0 to 999, the range held the number of birds heard
-  on 996 nights, and 10 of 8,632 tracks mixed two birds with no mark.
+  on 994 nights, and 12 of 8,599 tracks mixed two birds with no mark.
 - Large nights: 1,000 posts, or 3,000 birds, take a few seconds.
