@@ -16,6 +16,11 @@ fn expect_one_bird(report: Report) {
   expect count.possible_duplicates.is_empty() and count.ambiguous_crossings.is_empty()
 }
 
+fn expect_one_arrival(report: Report) {
+  expect_one_bird(report)
+  expect report.count.reached_colony == 1 and report.tracks[0].reached_colony
+}
+
 // The coast runs east for 1,200 m, and then north for 1,200 m to the colony.
 fn headland(birds: [Bird], handover_loss: Percent) -> Scenario {
   places = [(0, 0), (400, 0), (800, 0), (1200, 0), (1200, 400), (1200, 800), (1200, 1200)]
@@ -65,6 +70,23 @@ test "two that are 7 seconds apart, and seldom call, aren't taken for one that z
   scenario = headland(birds, each(0, 85))
   for seed in 1..=100 {
     expect Report(run(Scenario { ..scenario, seed })).count.most >= 2
+  }
+}
+
+test "a bird that calls every 5 seconds arrives, however many handovers are lost" {
+  scenario = headland([round_the_corner(0, 80)], each(0, 20, 50, 85, 100))
+  for seed in 1..=100 {
+    expect_one_arrival(Report(run(Scenario { ..scenario, seed })))
+  }
+}
+
+test "one that turns back short of the colony doesn't" {
+  bird = flight([(0, 0, 0), (80, 1200, 0), (145, 1200, 975), (210, 1200, 0)])
+  scenario = Scenario { ..headland([bird], each(0, 50)), duration: 400 }
+  for seed in 1..=100 {
+    report = Report(run(Scenario { ..scenario, seed }))
+    expect_one_bird(report)
+    expect report.count.reached_colony == 0
   }
 }
 

@@ -9,6 +9,16 @@ import ./samples { point }
 import ./scenario { Crash, Scenario }
 import ./search { Assumptions }
 
+// The report's tracks that reach the colony are those that the log follows in, and they end there.
+fn check_arrivals(night: Night, report: Report) {
+  for track in report.tracks {
+    is_followed_in = night.events.any(event => event.action == :arrived(track.id))
+    last = track.readings[track.readings.size - 1]
+    expect track.reached_colony == is_followed_in
+    expect night.scenario.colony.contains(last.position) == is_followed_in
+  }
+}
+
 // Runs a night, and checks each rule that holds whatever the birds and the faults are.
 fn check_rules(scenario: Scenario) {
   var night = Night(scenario)
@@ -149,12 +159,22 @@ test "a flight that reaches the colony during a handover ends with its first rea
   expect track.reached_colony and track.readings[track.readings.size - 1].time == 442
 }
 
+test "a flight that a new owner follows in has arrived, and no later one is taken for its bird" {
+  report = Report(run(invent(Recipe { seed: 185, posts: 13, birds: 8, crashes: 3 })))
+  count = report.count
+  expect report.tracks[0].id == TrackId(0) and report.tracks[0].reached_colony
+  expect (count.fewest, count.most, count.reached_colony) == (8, 8, 8)
+  expect count.possible_duplicates.is_empty()
+}
+
 test "on 1,000 made-up nights, tracks stop at the colony, and the range nearly always holds" {
   set_time_limit(120s)
   var held = 0
   for seed in 0..1000 {
     scenario = invent(Recipe { seed, posts: 13, birds: 8, crashes: 3 })
-    report = Report(run(scenario))
+    night = run(scenario)
+    report = Report(night)
+    check_arrivals(night, report)
     if report.count.fewest <= report.truth.birds_heard <= report.count.most { held += 1 }
     for track in report.tracks {
       before_last = track.readings[..track.readings.size - 1]
