@@ -46,6 +46,8 @@ fn check_rules(scenario: Scenario) {
     post => post.sleeping + post.listening + post.sending <= scenario.power.battery
   )
 
+  check_arrivals(night, report)
+
   // The posts keep readings apart by themselves, before the cards are gathered.
   filed =
     night.stations.flat_map(station => station.post.card.filed).map(filing => filing.reading.id)

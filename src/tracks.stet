@@ -41,6 +41,25 @@ pub spec fn stops_at_colony(readings: [Reading], colony: Colony) -> Bool {
   every i in 1..readings.size { is_outside(colony, readings[i - 1].position) }
 }
 
+// Whether one of these is a reading from inside the colony, filed under that track.
+spec fn has_arrival(filings: [Filing], track: TrackId, colony: Colony) -> Bool {
+  any filing in filings {
+    filing.track == track and not is_outside(colony, filing.reading.position)
+  }
+}
+
+// A track is begun once, and a reading goes to one track, though it may be filed more than once.
+spec fn is_consistent(begun: [TrackId], filings: [Filing]) -> Bool {
+  (every a in 0..begun.size {
+    every b in 0..a { begun[a] != begun[b] }
+  })
+    and every one in filings {
+      every other in filings {
+        if one.reading.id == other.reading.id { one == other }
+      }
+    }
+}
+
 pub type FinalTracks {
   pub readonly max_speed: Speed,
   pub readonly colony: Colony,
@@ -92,6 +111,15 @@ pub fn gather(cards: [Card], max_speed: Speed, colony: Colony) -> FinalTracks {
 
   // However many posts have filed readings for a track, it counts once, where it was begun.
   claim result.tracks.size == cards.sum(card => card.begun.size)
+
+  // A track reaches the colony exactly when some post filed a reading there, whatever else was
+  // filed.
+  spec filed = cards.flat_map(card => card.filed)
+  claim if is_consistent(cards.flat_map(card => card.begun), filed) {
+    every track in result.tracks {
+      track.has_reached(colony) == has_arrival(filed, track.id, colony)
+    }
+  }
 
   ids = cards.flat_map(card => card.begun).sorted_by(id => Int(id))
   var final = FinalTracks { max_speed, colony, tracks: ids.map(id => Track { id, readings: [] }) }
