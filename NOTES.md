@@ -21,11 +21,15 @@
 7. No post spends more energy than its battery holds.
 8. A flight ends with its first reading inside the colony. What's cut off belongs to no track, and
    adds nothing to the count.
+9. A track in the report reaches the colony exactly when the log says that a post followed it in,
+   whatever the faults.
 
 ## Other rules
 - Every post's radio reaches every other. Receiving costs no energy, and nor does being down.
 - A bird is only found by a post that's listening, so a coast needs a sentry.
 - A track has one reading a second at most. Other posts' readings of the same call are on no track.
+- If a track's last readings share a second with its arrival, or are too far from it for the stated
+  speed, the arrival is kept and they're on no track.
 - A bird that's first heard inside the colony, or within twice the reading error of its edge, isn't counted.
 - A post that takes a track over just as it arrives is still among its owners, and the log shows
   each post that followed it into the colony.

@@ -103,6 +103,18 @@ fn FinalTracks.extend(edit self, at: Size, reading: Reading) {
   @tracks[at].readings.push(reading)
 }
 
+// Takes readings off the end of a track until it can go on to one from inside the colony, so that
+// they give way and the arrival doesn't. A track that has already arrived is left alone.
+fn FinalTracks.make_way(edit self, at: Size, arrival: Reading) {
+  require at < @tracks.size
+
+  if @holders.has(arrival.id) { return }
+  while @tracks[at].readings.last() is some(last) {
+    if @colony.contains(last.position) or can_fly(last, arrival, @max_speed) { return }
+    _ = @tracks[at].readings.pop()
+  }
+}
+
 // Several posts file readings for one track as it's passed along. Two may do so in the same second,
 // or one after another has seen it arrive, so the rules are applied here to the whole of it. The
 // tracks are in the order they began.
@@ -128,7 +140,9 @@ pub fn gather(cards: [Card], max_speed: Speed, colony: Colony) -> FinalTracks {
 
   for filing in cards.flat_map(card => card.filed).sorted_by(filing => filing.reading.time) {
     // A track that was withdrawn has filings, but is no longer listed as begun.
-    if places.get(filing.track) is some(at) { final.extend(at, filing.reading) }
+    at = places.get(filing.track) else continue
+    if colony.contains(filing.reading.position) { final.make_way(at, filing.reading) }
+    final.extend(at, filing.reading)
   }
 
   final

@@ -42,6 +42,18 @@ test "a track ends with its first reading inside the colony, whoever files more"
   expect reading_ids([next, first]) == [[1, 2]]
 }
 
+test "an arrival takes the place of another post's reading of the same call" {
+  first = card([1], [(1, reading(1, 0, 780)), (1, reading(2, 5, 845))])
+  next = card([], [(1, reading(3, 5, 855))])
+  expect reading_ids(each([first, next], [next, first])) == [[1, 3]]
+}
+
+test "the first arrival takes the place of just the readings that it's too far from" {
+  first = card([1], [(1, reading(1, 0, 800)), (1, reading(2, 1, 805)), (1, reading(3, 2, 820))])
+  next = card([], [(1, reading(4, 3, 860)), (1, reading(5, 3, 900)), (1, reading(6, 9, 900))])
+  expect reading_ids([first, next]) == [[1, 4]]
+}
+
 test "readings of a withdrawn track make no track" {
   expect reading_ids([card([], [(1, reading(1, 0, 0))])]).is_empty()
   expect reading_ids([]).is_empty()
