@@ -80,6 +80,29 @@ test "a bird that calls every 5 seconds arrives, however many handovers are lost
   }
 }
 
+test "so does one that calls only once in the colony" {
+  bird = Bird { ..round_the_corner(0, 99), calls_every: 10 }
+  scenario = headland([bird], each(0, 20, 50, 85, 100))
+  for seed in 1..=100 {
+    report = Report(run(Scenario { ..scenario, seed }))
+    expect_one_arrival(report)
+    expect report.tracks[0].readings.last()?.time == 190
+  }
+}
+
+test "so does one that calls every second, and leaves earshot 128 m from the centre" {
+  scenario = Scenario {
+    duration: 60,
+    colony: Colony { position: point(400, 0) },
+    posts: [Site { position: point(0, 0), range: 272, sentry: true }],
+    birds: [Bird { ..flight([(0, 0, 0), (16, 272, 0), (24, 400, 0)]), calls_every: 1 }],
+  }
+
+  for seed in 1..=100 {
+    expect_one_arrival(Report(run(Scenario { ..scenario, seed })))
+  }
+}
+
 test "one that turns back short of the colony doesn't" {
   bird = flight([(0, 0, 0), (80, 1200, 0), (145, 1200, 975), (210, 1200, 0)])
   scenario = Scenario { ..headland([bird], each(0, 50)), duration: 400 }
