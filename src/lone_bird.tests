@@ -188,3 +188,58 @@ test "any lone bird counts once, if it's in earshot and calls at least every 10 
   var rng = random.new(seed)
   for _ in 0..20 { expect_one_bird(Report(run(draw_lone_night(edit rng)))) }
 }
+
+// Where and when a bird first calls from within 130 m of the colony's centre.
+fn first_close_call(bird: Bird, colony: Colony) -> Waypoint? {
+  for time in 0..=bird.route[bird.route.size - 1].time {
+    position = bird.call_at(time) else continue
+    if colony.position.is_within(130, position) { return Waypoint { time, position } }
+  }
+
+  none
+}
+
+// A bird that calls regularly leaves a grid for the colony, and is in earshot until its first call
+// from within 130 m of the centre. That may be the last that's heard. Posts are scattered near the
+// colony, so that the track is often changing hands just then. It's none if there's no such call.
+fn draw_arriving_night(edit rng: random.Rng) -> Scenario? {
+  columns = 1 + rng.below(4)
+  spacing = one_of([60, 100, 150, 250], edit rng)
+  corner = point((columns - 1) * spacing, 0)
+  colony = Colony { position: point(corner.x + 201, 0) }
+  turns = List.filled_by(rng.below(3), _ => point(rng.below(corner.x + 1), rng.below(spacing + 1)))
+  speed = one_of([5, 13, 17, 17, 17], edit rng)
+  bird = Bird {
+    route: route_through(turns + [corner, colony.position], speed),
+    calls_every: one_of([1, 1, 2, 3, 4, 5, 6, 7, 8, 9, 10, 10], edit rng),
+  }
+
+  call = try first_close_call(bird, colony)
+  approach = Site { position: corner, range: call.position.x - corner.x }
+  scattered = List.filled_by(rng.below(6), _ => Site {
+    position: point(corner.x + rng.below(400), rng.below(200) - 100),
+    range: one_of([0, 0, 0, 100, 450], edit rng),
+  })
+
+  Scenario {
+    seed: rng.below(1_000_000),
+    duration: call.time + 30,
+    radio: Conditions {
+      handover_loss: one_of([0, 0, 20, 50, 85, 100], edit rng),
+      repeats: one_of([0, 0, 50, 100], edit rng),
+    },
+    colony,
+    posts: draw_grid(columns, 2, spacing, edit rng) + [approach] + scattered,
+    birds: [bird],
+  }
+}
+
+test "any lone bird that calls regularly arrives, if it's heard within 130 m of the centre" (
+  seed: Int,
+) {
+  set_time_limit(120s)
+  var rng = random.new(seed)
+  for _ in 0..100 {
+    expect_one_arrival(Report(run(draw_arriving_night(edit rng) else continue)))
+  }
+}
