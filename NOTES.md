@@ -32,7 +32,8 @@
   speed, the arrival is kept and they're on no track.
 - A bird that's first heard inside the colony, or within twice the reading error of its edge, isn't counted.
 - A post that takes a track over just as it arrives is still among its owners, and the log shows
-  each post that followed it into the colony.
+  each post that followed it into the colony, once. If the new owner never learns of the arrival, the
+  log has it give up on the track, which has still reached the colony.
 - A track is tentative until it has four readings. Until then it isn't handed over, it's given up in
   a third of the usual time, and it's withdrawn, uncounted, if another track's search covers it and
   one bird could have made the latest readings of both.
@@ -46,6 +47,8 @@
 - Once a track is granted, the old owner stands in and follows the bird until the grant is confirmed.
 - A new owner is told of the latest readings that went to the old one. They steer its search, but are
   only on the track if the old owner filed them.
+- An old owner still files a reading from inside the colony that was sent to it. The log says that it
+  followed the track in, and it tells the new owner to stop.
 - A post with under a tenth of its battery left declines tracks and offers its own. A flat one stays down.
 - A crash keeps a post's own tracks and what it has filed, and loses what it was helping with.
   Nobody takes over from a crashed owner: a helper begins a new track if it hears the bird.

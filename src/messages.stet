@@ -11,6 +11,7 @@ pub type Message =
   | wake(Notice)          // Listen for this bird, and report to me.
   | heard(Filing)         // This reading fits your track best.
   | missed(Filing)        // I heard this while the track was on its way to you.
+  | arrived(TrackId)      // I've followed your track into the colony.
   | ended(TrackId, Term)  // You can stop listening for it.
   | offer(TrackId, Term)  // Will you take this track?
   | accept(TrackId, Term)
@@ -20,7 +21,7 @@ pub type Message =
 
 pub fn Message.is_handover(self) -> Bool {
   match self {
-    :wake(_) | :heard(_) | :missed(_) | :ended(_, _) => false
+    :wake(_) | :heard(_) | :missed(_) | :arrived(_) | :ended(_, _) => false
     :offer(_, _) | :accept(_, _) | :decline(_, _) | :grant(_) | :confirm(_, _) => true
   }
 }

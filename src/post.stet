@@ -41,6 +41,7 @@ pub type Post {
   pub readonly card: Card = Card {},
   held: Map<TrackId, Held> = Map(),
   terms_taken: Map<TrackId, Term> = Map(),  // The last grant of each track that it has acted on.
+  followed_in: Set<TrackId> = Set(),        // The tracks whose arrival it has filed.
 
   // These are lost in a crash.
   watches: Map<TrackId, Watch> = Map(),
@@ -67,6 +68,7 @@ pub fn Post.take_outbox(edit self) -> Outbox { replace(edit @outbox, Outbox {}) 
 
 pub fn Post.crash(edit self) {
   claim @card == old @card and @held == old @held and @terms_taken == old @terms_taken
+  claim @followed_in == old @followed_in
 
   @watches.clear()
   @last_heard.clear()
@@ -130,13 +132,33 @@ fn Post.best_track(self, reading: Reading, briefing: Briefing) -> TrackId? {
 fn Post.file(edit self, filing: Filing, now: Time, briefing: Briefing) {
   claim @card.begun == old @card.begun
 
-  edit held = @held.get(filing.track) else return
-  if not held.trail.add(filing.reading, briefing.assumptions.max_speed) { return }
-  @card.filed.push(filing)
   if briefing.coast.colony.contains(filing.reading.position) {
-    @log(now, :arrived(filing.track))
-    @end(filing.track, now, briefing)
+    @follow_in(filing, now, briefing)
+  } else if edit @held.get(filing.track) is some(held)
+      and held.trail.add(filing.reading, briefing.assumptions.max_speed) {
+    @card.filed.push(filing)
   }
+}
+
+// A reading from inside the colony may be the only one, so the post that it was sent to files it,
+// even if that post has handed the track over since.
+fn Post.follow_in(edit self, filing: Filing, now: Time, briefing: Briefing) {
+  track = filing.track
+  if edit @held.get(track) is some(held) {
+    if not held.trail.can_end_with(filing.reading, briefing.assumptions) { return }
+    _ = held.trail.add(filing.reading, briefing.assumptions.max_speed)  // It decides who's told.
+    @end(track, now, briefing)
+  } else {
+    watch = @watches.get(track) else return
+    if not watch.trail.can_end_with(filing.reading, briefing.assumptions) { return }
+    @send(watch.owner, :arrived(track))
+  }
+
+  // Messages may be repeated, and several posts may have heard the call.
+  if @followed_in.has(track) { return }
+  @followed_in.add(track)
+  @card.filed.push(filing)
+  @log(now, :arrived(track))
 }
 
 pub fn Post.receive(edit self, envelope: Envelope, now: Time, briefing: Briefing) {
@@ -149,6 +171,7 @@ pub fn Post.receive(edit self, envelope: Envelope, now: Time, briefing: Briefing
     :wake(notice) => @wake(from, notice, now, briefing)
     :heard(filing) => @file(filing, now, briefing)
     :missed(filing) => @catch_up(filing, briefing)
+    :arrived(track) => if @held.has(track) { @end(track, now, briefing) }
     :ended(track, term) => @forget(track, term)
     :offer(track, term) =>
       @send(from, if @is_battery_low { :decline(track, term) } else { :accept(track, term) })

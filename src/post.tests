@@ -1,4 +1,5 @@
-import ./samples { eastbound, reading, straight_coast }
+import ./coast { Colony }
+import ./samples { eastbound, point, reading, straight_coast }
 
 const briefing = Briefing {
   coast: straight_coast(10),
@@ -238,6 +239,53 @@ test "a new owner remembers what it heard itself while the grant was on its way"
   heir.hear(reading(18, 18, 270), briefing)
   _ = relay(edit owner, edit heir, 19)
   expect heir.notice_of(bird).trail.last().time == 18
+}
+
+// Posts 0 and 1 at 19 seconds, when the grant has been confirmed.
+fn handed_over() -> (Post, Post) {
+  var (owner, heir) = about_to_grant()
+  _ = relay(edit owner, edit heir, 18)
+  _ = relay(edit heir, edit owner, 19)
+  _ = owner.take_outbox()
+  (owner, heir)
+}
+
+// The briefing, with a colony whose edge is 300 m along the coast.
+const near_colony = Briefing {
+  ..briefing,
+  coast: Coast { ..briefing.coast, colony: Colony { position: point(450, 0) } },
+}
+
+fn Post.report_near_colony(edit self, heard: Reading) {
+  message: Message = :heard(Filing { track: bird, reading: heard })
+  @receive(Envelope { from: 2, to: @id, message }, heard.time + 1, near_colony)
+}
+
+test "an old owner files the arrival that was sent to it, once, and the new owner stops" {
+  var (owner, heir) = handed_over()
+  arrival = reading(19, 19, 310)
+  for _ in 0..2 { owner.report_near_colony(arrival) }
+  expect owner.card.filed[4..] == [Filing { track: bird, reading: arrival }]
+
+  outbox = owner.take_outbox()
+  expect outbox.events.map(event => event.action) == [:arrived(bird)]
+  for envelope in outbox.envelopes { heir.receive(envelope, 21, near_colony) }
+  expect not heir.owns(bird) and heir.take_outbox().events.is_empty()
+}
+
+test "it files it even if the new owner's notice has it already" {
+  var (owner, heir) = handed_over()
+  arrival = reading(19, 19, 310)
+  heir.deliver(2, :missed(Filing { track: bird, reading: arrival }), 20)
+  owner.deliver(1, :wake(heir.notice_of(bird)), 20)
+  owner.report_near_colony(arrival)
+  expect owner.card.filed.last()?.reading == arrival
+}
+
+test "it doesn't file a reading from outside the colony, or one that its bird couldn't have made" {
+  var (owner, _) = handed_over()
+  owner.report_near_colony(reading(19, 19, each(299, 400)))
+  expect owner.card.filed.size == 4 and owner.take_outbox() == Outbox {}
 }
 
 test "a grant that comes again, after a crash and after the track has ended, is only confirmed" {

@@ -136,6 +136,12 @@ pub fn Trail.could_share_a_bird(self, other: Trail, assumptions: Assumptions) ->
   @recent.all(ours => other.recent.all(theirs => assumptions.could_be_one_bird(ours, theirs)))
 }
 
+// Whether a reading from inside the colony can be this track's last. It may be on the trail
+// already, since a new owner steers by the readings that went to the old one.
+pub fn Trail.can_end_with(self, arrival: Reading, assumptions: Assumptions) -> Bool {
+  @recent.has(arrival) or can_fly(@last(), arrival, assumptions.max_speed)
+}
+
 // A tentative track's search widens fast, so it's given up sooner.
 pub fn Trail.is_lost(self, now: Time, assumptions: Assumptions) -> Bool {
   patience = assumptions.give_up_after
