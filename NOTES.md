@@ -28,6 +28,9 @@
 - Every post's radio reaches every other. Receiving costs no energy, and nor does being down.
 - A bird is only found by a post that's listening, so a coast needs a sentry.
 - A track has one reading a second at most. Other posts' readings of the same call are on no track.
+- A post files a reading from inside the colony even if it can't follow the track's latest at the
+  stated speed, so long as a bird at 17 m/s could have made both, errors allowed for, and it can
+  follow one of the three before.
 - If a track's last readings share a second with its arrival, or are too far from it for the stated
   speed, the arrival is kept and they're on no track.
 - A bird that's first heard inside the colony, or within twice the reading error of its edge, isn't counted.

@@ -136,10 +136,13 @@ pub fn Trail.could_share_a_bird(self, other: Trail, assumptions: Assumptions) ->
   @recent.all(ours => other.recent.all(theirs => assumptions.could_be_one_bird(ours, theirs)))
 }
 
-// Whether a reading from inside the colony can be this track's last. It may be on the trail
-// already, since a new owner steers by the readings that went to the old one.
+// Whether a reading from inside the colony can be this track's last. There may be no other, so it
+// needn't follow the latest reading, if it's within a cruising bird's reach of it and can follow an
+// earlier one. With more leeway, tracks would end on the calls of birds that are already there.
 pub fn Trail.can_end_with(self, arrival: Reading, assumptions: Assumptions) -> Bool {
-  @recent.has(arrival) or can_fly(@last(), arrival, assumptions.max_speed)
+  if can_fly(@last(), arrival, assumptions.max_speed) { return true }
+  @turning_area(arrival.time, assumptions).contains(arrival.position)
+    and @recent.any(earlier => can_fly(earlier, arrival, assumptions.max_speed))
 }
 
 // A tentative track's search widens fast, so it's given up sooner.

@@ -59,3 +59,15 @@ test "a bird that has just been heard may double back, at up to 17 m/s" {
   expect trail.rank(reading(9, 39, 0), usual) is not none
   expect trail.rank(reading(9, 40, 0), usual) is none
 }
+
+test "an arrival may be too far from the latest reading, by no more than errors explain" {
+  trail = eastbound(0, 0)
+  expect trail.can_end_with(reading(9, 16, 225 + 50), usual)
+  expect not trail.can_end_with(reading(9, 16, 225 + 51), usual)
+  expect trail.can_end_with(reading(9, 15, 225 + 20), usual)
+  expect trail.can_end_with(reading(9, 25, 225 + 250), usual)
+}
+
+test "it has to keep to the stated speed from some reading, which the track can be cut back to" {
+  expect not Trail(reading(1, 15, 225)).can_end_with(reading(9, 16, 225 + 26), usual)
+}
