@@ -41,6 +41,10 @@ pub spec fn stops_at_colony(readings: [Reading], colony: Colony) -> Bool {
   every i in 1..readings.size { is_outside(colony, readings[i - 1].position) }
 }
 
+spec fn ends_inside(readings: [Reading], colony: Colony) -> Bool {
+  readings.last() is some(last) and not is_outside(colony, last.position)
+}
+
 // Whether one of these is a reading from inside the colony, filed under that track.
 spec fn has_arrival(filings: [Filing], track: TrackId, colony: Colony) -> Bool {
   any filing in filings {
@@ -115,6 +119,23 @@ fn FinalTracks.make_way(edit self, at: Size, arrival: Reading) {
   }
 }
 
+// Nothing on a track keeps its arrival off it, and nothing takes an arrival off again.
+fn FinalTracks.add(edit self, at: Size, reading: Reading) {
+  require at < @tracks.size
+  claim @tracks.size == old @tracks.size and @max_speed == old @max_speed and @colony == old @colony
+  claim every other, track in @tracks {
+    track.id == (old @tracks)[other].id and (other == at or track == (old @tracks)[other])
+  }
+
+  claim every id, _ in @holders { id == reading.id or (old @holders).has(id) }
+  claim ends_inside(@tracks[at].readings, @colony)
+    == (ends_inside((old @tracks)[at].readings, @colony)
+      or not (is_outside(@colony, reading.position) or (old @holders).has(reading.id)))
+
+  if @colony.contains(reading.position) { @make_way(at, reading) }
+  @extend(at, reading)
+}
+
 // Several posts file readings for one track as it's passed along. Two may do so in the same second,
 // or one after another has seen it arrive, so the rules are applied here to the whole of it. The
 // tracks are in the order they began.
@@ -136,13 +157,41 @@ pub fn gather(cards: [Card], max_speed: Speed, colony: Colony) -> FinalTracks {
   ids = cards.flat_map(card => card.begun).sorted_by(id => Int(id))
   var final = FinalTracks { max_speed, colony, tracks: ids.map(id => Track { id, readings: [] }) }
   var places = Map<TrackId, Size>()
-  for at, id in ids { places[id] = at }
+  for at, id in ids {
+    invariant every known, place in places { place < at and ids[place] == known }
+    invariant every place in 0..at { places.has(ids[place]) }
 
-  for filing in cards.flat_map(card => card.filed).sorted_by(filing => filing.reading.time) {
+    places[id] = at
+  }
+
+  filings = cards.flat_map(card => card.filed).sorted_by(filing => filing.reading.time)
+  spec is_sound = is_consistent(ids, filings)
+  prove if is_consistent(cards.flat_map(card => card.begun), filed) { is_sound }
+  prove every id in ids {
+    has_arrival(filings, id, colony) == has_arrival(filed, id, colony)
+  }
+
+  for done, filing in filings {
+    invariant final.colony == colony
+      and final.max_speed == max_speed
+      and final.tracks.size == ids.size
+    invariant every at, track in final.tracks { track.id == ids[at] }
+    invariant every id, _ in final.holders {
+      any earlier in filings[..done] { earlier.reading.id == id }
+    }
+
+    invariant if is_sound {
+      every at, track in final.tracks {
+        ends_inside(track.readings, colony) == has_arrival(filings[..done], ids[at], colony)
+      }
+    }
+
     // A track that was withdrawn has filings, but is no longer listed as begun.
-    at = places.get(filing.track) else continue
-    if colony.contains(filing.reading.position) { final.make_way(at, filing.reading) }
-    final.extend(at, filing.reading)
+    if places.get(filing.track) is some(at) { final.add(at, filing.reading) }
+  }
+
+  prove every track in final.tracks {
+    track.has_reached(colony) == ends_inside(track.readings, colony)
   }
 
   final
