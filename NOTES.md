@@ -1,10 +1,7 @@
 # Notes
 
 ## Open questions about the spec
-- **Where does a lone bird's "last approach" begin and end?** Here it's heard before it comes within
-  200 m of the colony's centre, and from then on doesn't fly away again. One that's first heard at the
-  colony isn't counted. One that arrives and then flies back out, to where a reading can be over 180 m
-  from the centre, may get a second track, since its flight has ended.
+None.
 
 ## Rules that must always hold
 1. Each reading belongs to at most one final track.
@@ -23,6 +20,8 @@
    adds nothing to the count.
 9. A track in the report reaches the colony exactly when the log says that a post followed it in,
    whatever the faults.
+10. A lone bird that's heard in the colony is reported as reaching it, whatever happens to its
+    handovers. README.md has the conditions.
 
 ## Other rules
 - Every post's radio reaches every other. Receiving costs no energy, and nor does being down.
@@ -34,6 +33,8 @@
 - If a track's last readings share a second with its arrival, or are too far from it for the stated
   speed, the arrival is kept and they're on no track.
 - A bird that's first heard inside the colony, or within twice the reading error of its edge, isn't counted.
+  One that arrives and flies back out, to where a reading can be further off than that, may get a
+  second track, since its flight has ended.
 - A post that takes a track over just as it arrives is still among its owners, and the log shows
   each post that followed it into the colony, once. If the new owner never learns of the arrival, the
   log has it give up on the track, which has still reached the colony.

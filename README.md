@@ -34,6 +34,26 @@ Outside those conditions, lost handovers may still change what's heard, and so t
 That includes any night on which birds fly close together. Two birds whose calls could all be one
 bird's, such as a pair a few seconds apart, can count as one with no mark.
 
+## When a bird counts as reaching the colony
+A track is shown as reaching the colony exactly when the log says that a post followed it in, on any
+night and with any faults. Its last reading is then inside the colony, and no earlier one is.
+
+A lone bird is reported as reaching it, however many handover messages are lost or repeated, if:
+- it meets the conditions above for counting as exactly 1;
+- it calls at a regular interval, and flies on to the colony's centre;
+- a listening post hears one of its calls from within 130 m of the centre (with the default radius),
+  at least 30 seconds before dawn.
+
+Outside those conditions, an arrival can be missed when:
+- no reading falls inside the colony, because the bird is silent there, no post in earshot is
+  listening, or it's only heard near the edge and the error puts it outside;
+- the reading doesn't get to the post that the track's helpers report to, because the message is
+  lost, that post is down, or dawn comes first;
+- the bird has no track by then, or the post that hears it has no recent notice of the track;
+- the reading is too far from the track's latest ones for the stated speed;
+- birds come in close together, and the reading goes to another's track. That track may then be shown
+  as arriving by a call that wasn't its bird's.
+
 ## A scenario
 It's JSON, in whole metres, seconds since dusk and millijoules. `invent` prints one with every field.
 The same scenario always gives the same night.
@@ -60,6 +80,9 @@ results at dawn.
   exceeds the stated speed from one reading to the next, and only a track's last reading can be
   inside the colony. That the good readings are all gathered, and that the report prints them, is
   only tested.
+- A final track reaches the colony exactly when some post filed a reading from inside it under that
+  track, provided that no track was begun twice and no reading was filed under two. That the posts
+  keep to that, and log each arrival that they file, is only tested.
 - When an owner chooses whom to offer a track to, it picks the post nearest the predicted position
   among those that it counts as available. Making the prediction, keeping the list of unavailable
   posts and sending the offer are only tested.
@@ -72,9 +95,11 @@ results at dawn.
 
 ## What's only tested
 - On whole nights with generated faults, layouts and flights, no track ever has two owners.
-- A lone bird counts as exactly 1 under the conditions above, at a headland and on nights with
-  generated posts, turns, calls and handover faults.
+- The report's arrivals are the log's, on those nights and on `invent`'s seeds 0 to 999.
+- A lone bird counts as exactly 1, and reaches the colony, under the conditions above, at a headland
+  and on nights with generated posts, turns, calls and handover faults.
 - The marks, and whether the count's range holds the truth. Neither is guaranteed, since readings
   don't say which bird called. On `invent`'s seeds 0 to 999, the range held the number of birds heard
-  on 994 nights, and 12 of 8,599 tracks mixed two birds with no mark.
+  on 994 nights, and 12 of 8,589 tracks mixed two birds with no mark. The reports counted 7,608
+  arrivals, where 7,778 birds had a reading inside the colony.
 - Large nights: 1,000 posts, or 3,000 birds, take a few seconds.

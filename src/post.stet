@@ -146,7 +146,9 @@ fn Post.follow_in(edit self, filing: Filing, now: Time, briefing: Briefing) {
   track = filing.track
   if edit @held.get(track) is some(held) {
     if not held.trail.can_end_with(filing.reading, briefing.assumptions) { return }
-    _ = held.trail.add(filing.reading, briefing.assumptions.max_speed)  // It decides who's told.
+
+    // `end` tells the posts around the trail's latest reading. The arrival is filed either way.
+    _ = held.trail.add(filing.reading, briefing.assumptions.max_speed)
     @end(track, now, briefing)
   } else {
     watch = @watches.get(track) else return
