@@ -4,6 +4,7 @@ import ./birds { Bird, Period, Waypoint }
 import ./coast { Colony, Site }
 import ./invent { Recipe, invent }
 import ./night { run }
+import ./plain_night { Account, PlainNight }
 import ./radio { Conditions, Percent }
 import ./samples { point }
 import ./scenario { Crash, Scenario }
@@ -19,12 +20,29 @@ fn check_arrivals(night: Night, report: Report) {
   }
 }
 
+// The report has what each post was charged for every second and every message.
+fn check_energy(energy: Energy, accounts: [Account], scenario: Scenario) {
+  expect energy.posts == List.filled_by(accounts.size, post => PostEnergy {
+    post,
+    sleeping: accounts[post].sleeping,
+    listening: accounts[post].listening,
+    sending: accounts[post].sending,
+    is_flat: accounts[post].is_flat,
+  })
+
+  expect energy.total == accounts.sum(post => post.sleeping + post.listening + post.sending)
+  expect energy.posts.all(
+    post => post.sleeping + post.listening + post.sending <= scenario.power.battery
+  )
+}
+
 // Runs a night, and checks each rule that holds whatever the birds and the faults are.
 fn check_rules(scenario: Scenario) {
-  var night = Night(scenario)
+  var night = Night(scenario), plain = PlainNight(scenario)
   var begun = List<TrackId>(), events_seen = 0
   while not night.is_over() {
     night.step()
+    plain.follow(night)
     for event in night.events[events_seen..] {
       if event.action is :began(track) { begun.push(track) }
       if event.action is :withdrew(track, _) { begun.retain(other => other != track) }
@@ -42,10 +60,8 @@ fn check_rules(scenario: Scenario) {
   expect report.count.most == begun.size
   expect min(begun.size, 1) <= report.count.fewest
     and report.count.reached_colony <= report.count.fewest
-  expect report.energy.posts.all(
-    post => post.sleeping + post.listening + post.sending <= scenario.power.battery
-  )
 
+  check_energy(report.energy, plain.accounts, scenario)
   check_arrivals(night, report)
 
   // The posts keep readings apart by themselves, before the cards are gathered.
@@ -95,6 +111,23 @@ test "the rules hold on made-up nights, whatever fails" (
     ..made,
     radio: faults.conditions(),
     power: Power { battery: if is_weak { 15_000 } else { 10_000_000 } },
+  })
+}
+
+// A battery lasts for up to 10 minutes of listening, so posts run low and flat at different times.
+test "the rules hold whatever things cost, as the batteries run out" (
+  seed: Int,
+  faults: Faults,
+  crashes: Few,
+  costs: [Percent; 3],
+  lasts: Seconds,
+) {
+  set_time_limit(120s)
+  [sleeping, listening, sending] = costs
+  check_rules(Scenario {
+    ..invent(Recipe { seed, posts: 6, birds: 3, crashes }),
+    radio: faults.conditions(),
+    power: Power { battery: 5 * lasts * max(listening, 1), sleeping, listening, sending },
   })
 }
 

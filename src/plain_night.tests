@@ -1,0 +1,123 @@
+// A slow, plain version of the world around the posts, written from NOTES.md. It runs posts of its
+// own beside a night's, so it sees every message, even those that the radio loses. It keeps its own
+// accounts, and mustn't share any code with night.stet or battery.stet.
+import random
+import ./coast { Coast }
+import ./night { Call, Night }
+import ./post { Briefing, Post }
+import ./radio { Radio }
+import ./readings { PostId, Time }
+import ./scenario { Scenario }
+
+// In millijoules.
+pub data Account { sleeping: Int = 0, listening: Int = 0, sending: Int = 0, is_flat: Bool = false }
+
+pub type PlainNight {
+  scenario: Scenario,
+  briefing: Briefing,
+  posts: List<Post>,
+  radio: Radio,
+  pub readonly accounts: List<Account>,
+  now: Time = 0,
+  calls_seen: Size = 0,
+}
+
+pub fn PlainNight.new(scenario: Scenario) -> PlainNight {
+  PlainNight {
+    scenario,
+    briefing: Briefing {
+      coast: Coast { sites: scenario.posts, colony: scenario.colony },
+      assumptions: scenario.assumptions,
+      longest_delay: scenario.radio.longest_delay,
+    },
+    posts: List.filled_by(scenario.posts.size, id => Post(id)),
+    radio: Radio(scenario.radio, random.stream(scenario.seed, 0)),
+    accounts: List.filled(scenario.posts.size, Account {}),
+  }
+}
+
+// Goes through the second that the night has just been through, and expects the same of both.
+pub fn PlainNight.follow(edit self, night: Night) {
+  @deliver()
+  @listen(night.calls[@calls_seen..])
+  @transmit()
+  @calls_seen = night.calls.size
+  @now += 1
+
+  expect night.radio.traffic == @radio.traffic
+  expect @accounts == night.stations.map(station => Account {
+    sleeping: station.battery.on_sleeping,
+    listening: station.battery.on_listening,
+    sending: station.battery.on_sending,
+    is_flat: station.battery.is_flat,
+  })
+}
+
+fn PlainNight.is_up(self, id: PostId) -> Bool {
+  not @accounts[id].is_flat
+    and not @scenario.crashes.any(
+      crash => crash.post == id and crash.down.from <= @now < crash.down.until
+    )
+}
+
+// A post that can't pay goes flat.
+fn PlainNight.can_pay(edit self, id: PostId, cost: Int) -> Bool {
+  if not @is_up(id) { return false }
+  edit account = @accounts[id]
+  left = @scenario.power.battery - account.sleeping - account.listening - account.sending - cost
+  account.is_flat = left < 0
+  @posts[id].is_battery_low = 10 * left < @scenario.power.battery
+  left >= 0
+}
+
+fn PlainNight.deliver(edit self) {
+  for id in 0..@posts.size {
+    if not @is_up(id) { @posts[id].crash() }
+  }
+
+  for envelope in @radio.take_arrivals(@now) {
+    if @is_up(envelope.to) { @posts[envelope.to].receive(envelope, @now, @briefing) }
+  }
+}
+
+// A post hears each call that's in earshot if it has paid to listen, and otherwise none.
+fn PlainNight.listen(edit self, calls: [Call]) {
+  power = @scenario.power
+  for id in 0..@posts.size {
+    var audible = List<Int>()
+    if not @posts[id].is_listening(@briefing) {
+      if @can_pay(id, power.sleeping) { @accounts[id].sleeping += power.sleeping }
+    } else if @can_pay(id, power.listening) {
+      @accounts[id].listening += power.listening
+      audible = @birds_in_earshot(id)
+    }
+
+    heard = calls.filter(call => call.reading.post == id)
+    expect heard.map(call => Int(call.bird)) == audible
+    for call in heard { @posts[id].hear(call.reading, @briefing) }
+  }
+}
+
+fn PlainNight.birds_in_earshot(self, id: PostId) -> List<Int> {
+  site = @scenario.posts[id]
+  var birds = List<Int>()
+  for at, bird in @scenario.birds {
+    if bird.call_at(@now) is some(position) and site.position.is_within(site.range, position) {
+      birds.push(at)
+    }
+  }
+
+  birds
+}
+
+fn PlainNight.transmit(edit self) {
+  cost = @scenario.power.sending
+  for id in 0..@posts.size {
+    if @is_up(id) { @posts[id].tick(@now, @briefing) }
+    for envelope in @posts[id].take_outbox().envelopes {
+      if not @can_pay(id, cost) { break }
+      @accounts[id].sending += cost
+      @radio.send(envelope, @now)
+    }
+  }
+}
