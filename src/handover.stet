@@ -20,6 +20,10 @@ const pass_over_for = 30  // How long a post that declined or didn't answer coun
 // The posts that count as unavailable, each with the time when it's worth asking again.
 pub type Unavailable = Map<PostId, Int>
 
+pub fn pass_over(edit unavailable: Unavailable, post: PostId, now: Time) {
+  unavailable[post] = now + pass_over_for
+}
+
 pub type Role = owning | offering(to: PostId, tries: Int) | standing_in(heir: PostId)
 
 pub type Move = offer(to: PostId) | repeat_offer(to: PostId) | repeat_grant(to: PostId)
@@ -83,7 +87,7 @@ pub fn Custody.next_move(
       return :repeat_offer(to)
     }
     :offering(to, _) => {
-      unavailable[to] = outlook.now + pass_over_for
+      pass_over(edit unavailable, to, outlook.now)
       @role = :owning
     }
     :standing_in(heir) => {
@@ -115,17 +119,10 @@ pub fn Custody.accepted(edit self, from: PostId, term: Term, now: Time, round_tr
   true
 }
 
-pub fn Custody.declined(
-  edit self,
-  from: PostId,
-  term: Term,
-  now: Time,
-  edit unavailable: Unavailable,
-) {
+pub fn Custody.declined(edit self, from: PostId, term: Term, now: Time) {
   claim @is_owner() == (old self).is_owner() and @term == old @term
 
   if not @awaits(from, term) { return }
-  unavailable[from] = now + pass_over_for
   @role = :owning
   @due = now
 }

@@ -30,7 +30,8 @@ test "an unanswered offer is repeated, and then goes to the next nearest post" {
 test "a declined offer goes to the next nearest post at once" {
   var owner = Owner {}
   _ = owner.moves(0, 8)
-  owner.custody.declined(2, 0, 10, edit owner.unavailable)
+  pass_over(edit owner.unavailable, 2, 10)
+  owner.custody.declined(2, 0, 10)
   expect owner.moves(10, 10) == [(10, :offer(1))]
 }
 

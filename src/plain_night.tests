@@ -4,6 +4,7 @@
 import random
 import ./coast { Coast }
 import ./night { Call, Night }
+import ./offers { OfferAudit }
 import ./post { Briefing, Post }
 import ./radio { Radio }
 import ./readings { PostId, Time }
@@ -16,6 +17,7 @@ pub type PlainNight {
   scenario: Scenario,
   briefing: Briefing,
   posts: List<Post>,
+  audits: List<OfferAudit>,
   radio: Radio,
   pub readonly accounts: List<Account>,
   now: Time = 0,
@@ -23,14 +25,17 @@ pub type PlainNight {
 }
 
 pub fn PlainNight.new(scenario: Scenario) -> PlainNight {
+  briefing = Briefing {
+    coast: Coast { sites: scenario.posts, colony: scenario.colony },
+    assumptions: scenario.assumptions,
+    longest_delay: scenario.radio.longest_delay,
+  }
+
   PlainNight {
     scenario,
-    briefing: Briefing {
-      coast: Coast { sites: scenario.posts, colony: scenario.colony },
-      assumptions: scenario.assumptions,
-      longest_delay: scenario.radio.longest_delay,
-    },
+    briefing,
     posts: List.filled_by(scenario.posts.size, id => Post(id)),
+    audits: List.filled_by(scenario.posts.size, id => OfferAudit(id, briefing)),
     radio: Radio(scenario.radio, random.stream(scenario.seed, 0)),
     accounts: List.filled(scenario.posts.size, Account {}),
   }
@@ -76,7 +81,9 @@ fn PlainNight.deliver(edit self) {
   }
 
   for envelope in @radio.take_arrivals(@now) {
-    if @is_up(envelope.to) { @posts[envelope.to].receive(envelope, @now, @briefing) }
+    if not @is_up(envelope.to) { continue }
+    @posts[envelope.to].receive(envelope, @now, @briefing)
+    @audits[envelope.to].received(envelope, @posts[envelope.to], @now)
   }
 }
 
@@ -113,8 +120,12 @@ fn PlainNight.birds_in_earshot(self, id: PostId) -> List<Int> {
 fn PlainNight.transmit(edit self) {
   cost = @scenario.power.sending
   for id in 0..@posts.size {
-    if @is_up(id) { @posts[id].tick(@now, @briefing) }
-    for envelope in @posts[id].take_outbox().envelopes {
+    if not @is_up(id) { continue }
+    tracks = @posts[id].held_tracks()
+    @posts[id].tick(@now, @briefing)
+    envelopes = @posts[id].take_outbox().envelopes
+    @audits[id].ticked(tracks, @posts[id], envelopes, @now)
+    for envelope in envelopes {
       if not @can_pay(id, cost) { break }
       @accounts[id].sending += cost
       @radio.send(envelope, @now)

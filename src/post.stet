@@ -2,7 +2,7 @@
 // sent. Each second it's given its messages, then its readings, and then a tick.
 import ./coast { Coast }
 import ./events { Action, Event }
-import ./handover { Custody, Outlook, Term, Unavailable }
+import ./handover { Custody, Outlook, Term, Unavailable, pass_over }
 import ./messages { Envelope, Message, Notice }
 import ./readings { PostId, Reading, Time, TrackId }
 import ./search { Assumptions, Rank, Trail }
@@ -42,11 +42,11 @@ pub type Post {
   held: Map<TrackId, Held> = Map(),
   terms_taken: Map<TrackId, Term> = Map(),  // The last grant of each track that it has acted on.
   followed_in: Set<TrackId> = Set(),        // The tracks whose arrival it has filed.
+  unavailable: Unavailable = Map(),
 
   // These are lost in a crash.
   watches: Map<TrackId, Watch> = Map(),
   last_heard: Map<TrackId, Heard> = Map(),
-  unavailable: Unavailable = Map(),
 }
   // Nothing makes a post forget a grant that it has acted on.
   claim every method {
@@ -59,6 +59,8 @@ pub fn Post.owns(self, track: TrackId) -> Bool {
   @held.get(track) is some(held) and held.custody.is_owner()
 }
 
+pub fn Post.held_tracks(self) -> List<TrackId> { @held.keys() }
+
 // A sleeping post hears no birds, but its radio can still wake it.
 pub fn Post.is_listening(self, briefing: Briefing) -> Bool {
   briefing.coast.sites[@id].sentry or not @held.is_empty() or not @watches.is_empty()
@@ -68,11 +70,10 @@ pub fn Post.take_outbox(edit self) -> Outbox { replace(edit @outbox, Outbox {}) 
 
 pub fn Post.crash(edit self) {
   claim @card == old @card and @held == old @held and @terms_taken == old @terms_taken
-  claim @followed_in == old @followed_in
+  claim @followed_in == old @followed_in and @unavailable == old @unavailable
 
   @watches.clear()
   @last_heard.clear()
-  @unavailable.clear()
 }
 
 fn Post.send(edit self, to: PostId, take message: Message) {
@@ -184,9 +185,8 @@ pub fn Post.receive(edit self, envelope: Envelope, now: Time, briefing: Briefing
       }
     }
     :decline(track, term) => {
-      if edit @held.get(track) is some(held) {
-        held.custody.declined(from, term, now, edit @unavailable)
-      }
+      pass_over(edit @unavailable, from, now)
+      if edit @held.get(track) is some(held) { held.custody.declined(from, term, now) }
     }
     :grant(notice) => {
       @take_over(from, notice, now)
@@ -200,7 +200,7 @@ pub fn Post.receive(edit self, envelope: Envelope, now: Time, briefing: Briefing
   }
 }
 
-fn Post.notice_of(self, track: TrackId) -> Notice {
+pub fn Post.notice_of(self, track: TrackId) -> Notice {
   held = @held[track]
   Notice { track, term: held.custody.term, trail: held.trail }
 }
@@ -264,7 +264,7 @@ fn Post.wake(edit self, owner: PostId, notice: Notice, now: Time, briefing: Brie
 
   if @missed_by(notice) is some(filing) { @send(owner, :missed(filing)) }
   @watches[notice.track] = Watch { owner, term: notice.term, trail: notice.trail, woken_at: now }
-  for track in @held.keys() {
+  for track in @held_tracks() {
     if gives_way(track, @held[track].trail, notice, briefing.assumptions) {
       @card.begun.retain(begun => begun != track)
       @log(now, :withdrew(track, notice.track))
@@ -293,7 +293,7 @@ pub fn Post.tick(edit self, now: Time, briefing: Briefing) {
   @unavailable.retain((_, until) => now < until)
   if @is_battery_low { @unavailable[@id] = now + 1 }
 
-  for track in @held.keys() {
+  for track in @held_tracks() {
     if @held[track].trail.is_lost(now, briefing.assumptions) {
       @log(now, :lost(track))
       @end(track, now, briefing)

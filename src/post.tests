@@ -354,11 +354,41 @@ test "a track is offered by where its bird is heading, and not where it was hear
   expect owner.offered_by_tick(15) == [1]  // It was heard at 150 m, and is expected at 250 m.
 }
 
-test "a post that declined is asked again after half a minute" {
+// Post 0 at 15 seconds, when it has offered post 1 the track of a bird that hovers near that post.
+fn offering_owner() -> Post {
   var owner = Post(0)
   for time in [0, 5, 10, 15] { owner.hear(reading(time, time, 300), briefing) }
   expect owner.offered_by_tick(15) == [1]
+  owner
+}
+
+test "a post that declined is asked again after half a minute" {
+  var owner = offering_owner()
   owner.deliver(1, :decline(bird, 0), 17)
   expect owner.offered_by_tick(46).is_empty()
   expect owner.offered_by_tick(47) == [1]
+}
+
+test "a post that declined isn't asked any sooner because the owner has crashed" {
+  var owner = offering_owner()
+  owner.deliver(1, :decline(bird, 0), 17)
+  owner.crash()
+  expect owner.offered_by_tick(46).is_empty()
+  expect owner.offered_by_tick(47) == [1]
+}
+
+test "a post that declined a track which has since ended isn't offered the next" {
+  var owner = offering_owner()
+  owner.deliver(2, :arrived(bird), 16)
+  owner.deliver(1, :decline(bird, 0), 17)
+  for time in [20, 25, 30, 35] { owner.hear(reading(time, time, 300), briefing) }
+  expect owner.offered_by_tick(46).is_empty()
+  expect owner.offered_by_tick(47) == [1]
+}
+
+test "the half minute runs from the latest decline to come" {
+  var owner = offering_owner()
+  for time in [17, 18] { owner.deliver(1, :decline(bird, 0), time) }
+  expect owner.offered_by_tick(47).is_empty()
+  expect owner.offered_by_tick(48) == [1]
 }

@@ -25,7 +25,7 @@ const trail_size = 4
 
 // A track's latest readings. They're all that a post needs to follow it, so they're all that's
 // sent.
-pub type Trail { recent: List<Reading> } where recent.size > 0
+pub type Trail { pub readonly recent: List<Reading> } where recent.size > 0
 
 pub data Area { centre: Point, radius: Int }
 
