@@ -75,7 +75,8 @@ pub fn Custody.next_move(
     @role == old @role and (result is none or result == :repeat_grant(heir))
   }
 
-  claim @term == old @term
+  claim if result is some(:repeat_grant(to)) { (old @role) == :standing_in(to) }
+  claim @is_owner() == (old self).is_owner() and @term == old @term
 
   if outlook.now < @due { return none }
   answer_due = outlook.now + outlook.round_trip + 1
@@ -121,6 +122,7 @@ pub fn Custody.accepted(edit self, from: PostId, term: Term, now: Time, round_tr
 
 pub fn Custody.declined(edit self, from: PostId, term: Term, now: Time) {
   claim @is_owner() == (old self).is_owner() and @term == old @term
+  claim @is_owner() or @role == old @role
 
   if not @awaits(from, term) { return }
   @role = :owning

@@ -5,9 +5,12 @@ import ./battery { Battery, Load }
 import ./birds { blur }
 import ./coast { Coast }
 import ./events { Action, Event }
+import ./geometry { Point }
+import ./messages { Envelope }
 import ./post { Briefing, Post }
 import ./radio { Radio }
-import ./readings { PostId, Reading, ReadingId, Time }
+import ./readings { PostId, Reading, ReadingId, Time, TrackId }
+import ./register { Register }
 import ./scenario { Scenario }
 import ./tracks { FinalTracks, gather }
 
@@ -27,6 +30,18 @@ pub type Night {
   pub readonly events: List<Event> = [],
   briefing: Briefing,
   noise: random.Rng,
+  register: ProofOnly<Register> = proof_only(Register {}),
+}
+  claim every id, station in @stations {
+    station.post.id == id and station.post.keeps_to(@register)
+  }
+  claim every envelope in @radio.history { @register.bears_out(envelope) }
+  claim every track, _ in @register.current { Int(track) < @calls.size }
+
+// No two posts own a track at once, whatever is lost, late, repeated or crashes.
+pub proof fn no_track_has_two_owners(night: Night, track: TrackId, a: Size, b: Size) {
+  require a < b < night.stations.size
+  claim not (night.stations[a].post.owns(track) and night.stations[b].post.owns(track))
 }
 
 pub fn Night.new(scenario: Scenario) -> Night {
@@ -59,8 +74,7 @@ pub fn Night.step(edit self) {
 
   @crash_and_restart()
   for envelope in @radio.take_arrivals(@now) {
-    edit station = @stations[envelope.to]
-    if station.is_up() { station.post.receive(envelope, @now, @briefing) }
+    if @stations[envelope.to].is_up() { @deliver(envelope) }
   }
 
   @hear_calls(@power_microphones())
@@ -73,15 +87,23 @@ pub fn Night.step(edit self) {
   if @is_over() { @deliver_last_notices() }
 }
 
+fn Night.deliver(edit self, envelope: Envelope) {
+  proved require @radio.history.has(envelope)
+  claim @radio.history == old @radio.history
+
+  edit post = @stations[envelope.to].post
+  @register = proof_only(post.register_after(envelope, @register))
+  post.receive(envelope, @now, @briefing)
+}
+
 // Posts that heard a new bird together just before dawn have each begun a track, and still have to
 // learn of each other's. Nothing more is heard or sent.
 fn Night.deliver_last_notices(edit self) {
   for time in @now..@now + @briefing.longest_delay {
     for envelope in @radio.take_arrivals(time) {
-      edit station = @stations[envelope.to]
-      if envelope.message is not :wake(_) or not station.is_up() { continue }
-      station.post.receive(envelope, @now, @briefing)
-      @events.extend(station.post.take_outbox().events)
+      if envelope.message is not :wake(_) or not @stations[envelope.to].is_up() { continue }
+      @deliver(envelope)
+      @events.extend(@stations[envelope.to].post.take_outbox().events)
     }
   }
 }
@@ -118,7 +140,7 @@ fn Night.draw_power(edit self, id: PostId, load: Load) -> Bool {
   edit station = @stations[id]
   if not station.is_up() { return false }
   is_supplied = station.battery.supply(load)
-  station.post.is_battery_low = station.battery.is_low()
+  station.post.gauge_battery(station.battery.is_low())
   if not is_supplied { @log(id, :went_flat) }
   is_supplied
 }
@@ -139,18 +161,23 @@ fn Night.power_microphones(edit self) -> List<PostId> {
 fn Night.hear_calls(edit self, listeners: [PostId]) {
   for bird in 0..@scenario.birds.size {
     position = @scenario.birds[bird].call_at(@now) else continue
-    for post, site in @scenario.posts {
+    for post in 0..@scenario.posts.size {
+      site = @scenario.posts[post]
       if not site.position.is_within(site.range, position) { continue }
 
       // The error is drawn even for a post that's asleep, so that nights which differ only in their
       // faults have the same readings, and can be compared.
       heard_at = blur(position, @scenario.assumptions.reading_error, edit @noise)
-      if not listeners.has(post) { continue }
-      reading = Reading { id: ReadingId(@calls.size), post, time: @now, position: heard_at }
-      @calls.push(Call { reading, bird })
-      @stations[post].post.hear(reading, @briefing)
+      if listeners.has(post) { @hear(post, bird, heard_at) }
     }
   }
+}
+
+fn Night.hear(edit self, post: PostId, bird: Size, position: Point) {
+  reading = Reading { id: ReadingId(@calls.size), post, time: @now, position }
+  @register = proof_only(@register.after_reading(TrackId(@calls.size), post))
+  @calls.push(Call { reading, bird })
+  @stations[post].post.hear(reading, @briefing)
 }
 
 fn Night.transmit(edit self, id: PostId) {

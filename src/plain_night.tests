@@ -71,7 +71,7 @@ fn PlainNight.can_pay(edit self, id: PostId, cost: Int) -> Bool {
   edit account = @accounts[id]
   left = @scenario.power.battery - account.sleeping - account.listening - account.sending - cost
   account.is_flat = left < 0
-  @posts[id].is_battery_low = 10 * left < @scenario.power.battery
+  @posts[id].gauge_battery(10 * left < @scenario.power.battery)
   left >= 0
 }
 

@@ -5,6 +5,7 @@ import ./events { Action, Event }
 import ./handover { Custody, Outlook, Term, Unavailable, pass_over }
 import ./messages { Envelope, Message, Notice }
 import ./readings { PostId, Reading, Time, TrackId }
+import ./register { Deed, Register }
 import ./search { Assumptions, Rank, Trail }
 import ./tracks { Card, Filing }
 
@@ -33,9 +34,9 @@ data Heard { reading: Reading, term: Term }
 pub data Outbox { envelopes: List<Envelope> = [], events: List<Event> = [] }
 
 pub type Post {
-  id: PostId,
+  pub readonly id: PostId,
   outbox: Outbox = Outbox {},
-  pub is_battery_low: Bool = false,
+  pub readonly is_battery_low: Bool = false,
 
   // These are kept in flash memory.
   pub readonly card: Card = Card {},
@@ -53,6 +54,44 @@ pub type Post {
     every track, term in old @terms_taken { @terms_taken.get(track) is some(kept) and kept >= term }
   }
 
+  claim every method { @id == old @id }
+
+  // Whatever else a post does, it makes up no right to a track.
+  claim every method except [send, send_grant, hear, receive, take_over] {
+    every register: Register {
+      if (old self).keeps_to(register) { @keeps_to(register) }
+    }
+  }
+
+spec fn Post.last_term(self, track: TrackId) -> Int { @terms_taken.get(track) else 0 }
+
+spec fn Post.has_deed(self, track: TrackId, custody: Custody, register: Register) -> Bool {
+  if custody.role is :standing_in(heir) {
+    register.has_issued(Deed { track, term: custody.term + 1, post: heir })
+  } else {
+    register.is_current(Deed { track, term: custody.term, post: @id })
+      and custody.term <= @last_term(track)
+  }
+}
+
+// It has the deed to each track that it owns, and won't act again on one that it has given up.
+pub spec fn Post.keeps_to(self, register: Register) -> Bool {
+  (every track, held in @held { @has_deed(track, held.custody, register) })
+    and (every deed: Deed {
+      if register.spent.has(deed) and deed.post == @id { deed.term <= @last_term(deed.track) }
+    })
+    and every envelope in @outbox.envelopes { register.bears_out(envelope) }
+}
+
+// The register once this post has had that message. Only an awaited acceptance changes it.
+pub spec fn Post.register_after(self, envelope: Envelope, register: Register) -> Register {
+  :accept(track, term) = envelope.message else return register
+  held = @held.get(track) else return register
+  :offering(heir, _) = held.custody.role else return register
+  if heir != envelope.from or term != held.custody.term { return register }
+  register.after_grant(Deed { track, term, post: @id }, Deed { track, term: term + 1, post: heir })
+}
+
 pub fn Post.new(id: PostId) -> Post { Post { id } }
 
 pub fn Post.owns(self, track: TrackId) -> Bool {
@@ -66,7 +105,17 @@ pub fn Post.is_listening(self, briefing: Briefing) -> Bool {
   briefing.coast.sites[@id].sentry or not @held.is_empty() or not @watches.is_empty()
 }
 
-pub fn Post.take_outbox(edit self) -> Outbox { replace(edit @outbox, Outbox {}) }
+pub fn Post.gauge_battery(edit self, is_low: Bool) { @is_battery_low = is_low }
+
+pub fn Post.take_outbox(edit self) -> Outbox {
+  claim every register: Register {
+    if (old self).keeps_to(register) {
+      every envelope in result.envelopes { register.bears_out(envelope) }
+    }
+  }
+
+  replace(edit @outbox, Outbox {})
+}
 
 pub fn Post.crash(edit self) {
   claim @card == old @card and @held == old @held and @terms_taken == old @terms_taken
@@ -87,6 +136,12 @@ fn Post.log(edit self, now: Time, take action: Action) {
 // Gives a reading to the one track that it fits best, or else begins a track with it.
 pub fn Post.hear(edit self, reading: Reading, briefing: Briefing) {
   claim @card.begun.size <= old @card.begun.size + 1
+  claim every register: Register {
+    if (old self).keeps_to(register)
+        and register.is_current(Deed { track: TrackId(Int(reading.id)), term: 0, post: @id }) {
+      @keeps_to(register)
+    }
+  }
 
   now = reading.time
   if @best_track(reading, briefing) is some(track) {
@@ -168,6 +223,11 @@ pub fn Post.receive(edit self, envelope: Envelope, now: Time, briefing: Briefing
   // No message adds a bird to the count, however often it comes.
   claim @card.begun.size <= old @card.begun.size
   claim every track in @card.begun { (old @card.begun).has(track) }
+  claim every register: Register {
+    if (old self).keeps_to(register) and register.bears_out(envelope) and envelope.to == @id {
+      @keeps_to((old self).register_after(envelope, register))
+    }
+  }
 
   from = envelope.from
   match envelope.message {
@@ -219,6 +279,12 @@ fn Post.take_over(edit self, from: PostId, notice: Notice, now: Time) {
   }
 
   claim @card == old @card
+  claim every register: Register {
+    if (old self).keeps_to(register)
+        and register.has_issued(Deed { track: notice.track, term: notice.term, post: @id }) {
+      @keeps_to(register)
+    }
+  }
 
   // The first confirmation may have been lost, so every copy gets one.
   @send(from, :confirm(notice.track, notice.term))

@@ -24,7 +24,13 @@ pub type Radio {
   rng: random.Rng,
   in_the_air: Map<Int, List<Envelope>> = Map(),  // By the second in which they arrive.
   pub readonly traffic: Traffic = Traffic {},
+  // All that it was given to send.
+  pub readonly history: ProofOnly<List<Envelope>> = proof_only([]),
 }
+  // The radio makes nothing up.
+  claim every _, envelopes in @in_the_air {
+    every envelope in envelopes { @history.has(envelope) }
+  }
 
 pub fn Radio.new(conditions: Conditions, take rng: random.Rng) -> Radio {
   Radio { conditions, rng }
@@ -33,6 +39,9 @@ pub fn Radio.new(conditions: Conditions, take rng: random.Rng) -> Radio {
 fn Radio.happens(edit self, chance: Percent) -> Bool { @rng.below(100) < chance }
 
 pub fn Radio.send(edit self, envelope: Envelope, now: Time) {
+  claim @history == old @history + [envelope]
+
+  @history = proof_only(@history + [envelope])
   @traffic.sent += 1
   if @happens(@conditions.loss)
       or (envelope.message.is_handover() and @happens(@conditions.handover_loss)) {
@@ -48,10 +57,14 @@ pub fn Radio.send(edit self, envelope: Envelope, now: Time) {
 }
 
 fn Radio.carry(edit self, envelope: Envelope, now: Time) {
+  proved require @history.has(envelope)
+
   arrival = now + 1 + @rng.below(@conditions.longest_delay)
   @in_the_air.get_or_insert(arrival, []).push(envelope)
 }
 
 pub fn Radio.take_arrivals(edit self, now: Int) -> List<Envelope> {
+  claim @history == old @history and every envelope in result { @history.has(envelope) }
+
   @in_the_air.swap_remove(now) else []
 }
