@@ -12,7 +12,7 @@ import ./radio { Radio }
 import ./readings { PostId, Reading, ReadingId, Time, TrackId }
 import ./register { Register }
 import ./scenario { Scenario }
-import ./tracks { FinalTracks, gather }
+import ./tracks { Card, FinalTracks, gather, has_arrival, is_consistent, none_is_begun_twice }
 
 pub data Station { post: Post, battery: Battery, is_crashed: Bool = false }
 
@@ -37,6 +37,9 @@ pub type Night {
   }
   claim every envelope in @radio.history { @register.bears_out(envelope) }
   claim every track, _ in @register.current { Int(track) < @calls.size }
+  claim every id, filing in @register.filings {
+    @calls.get(Int(id)) is some(call) and call.reading == filing.reading
+  }
 
 // No two posts own a track at once, whatever is lost, late, repeated or crashes.
 pub proof fn no_track_has_two_owners(night: Night, track: TrackId, a: Size, b: Size) {
@@ -109,11 +112,30 @@ fn Night.deliver_last_notices(edit self) {
 }
 
 // Every post's card is collected, even if the post is down.
+pub fn Night.cards(self) -> List<Card> {
+  claim result == @stations.map(station => station.post.card)
+
+  // No track is begun twice, and no reading is filed under two.
+  claim is_consistent(result.flat_map(card => card.begun), result.flat_map(card => card.filed))
+
+  cards = @stations.map(station => station.post.card)
+  prove every id, card in cards { @register.bears_out_card(card, id) }
+  proof none_is_begun_twice(cards)
+  prove every filing in cards.flat_map(card => card.filed) { @register.has_filing(filing) }
+  cards
+}
+
 pub fn Night.final_tracks(self) -> FinalTracks {
   claim result.max_speed == @scenario.assumptions.max_speed and result.colony == @scenario.colony
 
-  cards = @stations.map(station => station.post.card)
-  gather(cards, @scenario.assumptions.max_speed, @scenario.colony)
+  // A track reaches the colony exactly when some post filed a reading there.
+  claim every track in result.tracks {
+    track.has_reached(@scenario.colony) == any station in @stations {
+      has_arrival(station.post.card.filed, track.id, @scenario.colony)
+    }
+  }
+
+  gather(@cards(), @scenario.assumptions.max_speed, @scenario.colony)
 }
 
 fn Night.log(edit self, post: PostId, take action: Action) {
@@ -173,11 +195,12 @@ fn Night.hear_calls(edit self, listeners: [PostId]) {
   }
 }
 
-fn Night.hear(edit self, post: PostId, bird: Size, position: Point) {
-  reading = Reading { id: ReadingId(@calls.size), post, time: @now, position }
-  @register = proof_only(@register.after_reading(TrackId(@calls.size), post))
+fn Night.hear(edit self, id: PostId, bird: Size, position: Point) {
+  edit post = @stations[id].post
+  reading = Reading { id: ReadingId(@calls.size), post: id, time: @now, position }
   @calls.push(Call { reading, bird })
-  @stations[post].post.hear(reading, @briefing)
+  post.hear(reading, @briefing)
+  @register = proof_only(@register.after_reading(reading, post.last_choice))
 }
 
 fn Night.transmit(edit self, id: PostId) {

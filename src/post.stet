@@ -37,6 +37,7 @@ pub type Post {
   pub readonly id: PostId,
   outbox: Outbox = Outbox {},
   pub readonly is_battery_low: Bool = false,
+  pub readonly last_choice: ProofOnly<TrackId?> = proof_only(none),  // For its latest reading.
 
   // These are kept in flash memory.
   pub readonly card: Card = Card {},
@@ -56,8 +57,8 @@ pub type Post {
 
   claim every method { @id == old @id }
 
-  // Whatever else a post does, it makes up no right to a track.
-  claim every method except [send, send_grant, hear, receive, take_over] {
+  // Whatever else a post does, it makes up no right to a track, and no filing.
+  claim every method except [send, send_grant, hear, file, follow_in, receive, take_over] {
     every register: Register {
       if (old self).keeps_to(register) { @keeps_to(register) }
     }
@@ -74,12 +75,14 @@ spec fn Post.has_deed(self, track: TrackId, custody: Custody, register: Register
   }
 }
 
-// It has the deed to each track that it owns, and won't act again on one that it has given up.
+// It has the deed to each track that it owns, and won't act again on one that it has given up. The
+// register bears out all that it has written down, or is about to send.
 pub spec fn Post.keeps_to(self, register: Register) -> Bool {
   (every track, held in @held { @has_deed(track, held.custody, register) })
     and (every deed: Deed {
       if register.spent.has(deed) and deed.post == @id { deed.term <= @last_term(deed.track) }
     })
+    and register.bears_out_card(@card, @id)
     and every envelope in @outbox.envelopes { register.bears_out(envelope) }
 }
 
@@ -137,14 +140,15 @@ fn Post.log(edit self, now: Time, take action: Action) {
 pub fn Post.hear(edit self, reading: Reading, briefing: Briefing) {
   claim @card.begun.size <= old @card.begun.size + 1
   claim every register: Register {
-    if (old self).keeps_to(register)
-        and register.is_current(Deed { track: TrackId(Int(reading.id)), term: 0, post: @id }) {
-      @keeps_to(register)
+    if (old self).keeps_to(register) and register.is_new(reading) and reading.post == @id {
+      @keeps_to(register.after_reading(reading, @last_choice))
     }
   }
 
   now = reading.time
-  if @best_track(reading, briefing) is some(track) {
+  choice = @best_track(reading, briefing)
+  @last_choice = proof_only(choice)
+  if choice is some(track) {
     filing = Filing { track, reading }
     if @watches.get(track) is some(watch) {
       @last_heard[track] = Heard { reading, term: watch.term }
@@ -186,7 +190,10 @@ fn Post.best_track(self, reading: Reading, briefing: Briefing) -> TrackId? {
 }
 
 fn Post.file(edit self, filing: Filing, now: Time, briefing: Briefing) {
-  claim @card.begun == old @card.begun
+  claim @card.begun == old @card.begun and @last_choice == old @last_choice
+  claim every register: Register {
+    if (old self).keeps_to(register) and register.has_filing(filing) { @keeps_to(register) }
+  }
 
   if briefing.coast.colony.contains(filing.reading.position) {
     @follow_in(filing, now, briefing)
@@ -199,6 +206,10 @@ fn Post.file(edit self, filing: Filing, now: Time, briefing: Briefing) {
 // A reading from inside the colony may be the only one, so the post that it was sent to files it,
 // even if that post has handed the track over since.
 fn Post.follow_in(edit self, filing: Filing, now: Time, briefing: Briefing) {
+  claim every register: Register {
+    if (old self).keeps_to(register) and register.has_filing(filing) { @keeps_to(register) }
+  }
+
   track = filing.track
   if edit @held.get(track) is some(held) {
     if not held.trail.can_end_with(filing.reading, briefing.assumptions) { return }

@@ -46,22 +46,38 @@ spec fn ends_inside(readings: [Reading], colony: Colony) -> Bool {
 }
 
 // Whether one of these is a reading from inside the colony, filed under that track.
-spec fn has_arrival(filings: [Filing], track: TrackId, colony: Colony) -> Bool {
+pub spec fn has_arrival(filings: [Filing], track: TrackId, colony: Colony) -> Bool {
   any filing in filings {
     filing.track == track and not is_outside(colony, filing.reading.position)
   }
 }
 
+pub spec fn has_no_repeats(tracks: [TrackId]) -> Bool {
+  every a in 0..tracks.size {
+    every b in 0..a { tracks[a] != tracks[b] }
+  }
+}
+
 // A track is begun once, and a reading goes to one track, though it may be filed more than once.
-spec fn is_consistent(begun: [TrackId], filings: [Filing]) -> Bool {
-  (every a in 0..begun.size {
-    every b in 0..a { begun[a] != begun[b] }
-  })
-    and every one in filings {
-      every other in filings {
-        if one.reading.id == other.reading.id { one == other }
-      }
+pub spec fn is_consistent(begun: [TrackId], filings: [Filing]) -> Bool {
+  has_no_repeats(begun) and every one in filings {
+    every other in filings {
+      if one.reading.id == other.reading.id { one == other }
     }
+  }
+}
+
+pub proof fn none_is_begun_twice(cards: [Card]) {
+  require every card in cards { has_no_repeats(card.begun) }
+  require every a in 0..cards.size {
+    every b in 0..a {
+      every track in cards[a].begun { not cards[b].begun.has(track) }
+    }
+  }
+
+  claim has_no_repeats(cards.flat_map(card => card.begun))
+
+  if cards.size > 0 { none_is_begun_twice(cards[..cards.size - 1]) }
 }
 
 pub type FinalTracks {
