@@ -12,7 +12,10 @@ import ./radio { Radio }
 import ./readings { PostId, Reading, ReadingId, Time, TrackId }
 import ./register { Register }
 import ./scenario { Scenario }
-import ./tracks { Card, FinalTracks, gather, has_arrival, is_consistent, none_is_begun_twice }
+import ./tracks {
+  Card, FinalTracks, gather, has_arrival, has_each_card, has_no_repeats, is_consistent,
+  is_gathered_from, is_never_empty, none_is_begun_twice,
+}
 
 pub data Station { post: Post, battery: Battery, is_crashed: Bool = false }
 
@@ -118,6 +121,16 @@ pub fn Night.cards(self) -> List<Card> {
   // No track is begun twice, and no reading is filed under two.
   claim is_consistent(result.flat_map(card => card.begun), result.flat_map(card => card.filed))
 
+  // Each track has the reading that began it, and every reading is one that a post really heard.
+  spec filed = result.flat_map(card => card.filed)
+  claim every track in result.flat_map(card => card.begun) {
+    any filing in filed { filing.track == track }
+  }
+
+  claim every filing in filed {
+    @calls.get(Int(filing.reading.id)) is some(call) and call.reading == filing.reading
+  }
+
   cards = @stations.map(station => station.post.card)
   prove every id, card in cards { @register.bears_out_card(card, id) }
   proof none_is_begun_twice(cards)
@@ -135,7 +148,42 @@ pub fn Night.final_tracks(self) -> FinalTracks {
     }
   }
 
-  gather(@cards(), @scenario.assumptions.max_speed, @scenario.colony)
+  // Each track is there once, with the readings that were filed under it, and so with one at least.
+  spec filed = @stations.map(station => station.post.card).flat_map(card => card.filed)
+  claim has_no_repeats(result.tracks.map(track => track.id))
+  claim every track in result.tracks {
+    is_gathered_from(track, filed, result.max_speed, result.colony)
+  }
+
+  claim every track in result.tracks { track.readings.size > 0 }
+
+  // Every reading is one that a post really heard.
+  claim every track in result.tracks {
+    every reading in track.readings {
+      @calls.get(Int(reading.id)) is some(call) and call.reading == reading
+    }
+  }
+
+  final = gather(@cards(), @scenario.assumptions.max_speed, @scenario.colony)
+  prove every station in @stations {
+    every filing in station.post.card.filed { filed.has(filing) }
+  } by {
+    has_each_card(@stations.map(other => other.post.card))
+  }
+
+  prove every filing in filed {
+    any station in @stations { station.post.card.filed.has(filing) }
+  }
+
+  prove every track in final.tracks {
+    any filing in filed { filing.track == track.id }
+  }
+
+  prove every track in final.tracks { track.readings.size > 0 } by {
+    is_never_empty(track, filed, final.max_speed, final.colony)
+  }
+
+  final
 }
 
 fn Night.log(edit self, post: PostId, take action: Action) {

@@ -1,4 +1,6 @@
 // The final tracks, which are put together at dawn from the posts' memory cards.
+part proofs/tracks
+
 import ./coast { Colony }
 import ./geometry { Point }
 import ./readings { Reading, ReadingId, Speed, TrackId, can_fly }
@@ -52,6 +54,66 @@ pub spec fn has_arrival(filings: [Filing], track: TrackId, colony: Colony) -> Bo
   }
 }
 
+// Whether a reading is on the track, or else is too late or too far to go on to the track's
+// arrival.
+spec fn is_kept_or_cut_off(
+  reading: Reading,
+  kept: [Reading],
+  max_speed: Int,
+  colony: Colony,
+) -> Bool {
+  kept.has(reading)
+    or ends_inside(kept, colony) and not is_flyable(reading, kept[kept.size - 1], max_speed)
+}
+
+// The only other reason to leave a reading off is that it can't follow one of those.
+spec fn is_accounted_for(
+  reading: Reading,
+  track: Track,
+  filed: [Filing],
+  max_speed: Int,
+  colony: Colony,
+) -> Bool {
+  is_kept_or_cut_off(reading, track.readings, max_speed, colony) or any rival in filed {
+    rival.track == track.id
+      and rival.reading.time <= reading.time
+      and not is_flyable(rival.reading, reading, max_speed)
+      and is_kept_or_cut_off(rival.reading, track.readings, max_speed, colony)
+  }
+}
+
+spec fn has_arrived_by(readings: [Reading], time: Int, colony: Colony) -> Bool {
+  ends_inside(readings, colony) and readings[readings.size - 1].time <= time
+}
+
+// The track has only what was filed under it, and all of that which the rules allow. It ends with
+// the earliest reading that was filed from inside the colony.
+pub spec fn is_gathered_from(
+  track: Track,
+  filed: [Filing],
+  max_speed: Int,
+  colony: Colony,
+) -> Bool {
+  (every reading in track.readings { filed.has(Filing { track: track.id, reading }) })
+    and every filing in filed {
+      if filing.track == track.id { is_settled(filing.reading, track, filed, max_speed, colony) }
+    }
+}
+
+spec fn is_settled(
+  reading: Reading,
+  track: Track,
+  filed: [Filing],
+  max_speed: Int,
+  colony: Colony,
+) -> Bool {
+  if is_outside(colony, reading.position) {
+    is_accounted_for(reading, track, filed, max_speed, colony)
+  } else {
+    has_arrived_by(track.readings, reading.time, colony)
+  }
+}
+
 pub spec fn has_no_repeats(tracks: [TrackId]) -> Bool {
   every a in 0..tracks.size {
     every b in 0..a { tracks[a] != tracks[b] }
@@ -65,19 +127,6 @@ pub spec fn is_consistent(begun: [TrackId], filings: [Filing]) -> Bool {
       if one.reading.id == other.reading.id { one == other }
     }
   }
-}
-
-pub proof fn none_is_begun_twice(cards: [Card]) {
-  require every card in cards { has_no_repeats(card.begun) }
-  require every a in 0..cards.size {
-    every b in 0..a {
-      every track in cards[a].begun { not cards[b].begun.has(track) }
-    }
-  }
-
-  claim has_no_repeats(cards.flat_map(card => card.begun))
-
-  if cards.size > 0 { none_is_begun_twice(cards[..cards.size - 1]) }
 }
 
 pub type FinalTracks {
@@ -129,7 +178,18 @@ fn FinalTracks.make_way(edit self, at: Size, arrival: Reading) {
   require at < @tracks.size
 
   if @holders.has(arrival.id) { return }
+  spec before = @tracks[at].readings
   while @tracks[at].readings.last() is some(last) {
+    invariant @tracks.size == old @tracks.size
+      and @max_speed == old @max_speed
+      and @colony == old @colony
+    invariant @tracks[at].readings.is_prefix_of(before)
+    invariant every i in @tracks[at].readings.size..before.size {
+      not is_flyable(before[i], arrival, @max_speed)
+    }
+
+    invariant if ends_inside(before, @colony) { @tracks[at].readings == before }
+
     if @colony.contains(last.position) or can_fly(last, arrival, @max_speed) { return }
     _ = @tracks[at].readings.pop()
   }
@@ -147,6 +207,12 @@ fn FinalTracks.add(edit self, at: Size, reading: Reading) {
   claim ends_inside(@tracks[at].readings, @colony)
     == (ends_inside((old @tracks)[at].readings, @colony)
       or not (is_outside(@colony, reading.position) or (old @holders).has(reading.id)))
+
+  claim if (old @holders).has(reading.id) {
+    @tracks[at] == (old @tracks)[at]
+  } else {
+    is_added(reading, (old @tracks)[at].readings, @tracks[at].readings, @max_speed, @colony)
+  }
 
   if @colony.contains(reading.position) { @make_way(at, reading) }
   @extend(at, reading)
@@ -170,7 +236,48 @@ pub fn gather(cards: [Card], max_speed: Speed, colony: Colony) -> FinalTracks {
     }
   }
 
+  // The tracks are those that were begun, and each has the readings that were filed under it.
+  claim is_permutation(result.tracks.map(track => track.id), cards.flat_map(card => card.begun))
+  claim if is_consistent(cards.flat_map(card => card.begun), filed) {
+    every track in result.tracks { is_gathered_from(track, filed, max_speed, colony) }
+  }
+
   ids = cards.flat_map(card => card.begun).sorted_by(id => Int(id))
+  filings = cards.flat_map(card => card.filed).sorted_by(filing => filing.reading.time)
+  spec is_sound = is_consistent(ids, filings)
+  prove if is_consistent(cards.flat_map(card => card.begun), filed) { is_sound }
+  proof begun_adds_up(cards)
+  final = assemble(ids, filings, max_speed, colony)
+  prove if is_sound {
+    every track in final.tracks { is_gathered_from(track, filed, max_speed, colony) }
+  } by {
+    prove every track in final.tracks { is_gathered_from(track, filed, max_speed, colony) } by {
+      order_is_ignored(track, filings, filed, max_speed, colony)
+    }
+  }
+
+  prove if is_sound {
+    every track in final.tracks {
+      track.has_reached(colony) == has_arrival(filed, track.id, colony)
+    }
+  }
+
+  final
+}
+
+// The filings are in order of time.
+fn assemble(ids: [TrackId], filings: [Filing], max_speed: Speed, colony: Colony) -> FinalTracks {
+  proved require every a in 0..filings.size {
+    every b in 0..a { filings[b].reading.time <= filings[a].reading.time }
+  }
+
+  spec is_sound = is_consistent(ids, filings)
+  claim result.max_speed == max_speed and result.colony == colony
+  claim result.tracks.size == ids.size and result.tracks.map(track => track.id) == ids
+  claim if is_sound {
+    every track in result.tracks { is_gathered_from(track, filings, max_speed, colony) }
+  }
+
   var final = FinalTracks { max_speed, colony, tracks: ids.map(id => Track { id, readings: [] }) }
   var places = Map<TrackId, Size>()
   for at, id in ids {
@@ -178,13 +285,6 @@ pub fn gather(cards: [Card], max_speed: Speed, colony: Colony) -> FinalTracks {
     invariant every place in 0..at { places.has(ids[place]) }
 
     places[id] = at
-  }
-
-  filings = cards.flat_map(card => card.filed).sorted_by(filing => filing.reading.time)
-  spec is_sound = is_consistent(ids, filings)
-  prove if is_consistent(cards.flat_map(card => card.begun), filed) { is_sound }
-  prove every id in ids {
-    has_arrival(filings, id, colony) == has_arrival(filed, id, colony)
   }
 
   for done, filing in filings {
@@ -197,17 +297,20 @@ pub fn gather(cards: [Card], max_speed: Speed, colony: Colony) -> FinalTracks {
     }
 
     invariant if is_sound {
-      every at, track in final.tracks {
-        ends_inside(track.readings, colony) == has_arrival(filings[..done], ids[at], colony)
-      }
+      every track in final.tracks { is_gathered_up_to(done, track, filings, max_speed, colony) }
     }
 
     // A track that was withdrawn has filings, but is no longer listed as begun.
+    spec before = final
     if places.get(filing.track) is some(at) { final.add(at, filing.reading) }
-  }
-
-  prove every track in final.tracks {
-    track.has_reached(colony) == ends_inside(track.readings, colony)
+    prove if is_sound and before.holders.has(filing.reading.id) { filings[..done].has(filing) }
+    prove every at, track in final.tracks {
+      if is_sound {
+        is_gathered_up_to(done + 1, track, filings, max_speed, colony)
+      }
+    } by {
+      one_more_is_gathered(done, before.tracks[at], track, filings, max_speed, colony)
+    }
   }
 
   final
