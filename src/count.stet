@@ -3,12 +3,13 @@
 import json { Json }
 import ./coast { Colony }
 import ./geometry { Point }
+import ./groups {
+  Duplicate, Groups, a_mark_takes_off_one_at_most, bird_of, count_birds, marks_can_be_sorted,
+  some_are_no_more_than_all,
+}
 import ./readings { Reading, Time, TrackId }
 import ./search { Assumptions, Trail }
-import ./tracks { FinalTracks, Track }
-
-// `track` may be a second track for the bird of `earlier`.
-pub data Duplicate { track: TrackId, earlier: TrackId }
+import ./tracks { FinalTracks, Track, has_no_repeats, keeps_to_speed }
 
 // Between these times, two tracks may have swapped birds.
 pub data Crossing { one: TrackId, other: TrackId, from: Time, to: Time, near: Point }
@@ -23,44 +24,98 @@ pub data Count {
 
 pub Count is Json
 
+// Tracks that are linked by possible duplicates count once, in the low end and in the arrivals.
+pub spec fn is_count_of(count: Count, final: FinalTracks) -> Bool {
+  arrived = final.tracks.filter(track => track.has_reached(final.colony))
+  count.most == final.tracks.size
+    and count.fewest == count_birds(final.tracks.map(track => track.id), count.possible_duplicates)
+    and count.reached_colony
+      == count_birds(arrived.map(track => track.id), count.possible_duplicates)
+}
+
 pub fn count(final: FinalTracks, assumptions: Assumptions) -> Count {
+  proved require final.max_speed == assumptions.max_speed
+  proved require every track in final.tracks { track.readings.size > 0 }
+  proved require has_no_repeats(final.tracks.map(track => track.id))
+  claim is_count_of(result, final)
   claim result.most == final.tracks.size
   claim result.fewest == result.most - result.possible_duplicates.size
+
+  // No arrival is made up, and none is left out of the figure without a mark to say so.
+  spec arrived = final.tracks.count(track => track.has_reached(final.colony))
+  claim result.reached_colony <= min(arrived, result.fewest)
+  claim result.reached_colony >= max(arrived - result.possible_duplicates.size, min(arrived, 1))
 
   flights = final.tracks.map(track => Flight(track, final.colony, assumptions))
   pairs = pairs_close_in_time(flights, assumptions)
   var groups = group_duplicates(flights, pairs, assumptions)
-  var crossings = List<Crossing>(), arrivals = Set<Int>()
+  var crossings = List<Crossing>()
   for (a, b) in pairs {
     if groups.leaders[a] == groups.leaders[b] { continue }
     crossings.push(crossing(flights[a], flights[b], assumptions) else continue)
-    if groups.is_fragment(a, flights) or groups.is_fragment(b, flights) {
-      groups.join(a, b, flights)
+    if is_fragment(a, groups, flights) or is_fragment(b, groups, flights) { groups.join(a, b) }
+  }
+
+  join_strays(edit groups, flights, pairs, crossings, assumptions)
+  duplicates = groups.duplicates.sorted_by(duplicate => Int(duplicate.track))
+  spec ids = final.tracks.map(track => track.id)
+  spec arrivals =
+    final.tracks.filter(track => track.has_reached(final.colony)).map(track => track.id)
+  proof marks_can_be_sorted(ids, groups.duplicates, duplicates)
+  proof marks_can_be_sorted(arrivals, groups.duplicates, duplicates)
+  Count {
+    fewest: flights.size - duplicates.size,
+    most: flights.size,
+    reached_colony: count_arrivals(final, groups),
+    possible_duplicates: duplicates,
+    ambiguous_crossings: crossings,
+  }
+}
+
+fn count_arrivals(final: FinalTracks, groups: Groups) -> Int {
+  proved require groups.tracks == final.tracks.map(track => track.id)
+  spec arrived =
+    final.tracks.filter(track => track.has_reached(final.colony)).map(track => track.id)
+  claim result == count_birds(arrived, groups.duplicates)
+  claim result <= min(arrived.size, final.tracks.size - groups.duplicates.size)
+  claim result >= max(arrived.size - groups.duplicates.size, min(arrived.size, 1))
+
+  var leaders = Set<Size>()
+  spec var seen: List<TrackId> = []
+  for at, track in final.tracks {
+    invariant seen
+      == final.tracks[..at].filter(other => other.has_reached(final.colony)).map(other => other.id)
+    invariant leaders.size == count_birds(seen, groups.duplicates)
+    invariant has_no_repeats(seen) and every id in seen { groups.tracks[..at].has(id) }
+    invariant every leader in leaders { leader < groups.tracks.size }
+    invariant every leader, bird in groups.tracks {
+      leaders.has(leader) == any id in seen { bird_of(id, groups.duplicates) == bird }
+    }
+
+    if track.has_reached(final.colony) {
+      leaders.add(groups.leaders[at])
+      spec seen = seen + [track.id]
     }
   }
 
-  groups.join_strays(flights, pairs, crossings, assumptions)
-  groups.duplicates.sort_by(duplicate => Int(duplicate.track))
-  for at, flight in flights {
-    if flight.has_arrived { arrivals.add(groups.leaders[at]) }
-  }
-
-  Count {
-    fewest: flights.size - groups.duplicates.size,
-    most: flights.size,
-    reached_colony: arrivals.size,
-    possible_duplicates: groups.duplicates,
-    ambiguous_crossings: crossings,
-  }
+  proof a_mark_takes_off_one_at_most(seen, groups.duplicates)
+  proof some_are_no_more_than_all(seen, groups.tracks, groups.duplicates)
+  leaders.size
 }
 
 // A final track, with what its owner knew after each of its readings.
 data Flight { id: TrackId, trails: List<Trail>, has_arrived: Bool } where trails.size > 0
 
 fn Flight.new(track: Track, colony: Colony, assumptions: Assumptions) -> Flight {
+  proved require track.readings.size > 0 and keeps_to_speed(track.readings, assumptions.max_speed)
+  claim never panics
+  claim result.id == track.id
+
   var trail = Trail(track.readings.first() else panic("a track has the reading that began it"))
   var trails: List<Trail> = [trail]
-  for reading in track.readings[1..] {
+  for done, reading in track.readings[1..] {
+    invariant trail.last() == track.readings[done]
+
     if not trail.add(reading, assumptions.max_speed) { panic("a final track keeps to the speed") }
     trails.push(trail)
   }
@@ -109,48 +164,31 @@ fn could_be_one_bird(a: Flight, b: Flight, assumptions: Assumptions) -> Bool {
   })
 }
 
-// Tracks with the same leader may all be one bird.
-data Groups { leaders: List<Int>, members: List<List<Int>>, duplicates: List<Duplicate> = [] }
-
-fn Groups.new(size: Size) -> Groups {
-  Groups { leaders: List.filled_by(size, at => at), members: List.filled_by(size, at => [at]) }
-}
-
-fn Groups.members_with(self, at: Int) -> [Int] { @members[@leaders[at]] }
-
 // A few readings that no group accounts for. Near another track, they're too little to be sure of.
-fn Groups.is_fragment(self, at: Int, flights: [Flight]) -> Bool {
-  @members_with(at).size == 1 and not flights[at].trails.any(trail => trail.is_established())
-}
-
-fn Groups.join(edit self, earlier: Int, later: Int, flights: [Flight]) {
-  leader = @leaders[earlier]
-  if leader == @leaders[later] { return }
-  for member in replace(edit @members[@leaders[later]], []) {
-    @leaders[member] = leader
-    @members[leader].push(member)
-  }
-
-  @duplicates.push(Duplicate { track: flights[later].id, earlier: flights[earlier].id })
+fn is_fragment(at: Int, groups: Groups, flights: [Flight]) -> Bool {
+  groups.members_with(at).size == 1 and not flights[at].trails.any(trail => trail.is_established())
 }
 
 // Joins the likeliest pairs first: those where the later track began nearest to where the earlier
 // was expected. Every two tracks in a group have to fit one bird, so a track that was lost accounts
 // for one later flight, and not for them all.
 fn group_duplicates(flights: [Flight], pairs: [(Int, Int)], assumptions: Assumptions) -> Groups {
+  proved require has_no_repeats(flights.map(flight => flight.id))
+  claim result.tracks == flights.map(flight => flight.id)
+
   candidates = pairs.filter(((a, b)) => {
     flights[b].first().time - flights[a].last().time <= assumptions.same_bird_within
       and could_be_one_bird(flights[a], flights[b], assumptions)
   })
 
-  var groups = Groups(flights.size)
+  var groups = Groups(flights.map(flight => flight.id))
   for (a, b) in candidates.sorted_by(((a, b)) => surprise(flights[a], flights[b].first())) {
     all_fit = groups.members_with(a).all(one => {
       groups.members_with(b)
         .all(other => could_be_one_bird(flights[one], flights[other], assumptions))
     })
 
-    if all_fit { groups.join(a, b, flights) }
+    if all_fit { groups.join(a, b) }
   }
 
   groups
@@ -159,13 +197,15 @@ fn group_duplicates(flights: [Flight], pairs: [(Int, Int)], assumptions: Assumpt
 // At a crossing, both tracks may go after the same bird, and the other bird gets a third track. No
 // two of those fit one bird from end to end, so a track that begins at a crossing is marked as
 // well.
-fn Groups.join_strays(
-  edit self,
+fn join_strays(
+  edit groups: Groups,
   flights: [Flight],
   pairs: [(Int, Int)],
   crossings: [Crossing],
   assumptions: Assumptions,
 ) {
+  claim groups.tracks == old groups.tracks
+
   ends = Map.of(flights, flight => (flight.id, flight.last().time))
   var crossings_of = Map<TrackId, List<Crossing>>()
   for found in crossings {
@@ -175,7 +215,7 @@ fn Groups.join_strays(
   }
 
   // A track can leave only one bird behind. Without that limit, a busy night would be one group.
-  var marked = Set.of(@duplicates.map(duplicate => duplicate.track)), spent = Set<TrackId>()
+  var marked = Set.of(groups.duplicates.map(duplicate => duplicate.track)), spent = Set<TrackId>()
   for (a, b) in pairs {
     earlier = flights[a]
     later = flights[b]
@@ -192,7 +232,7 @@ fn Groups.join_strays(
     if was_crossing
         and not trail.is_lost(start.time, assumptions)
         and trail.could_lead_to(start, assumptions) {
-      @join(a, b, flights)
+      groups.join(a, b)
       marked.add(later.id)
       spent.extend([earlier.id, later.id])
     }
