@@ -113,6 +113,36 @@ test "one that turns back short of the colony doesn't" {
   }
 }
 
+type Plan = arrives | falls_silent_for_a_while | turns_back
+type Plans = List<Plan> where it.size <= 8
+
+// One sets off every 5 minutes, so each flies alone. A long silence splits its flight in two
+// tracks.
+test "of birds that fly one after another, the arrivals figure has just those that arrive" (
+  plans: Plans,
+  seed: Int,
+  handover_loss: Percent,
+) {
+  set_time_limit(120s)
+  birds = List.filled_by(plans.size, at => {
+    start = 300 * at
+    match plans[at] {
+      :arrives => round_the_corner(start, 92)
+      :falls_silent_for_a_while => Bird {
+        ..round_the_corner(start, 92),
+        silences: [Period { from: start + 30, until: start + 140 }],
+      }
+      :turns_back => flight([(start, 0, 0), (start + 80, 1200, 0), (start + 160, 0, 0)])
+    }
+  })
+
+  scenario = headland(birds, handover_loss)
+  posts = scenario.posts.map(site => Site { ..site, sentry: true })
+  count = Report(run(Scenario { ..scenario, seed, posts, duration: 300 * plans.size })).count
+  expect count.reached_colony == plans.count(plan => plan != :turns_back)
+  expect count.most == plans.size + plans.count(plan => plan == :falls_silent_for_a_while)
+}
+
 fn one_of(choices: [Int], edit rng: random.Rng) -> Int { choices[rng.below(choices.size)] }
 
 // A grid of posts that between them can hear all of it. The one at (0, 0) is always a sentry.

@@ -20,6 +20,21 @@ fn check_arrivals(night: Night, report: Report) {
   }
 }
 
+// The low end and the arrivals figure, worked out again from the tracks and the marks.
+fn check_figures(report: Report) {
+  var birds = Map.of(report.tracks, track => (track.id, Int(track.id)))
+  for _ in report.tracks {
+    for mark in report.count.possible_duplicates {
+      bird = min(birds[mark.track], birds[mark.earlier])
+      for track in [mark.track, mark.earlier] { birds[track] = bird }
+    }
+  }
+
+  arrived = report.tracks.filter(track => track.reached_colony)
+  expect report.count.fewest == Set.of(birds.values()).size
+  expect report.count.reached_colony == Set.of(arrived.map(track => birds[track.id])).size
+}
+
 // The report has what each post was charged for every second and every message.
 fn check_energy(energy: Energy, accounts: [Account], scenario: Scenario) {
   expect energy.posts == List.filled_by(accounts.size, post => PostEnergy {
@@ -61,6 +76,7 @@ fn check_rules(scenario: Scenario) {
   expect min(begun.size, 1) <= report.count.fewest
     and report.count.reached_colony <= report.count.fewest
 
+  check_figures(report)
   check_energy(report.energy, plain.accounts, scenario)
   check_arrivals(night, report)
 
@@ -71,6 +87,7 @@ fn check_rules(scenario: Scenario) {
 
   var used = Set<Int>()
   for track in report.tracks {
+    expect Int(track.readings[0].id) == Int(track.id)
     for at, reading in track.readings {
       expect reading == night.calls[Int(reading.id)].reading and not used.has(Int(reading.id))
       used.add(Int(reading.id))
@@ -204,13 +221,19 @@ test "a flight that a new owner follows in has arrived, and no later one is take
 
 test "on 1,000 made-up nights, tracks stop at the colony, and the range nearly always holds" {
   set_time_limit(120s)
-  var held = 0
+  var held = 0, counted = 0, heard_inside = 0, nights_over = 0
   for seed in 0..1000 {
     scenario = invent(Recipe { seed, posts: 13, birds: 8, crashes: 3 })
     night = run(scenario)
     report = Report(night)
     check_arrivals(night, report)
     if report.count.fewest <= report.truth.birds_heard <= report.count.most { held += 1 }
+
+    inside = night.calls.filter(call => scenario.colony.contains(call.reading.position))
+    birds_inside = Set.of(inside.map(call => call.bird)).size
+    counted += report.count.reached_colony
+    heard_inside += birds_inside
+    if report.count.reached_colony > birds_inside { nights_over += 1 }
     for track in report.tracks {
       before_last = track.readings[..track.readings.size - 1]
       expect not before_last.any(reading => scenario.colony.contains(reading.position))
@@ -218,4 +241,7 @@ test "on 1,000 made-up nights, tracks stop at the colony, and the range nearly a
   }
 
   expect held >= 990
+
+  // README.md quotes these, so change it with them.
+  expect (counted, heard_inside, nights_over) == (7608, 7778, 53)
 }
