@@ -42,6 +42,15 @@ pub fn Custody.new(term: Term, now: Time) -> Custody { Custody { term, due: now 
 
 pub fn Custody.is_owner(self) -> Bool { @role is not :standing_in(_) }
 
+// Its third offer to that post has gone unanswered.
+pub spec fn Custody.gives_up_on(self, post: PostId, now: Time) -> Bool {
+  now >= @due and @role is :offering(to, tries) and to == post and tries >= 3
+}
+
+pub spec fn Custody.is_free_to_choose(self, now: Time) -> Bool {
+  now >= @due and (@role is :owning or @role is :offering(to, _) and @gives_up_on(to, now))
+}
+
 // Returns what to send this second, if anything.
 pub fn Custody.next_move(
   edit self,
@@ -74,6 +83,20 @@ pub fn Custody.next_move(
   claim if (old @role) is :standing_in(heir) {
     @role == old @role and (result is none or result == :repeat_grant(heir))
   }
+
+  // It does so when the third has had its time, and for 30 seconds. Nothing else changes the list.
+  claim every post: PostId {
+    unavailable.get(post)
+      == if (old self).gives_up_on(post, outlook.now) {
+        some(outlook.now + 30)
+      } else {
+        (old unavailable).get(post)
+      }
+  }
+
+  // Once it's free to choose, it doesn't put that off.
+  claim (result is none | some(:offer(_)) and outlook.now >= old @due)
+    == (old self).is_free_to_choose(outlook.now)
 
   claim if result is some(:repeat_grant(to)) { (old @role) == :standing_in(to) }
   claim @is_owner() == (old self).is_owner() and @term == old @term

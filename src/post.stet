@@ -1,7 +1,10 @@
 // The rules that every post follows. A post knows only its briefing, what it hears and what it's
 // sent. Each second it's given its messages, then its readings, and then a tick.
+part offer_rules
+
 import ./coast { Coast }
 import ./events { Action, Event }
+import ./geometry { Point }
 import ./handover { Custody, Outlook, Term, Unavailable, pass_over }
 import ./messages { Envelope, Message, Notice }
 import ./readings { PostId, Reading, Time, TrackId }
@@ -62,6 +65,17 @@ pub type Post {
     every register: Register {
       if (old self).keeps_to(register) { @keeps_to(register) }
     }
+  }
+
+  // Only a tick makes offers, and only a tick or a decline changes which posts are available.
+  claim every method except [send, hand_over, tend, tick] {
+    every envelope in @outbox.envelopes {
+      envelope.message is not :offer(_, _) or (old @outbox.envelopes).has(envelope)
+    }
+  }
+
+  claim every method except [receive, review_unavailable, hand_over, tend, tick] {
+    identical(@unavailable, old @unavailable)
   }
 
 spec fn Post.last_term(self, track: TrackId) -> Int { @terms_taken.get(track) else 0 }
@@ -240,6 +254,16 @@ pub fn Post.receive(edit self, envelope: Envelope, now: Time, briefing: Briefing
     }
   }
 
+  // A post that declines is unavailable for 30 seconds.
+  claim every post: PostId {
+    @unavailable.get(post)
+      == if envelope.message is :decline(_, _) and post == envelope.from {
+        some(now + 30)
+      } else {
+        (old @unavailable).get(post)
+      }
+  }
+
   from = envelope.from
   match envelope.message {
     :wake(notice) => @wake(from, notice, now, briefing)
@@ -364,24 +388,99 @@ pub fn Post.tick(edit self, now: Time, briefing: Briefing) {
   // Nor does anything that a post does when it's tired of waiting.
   claim @card == old @card
 
+  // A track is offered first to the available post nearest its predicted position.
+  claim every envelope in @outbox.envelopes {
+    (old @outbox.envelopes).has(envelope)
+      or is_fair_offer(envelope, old self, self, now, briefing.coast)
+  }
+
+  // An owner that's free to choose sends that offer at once, unless it's the nearest itself.
+  claim every track, _ in @held { has_chosen(track, old self, self, now, briefing.coast) }
+
+  // Posts are unavailable for just the reasons that NOTES.md gives.
+  claim every post: PostId {
+    @unavailable.has(post)
+      == ((old self).passes_over(post, now)
+        or any track, _ in @held { (old self).gives_up_on(post, track, now) })
+  }
+
+  claim every post, until in @unavailable {
+    post == @id
+      or until
+        == if any track, _ in @held { (old self).gives_up_on(post, track, now) } {
+          some(now + 30)
+        } else {
+          (old @unavailable).get(post)
+        }
+  }
+
   // A helper listens on after its lease, so that if the owner has crashed, it finds the bird again.
   @watches.retain((_, watch) => now - watch.woken_at <= 2 * briefing.lease())
   @last_heard.retain((track, _) => @held.has(track) or @watches.has(track))
+  @review_unavailable(now)
+
+  spec start = old self
+  tracks = @held_tracks()
+  for done, track in tracks {
+    invariant @card == start.card and @id == start.id
+    invariant every other in tracks[done..] { @held.get(other) == start.held.get(other) }
+    invariant every other, _ in @held { start.held.has(other) }
+    invariant every envelope in @outbox.envelopes {
+      start.outbox.envelopes.has(envelope)
+        or is_fair_offer(envelope, start, self, now, briefing.coast)
+    }
+
+    invariant every other in tracks[..done] {
+      not @held.has(other) or has_chosen(other, start, self, now, briefing.coast)
+    }
+
+    invariant every post: PostId {
+      @unavailable.has(post)
+        == (start.passes_over(post, now) or any other in tracks[..done] {
+          @held.has(other) and start.gives_up_on(post, other, now)
+        })
+    }
+
+    invariant every post, until in @unavailable {
+      post == @id
+        or until
+          == if any other in tracks[..done] {
+            @held.has(other) and start.gives_up_on(post, other, now)
+          } {
+            some(now + 30)
+          } else {
+            start.unavailable.get(post)
+          }
+    }
+
+    @tend(track, now, briefing)
+  }
+}
+
+fn Post.review_unavailable(edit self, now: Time) {
+  claim identical(self, Post { ..old self, unavailable: @unavailable })
+  claim every post: PostId { @unavailable.has(post) == (old self).passes_over(post, now) }
+  claim every post, until in @unavailable { post == @id or until == (old @unavailable).get(post) }
+
   @unavailable.retain((_, until) => now < until)
   if @is_battery_low { @unavailable[@id] = now + 1 }
+}
 
-  for track in @held_tracks() {
-    if @held[track].trail.is_lost(now, briefing.assumptions) {
-      @log(now, :lost(track))
-      @end(track, now, briefing)
-    } else {
-      @wake_helpers(track, now, briefing)
-      @hand_over(track, now, briefing)
-    }
+fn Post.tend(edit self, track: TrackId, now: Time, briefing: Briefing) {
+  claim is_tended(track, old self, self, now, briefing.coast)
+
+  if @held[track].trail.is_lost(now, briefing.assumptions) {
+    @log(now, :lost(track))
+    @end(track, now, briefing)
+  } else {
+    @wake_helpers(track, now, briefing)
+    @hand_over(track, now, briefing)
   }
 }
 
 fn Post.hand_over(edit self, track: TrackId, now: Time, briefing: Briefing) {
+  claim is_tended(track, old self, self, now, briefing.coast)
+
   edit held = @held[track]
 
   // A tentative track stays where it began, so that only that post can withdraw it.
@@ -416,6 +515,12 @@ fn Post.helpers(self, trail: Trail, now: Time, briefing: Briefing) -> List<PostI
 }
 
 fn Post.wake_helpers(edit self, track: TrackId, now: Time, briefing: Briefing) {
+  claim leaves_the_rest(track, old self, self)
+  claim @held.get(track) is some(held)
+    and (old @held).get(track) is some(before)
+    and held.trail == before.trail
+    and held.custody == before.custody
+
   edit held = @held[track]
   if now < held.wake_due { return }
   held.wake_due = now + wake_every
@@ -426,6 +531,8 @@ fn Post.wake_helpers(edit self, track: TrackId, now: Time, briefing: Briefing) {
 }
 
 fn Post.end(edit self, track: TrackId, now: Time, briefing: Briefing) {
+  claim leaves_the_rest(track, old self, self) and not @held.has(track)
+
   held = @held.swap_remove(track) else panic("only a track that's held is ended")
 
   // A helper that wasn't told would go on giving the bird's readings to a track that was withdrawn.

@@ -44,6 +44,11 @@ pub fn Trail.add(edit self, reading: Reading, max_speed: Speed) -> Bool {
   claim result == can_fly((old self).last(), reading, max_speed)
   claim if result { @last() == reading } else { self == old self }
 
+  // It keeps the latest four.
+  claim if result {
+    @recent == (old @recent)[if old @recent.size >= 4 { 1 } else { 0 }..] + [reading]
+  }
+
   if not can_fly(@last(), reading, max_speed) { return false }
   if @is_established() { _ = @recent.remove(0) }
   @recent.push(reading)
@@ -52,8 +57,23 @@ pub fn Trail.add(edit self, reading: Reading, max_speed: Speed) -> Bool {
 
 fn Trail.span(self) -> Int { @last().time - @recent[0].time }
 
+pub spec data Spot { x: Int, y: Int }
+
 // The bird is expected to keep its average heading and speed.
+pub spec fn Trail.expected_at(self, time: Int) -> Spot {
+  first = @recent[0]
+  last = @recent[@recent.size - 1]
+  seconds = last.time - first.time
+  if seconds <= 0 { return Spot { x: first.position.x, y: first.position.y } }
+  Spot {
+    x: first.position.x + (last.position.x - first.position.x) * (time - first.time) / seconds,
+    y: first.position.y + (last.position.y - first.position.y) * (time - first.time) / seconds,
+  }
+}
+
 pub fn Trail.predict(self, time: Int) -> Point {
+  claim result.x == @expected_at(time).x and result.y == @expected_at(time).y
+
   first = @recent[0]
   if @span() <= 0 { return first.position }
   first.position.toward(@last().position, time - first.time, @span())
