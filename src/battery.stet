@@ -45,6 +45,12 @@ pub fn Battery.supply(edit self, load: Load) -> Bool {
   claim result == (not old @is_flat and (old self).used() + cost(@power, load) <= @power.battery)
   claim @used() == (old self).used() + if result { cost(@power, load) } else { 0 }
   claim @is_flat == not result and @power == old @power
+  claim @on_sleeping
+    == old @on_sleeping + if result and load is :sleeping { @power.sleeping } else { 0 }
+  claim @on_listening
+    == old @on_listening + if result and load is :listening { @power.listening } else { 0 }
+  claim @on_sending
+    == old @on_sending + if result and load is :sending { @power.sending } else { 0 }
 
   amount = cost(@power, load)
   if @used() + amount > @power.battery { @is_flat = true }

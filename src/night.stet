@@ -21,6 +21,50 @@ pub data Station { post: Post, battery: Battery, is_crashed: Bool = false }
 
 fn Station.is_up(self) -> Bool { not @is_crashed and not @battery.is_flat }
 
+// Returns false if the post is down, or goes flat trying.
+fn Station.draw_power(edit self, load: Load, now: Time, edit events: List<Event>) -> Bool {
+  if not @is_up() { return false }
+  is_supplied = @battery.supply(load)
+  @post.gauge_battery(@battery.is_low())
+  if not is_supplied {
+    events.push(Event { time: now, post: @post.id, action: :went_flat })
+  }
+
+  is_supplied
+}
+
+// Since `before`, it has paid for one second of listening or of sleeping, unless it's down.
+spec fn Station.has_paid_a_second(self, before: Station, has_listened: Bool) -> Bool {
+  power = before.battery.power
+  paid = (
+    @battery.on_sleeping - before.battery.on_sleeping,
+    @battery.on_listening - before.battery.on_listening,
+  )
+  @is_crashed == before.is_crashed
+    and if @is_crashed or before.battery.is_flat {
+      @battery == before.battery and not has_listened
+    } else if has_listened {
+      paid == (0, power.listening)
+    } else {
+      paid == (power.sleeping, 0) or (@battery.is_flat and paid == (0, 0))
+    }
+}
+
+spec fn Station.is_charged(self, before: Station, is_down: Bool, calls: [Call]) -> Bool {
+  id = @post.id
+  was = Station { ..before, is_crashed: @is_crashed }
+  (before.battery.is_flat or @is_crashed == is_down)
+    and (@has_paid_a_second(was, true)
+      or @has_paid_a_second(was, false) and every call in calls { call.reading.post != id })
+}
+
+spec fn Station.has_only_sent(self, before: Station) -> Bool {
+  @is_crashed == before.is_crashed
+    and @battery.on_sleeping == before.battery.on_sleeping
+    and @battery.on_listening == before.battery.on_listening
+    and (before.is_up() or @battery == before.battery)
+}
+
 // A reading, with the truth that the posts are never told: which of the scenario's birds it was.
 pub data Call { reading: Reading, bird: Size }
 
@@ -42,6 +86,29 @@ pub type Night {
   claim every track, _ in @register.current { Int(track) < @calls.size }
   claim every id, filing in @register.filings {
     @calls.get(Int(id)) is some(call) and call.reading == filing.reading
+  }
+
+  // Each post has paid for every message that it has put on the air, and for no other.
+  claim every id, station in @stations {
+    station.battery.power == @scenario.power
+      and station.battery.on_sending
+        == @scenario.power.sending * @radio.history.count(envelope => envelope.from == id)
+  }
+
+  claim every method {
+    @scenario == old @scenario
+      and @briefing == old @briefing
+      and @stations.size == old @stations.size
+  }
+  claim every method except [step, hear_calls, hear] { @calls == old @calls }
+  claim every method except [step] { @now == old @now }
+
+  // Only these touch a battery, or bring a post down.
+  claim every method except [step, crash_and_restart, power_microphones, transmit] {
+    every id, station in @stations {
+      station.battery == (old @stations)[id].battery
+        and station.is_crashed == (old @stations)[id].is_crashed
+    }
   }
 
 // No two posts own a track at once, whatever is lost, late, repeated or crashes.
@@ -77,20 +144,46 @@ pub fn Night.is_over(self) -> Bool { @now >= @scenario.duration }
 
 pub fn Night.step(edit self) {
   require not @is_over()
+  claim @now == old @now + 1
 
-  @crash_and_restart()
-  for envelope in @radio.take_arrivals(@now) {
-    if @stations[envelope.to].is_up() { @deliver(envelope) }
+  // Each post that's up pays for the second, and pays to listen if it hears anything.
+  claim every id, station in @stations {
+    station.is_charged((old @stations)[id], @is_down(id, old @now), @calls[old @calls.size..])
   }
 
-  @hear_calls(@power_microphones())
+  @crash_and_restart()
+  @deliver_arrivals()
+  spec unpaid = @stations
+  listeners = @power_microphones()
+  @hear_calls(listeners)
+  spec heard = @calls
   for id in 0..@stations.size {
+    invariant @stations.size == unpaid.size
+      and @calls == heard
+      and @now == old @now
+      and @scenario == old @scenario
+    invariant every at, station in @stations {
+      station.has_paid_a_second(unpaid[at], listeners.has(at))
+    }
+
     if @stations[id].is_up() { @stations[id].post.tick(@now, @briefing) }
     @transmit(id)
   }
 
   @now += 1
   if @is_over() { @deliver_last_notices() }
+}
+
+spec fn Night.is_down(self, id: PostId, time: Time) -> Bool {
+  any crash in @scenario.crashes {
+    crash.post == id and crash.down.from <= time < crash.down.until
+  }
+}
+
+fn Night.deliver_arrivals(edit self) {
+  for envelope in @radio.take_arrivals(@now) {
+    if @stations[envelope.to].is_up() { @deliver(envelope) }
+  }
 }
 
 fn Night.deliver(edit self, envelope: Envelope) {
@@ -191,6 +284,11 @@ fn Night.log(edit self, post: PostId, take action: Action) {
 }
 
 fn Night.crash_and_restart(edit self) {
+  claim every id, station in @stations {
+    station.battery == (old @stations)[id].battery
+      and (station.battery.is_flat or station.is_crashed == @is_down(id, @now))
+  }
+
   down = @scenario.crashes.filter(crash => crash.down.contains(@now)).map(crash => crash.post)
   for id in 0..@stations.size {
     edit station = @stations[id]
@@ -205,30 +303,43 @@ fn Night.crash_and_restart(edit self) {
   }
 }
 
-// Returns false if the post is down, or goes flat trying.
-fn Night.draw_power(edit self, id: PostId, load: Load) -> Bool {
-  edit station = @stations[id]
-  if not station.is_up() { return false }
-  is_supplied = station.battery.supply(load)
-  station.post.gauge_battery(station.battery.is_low())
-  if not is_supplied { @log(id, :went_flat) }
-  is_supplied
-}
-
 // Charges each post for this second, and returns those that are listening.
 fn Night.power_microphones(edit self) -> List<PostId> {
+  claim every id, station in @stations {
+    station.has_paid_a_second((old @stations)[id], result.has(id))
+  }
+
+  // A post pays to listen if it has reason to, and otherwise to sleep.
+  claim every id, station in @stations {
+    result.has(id) == (station.is_up() and (old @stations)[id].post.is_listening(@briefing))
+  }
+
   var listeners = List<PostId>()
   for id in 0..@stations.size {
-    is_listening = @stations[id].post.is_listening(@briefing)
-    if @draw_power(id, if is_listening { :listening } else { :sleeping }) and is_listening {
-      listeners.push(id)
+    invariant @stations.size == old @stations.size and every listener in listeners { listener < id }
+    invariant every at in id..@stations.size { identical(@stations[at], (old @stations)[at]) }
+    invariant every at in 0..id {
+      @stations[at].has_paid_a_second((old @stations)[at], listeners.has(at))
     }
+
+    invariant every at in 0..id {
+      listeners.has(at)
+        == (@stations[at].is_up() and (old @stations)[at].post.is_listening(@briefing))
+    }
+
+    edit station = @stations[id]
+    is_listening = station.post.is_listening(@briefing)
+    load: Load = if is_listening { :listening } else { :sleeping }
+    if station.draw_power(load, @now, edit @events) and is_listening { listeners.push(id) }
   }
 
   listeners
 }
 
 fn Night.hear_calls(edit self, listeners: [PostId]) {
+  claim (old @calls).is_prefix_of(@calls)
+    and every call in @calls[old @calls.size..] { listeners.has(call.reading.post) }
+
   for bird in 0..@scenario.birds.size {
     position = @scenario.birds[bird].call_at(@now) else continue
     for post in 0..@scenario.posts.size {
@@ -244,6 +355,10 @@ fn Night.hear_calls(edit self, listeners: [PostId]) {
 }
 
 fn Night.hear(edit self, id: PostId, bird: Size, position: Point) {
+  claim @calls.size == old @calls.size + 1
+    and (old @calls).is_prefix_of(@calls)
+    and @calls[old @calls.size].reading.post == id
+
   edit post = @stations[id].post
   reading = Reading { id: ReadingId(@calls.size), post: id, time: @now, position }
   @calls.push(Call { reading, bird })
@@ -252,9 +367,22 @@ fn Night.hear(edit self, id: PostId, bird: Size, position: Point) {
 }
 
 fn Night.transmit(edit self, id: PostId) {
+  require id < @stations.size
+
+  // The radio is given just what the post wants to send, unless the post is down or goes flat.
+  spec wanted = old @radio.history + (old @stations)[id].post.outbox.envelopes
+  claim @radio.history.is_prefix_of(wanted)
+    and (@radio.history == wanted or not @stations[id].is_up())
+  claim every at, station in @stations { station.has_only_sent((old @stations)[at]) }
+
   outbox = @stations[id].post.take_outbox()
   @events.extend(outbox.events)
-  for envelope in outbox.envelopes {
-    if @draw_power(id, :sending) { @radio.send(envelope, @now) }
+  for done, envelope in outbox.envelopes {
+    invariant @radio.history == old @radio.history + outbox.envelopes[..done]
+    invariant @stations.size == old @stations.size
+      and every at, station in @stations { station.has_only_sent((old @stations)[at]) }
+
+    if not @stations[id].draw_power(:sending, @now, edit @events) { break }
+    @radio.send(envelope, @now)
   }
 }

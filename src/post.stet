@@ -38,7 +38,7 @@ pub data Outbox { envelopes: List<Envelope> = [], events: List<Event> = [] }
 
 pub type Post {
   pub readonly id: PostId,
-  outbox: Outbox = Outbox {},
+  pub readonly outbox: Outbox = Outbox {},
   pub readonly is_battery_low: Bool = false,
   pub readonly last_choice: ProofOnly<TrackId?> = proof_only(none),  // For its latest reading.
 
@@ -59,6 +59,7 @@ pub type Post {
   }
 
   claim every method { @id == old @id }
+  claim every envelope in @outbox.envelopes { envelope.from == @id }
 
   // Whatever else a post does, it makes up no right to a track, and no filing.
   claim every method except [send, send_grant, hear, file, follow_in, receive, take_over] {
@@ -125,6 +126,8 @@ pub fn Post.is_listening(self, briefing: Briefing) -> Bool {
 pub fn Post.gauge_battery(edit self, is_low: Bool) { @is_battery_low = is_low }
 
 pub fn Post.take_outbox(edit self) -> Outbox {
+  claim result == old @outbox and @outbox == Outbox {}
+  claim every envelope in result.envelopes { envelope.from == @id }
   claim every register: Register {
     if (old self).keeps_to(register) {
       every envelope in result.envelopes { register.bears_out(envelope) }

@@ -27,6 +27,8 @@ pub type Radio {
   // All that it was given to send.
   pub readonly history: ProofOnly<List<Envelope>> = proof_only([]),
 }
+  claim @traffic.sent == @history.size
+
   // The radio makes nothing up.
   claim every _, envelopes in @in_the_air {
     every envelope in envelopes { @history.has(envelope) }
