@@ -14,3 +14,7 @@ pub type Action =
   | went_flat
 
 pub data Event { time: Time, post: PostId, action: Action }
+
+pub spec fn logs_arrival(events: [Event], track: TrackId) -> Bool {
+  any event in events { event.action == :arrived(track) }
+}

@@ -4,7 +4,7 @@ import random
 import ./battery { Battery, Load }
 import ./birds { blur }
 import ./coast { Coast }
-import ./events { Action, Event }
+import ./events { Action, Event, logs_arrival }
 import ./geometry { Point }
 import ./messages { Envelope }
 import ./post { Briefing, Post }
@@ -95,6 +95,25 @@ pub type Night {
         == @scenario.power.sending * @radio.history.count(envelope => envelope.from == id)
   }
 
+  // The posts are briefed on this scenario.
+  claim @briefing.coast.sites == @scenario.posts
+    and @briefing.coast.colony == @scenario.colony
+    and @briefing.assumptions == @scenario.assumptions
+
+  // The log gets each arrival that a post files, and no other.
+  claim every station in @stations { station.post.knows_its_arrivals(@scenario.colony) }
+  claim every event in @events {
+    if event.action is :arrived(track) {
+      @stations.get(event.post) is some(station) and station.post.followed_in.has(track)
+    }
+  }
+
+  claim every station in @stations {
+    every track in station.post.followed_in {
+      logs_arrival(@events, track) or logs_arrival(station.post.outbox.events, track)
+    }
+  }
+
   claim every method {
     @scenario == old @scenario
       and @briefing == old @briefing
@@ -117,6 +136,19 @@ pub proof fn no_track_has_two_owners(night: Night, track: TrackId, a: Size, b: S
   claim not (night.stations[a].post.owns(track) and night.stations[b].post.owns(track))
 }
 
+// The log says that a track was followed in exactly when a post filed a reading from the colony.
+pub proof fn log_has_the_arrivals(night: Night, track: TrackId) {
+  require night.is_all_logged()
+  claim logs_arrival(night.events, track) == any station in night.stations {
+    has_arrival(station.post.card.filed, track, night.scenario.colony)
+  }
+
+  prove every station in night.stations {
+    station.post.followed_in.has(track)
+      == has_arrival(station.post.card.filed, track, night.scenario.colony)
+  }
+}
+
 pub fn Night.new(scenario: Scenario) -> Night {
   Night {
     scenario,
@@ -135,16 +167,30 @@ pub fn Night.new(scenario: Scenario) -> Night {
 }
 
 pub fn run(scenario: Scenario) -> Night {
+  claim result.scenario == scenario and result.now == scenario.duration and result.is_all_logged()
+
   var night = Night(scenario)
-  while not night.is_over() { night.step() }
+  while not night.is_over() {
+    invariant night.scenario == scenario
+      and night.now <= scenario.duration
+      and night.is_all_logged()
+
+    night.step()
+  }
+
   night
+}
+
+// No post has an event that's yet to be put in the log.
+pub spec fn Night.is_all_logged(self) -> Bool {
+  every station in @stations { station.post.outbox.events.is_empty() }
 }
 
 pub fn Night.is_over(self) -> Bool { @now >= @scenario.duration }
 
 pub fn Night.step(edit self) {
   require not @is_over()
-  claim @now == old @now + 1
+  claim @now == old @now + 1 and @is_all_logged()
 
   // Each post that's up pays for the second, and pays to listen if it hears anything.
   claim every id, station in @stations {
@@ -165,6 +211,8 @@ pub fn Night.step(edit self) {
     invariant every at, station in @stations {
       station.has_paid_a_second(unpaid[at], listeners.has(at))
     }
+
+    invariant every at in 0..id { @stations[at].post.outbox.events.is_empty() }
 
     if @stations[id].is_up() { @stations[id].post.tick(@now, @briefing) }
     @transmit(id)
@@ -189,6 +237,9 @@ fn Night.deliver_arrivals(edit self) {
 fn Night.deliver(edit self, envelope: Envelope) {
   proved require @radio.history.has(envelope)
   claim @radio.history == old @radio.history
+  claim every id, station in @stations {
+    id == envelope.to or identical(station, (old @stations)[id])
+  }
 
   edit post = @stations[envelope.to].post
   @register = proof_only(post.register_after(envelope, @register))
@@ -198,6 +249,8 @@ fn Night.deliver(edit self, envelope: Envelope) {
 // Posts that heard a new bird together just before dawn have each begun a track, and still have to
 // learn of each other's. Nothing more is heard or sent.
 fn Night.deliver_last_notices(edit self) {
+  claim if (old self).is_all_logged() { @is_all_logged() }
+
   for time in @now..@now + @briefing.longest_delay {
     for envelope in @radio.take_arrivals(time) {
       if envelope.message is not :wake(_) or not @stations[envelope.to].is_up() { continue }
@@ -280,6 +333,8 @@ pub fn Night.final_tracks(self) -> FinalTracks {
 }
 
 fn Night.log(edit self, post: PostId, take action: Action) {
+  proved require action is not :arrived(_)
+
   @events.push(Event { time: @now, post, action })
 }
 
@@ -374,6 +429,9 @@ fn Night.transmit(edit self, id: PostId) {
   claim @radio.history.is_prefix_of(wanted)
     and (@radio.history == wanted or not @stations[id].is_up())
   claim every at, station in @stations { station.has_only_sent((old @stations)[at]) }
+  claim every at, station in @stations {
+    station.post.outbox.events == if at == id { [] } else { (old @stations)[at].post.outbox.events }
+  }
 
   outbox = @stations[id].post.take_outbox()
   @events.extend(outbox.events)

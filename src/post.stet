@@ -2,15 +2,15 @@
 // sent. Each second it's given its messages, then its readings, and then a tick.
 part offer_rules
 
-import ./coast { Coast }
-import ./events { Action, Event }
+import ./coast { Coast, Colony }
+import ./events { Action, Event, logs_arrival }
 import ./geometry { Point }
 import ./handover { Custody, Outlook, Term, Unavailable, pass_over }
 import ./messages { Envelope, Message, Notice }
 import ./readings { PostId, Reading, Time, TrackId }
 import ./register { Deed, Register }
 import ./search { Assumptions, Rank, Trail }
-import ./tracks { Card, Filing }
+import ./tracks { Card, Filing, has_arrival }
 
 // These are in seconds.
 const wake_ahead = 15  // Helpers are woken this long before the bird can be in earshot.
@@ -46,7 +46,7 @@ pub type Post {
   pub readonly card: Card = Card {},
   held: Map<TrackId, Held> = Map(),
   terms_taken: Map<TrackId, Term> = Map(),  // The last grant of each track that it has acted on.
-  followed_in: Set<TrackId> = Set(),        // The tracks whose arrival it has filed.
+  pub readonly followed_in: Set<TrackId> = Set(),  // The tracks whose arrival it has filed.
   unavailable: Unavailable = Map(),
 
   // These are lost in a crash.
@@ -78,6 +78,30 @@ pub type Post {
   claim every method except [receive, review_unavailable, hand_over, tend, tick] {
     identical(@unavailable, old @unavailable)
   }
+
+  // It logs an arrival when it follows a track in, and at no other time.
+  claim every event in @outbox.events {
+    event.post == @id and if event.action is :arrived(track) { @followed_in.has(track) }
+  }
+
+  claim every method except [take_outbox] {
+    (every event in old @outbox.events { @outbox.events.has(event) })
+      and (every track in old @followed_in { @followed_in.has(track) })
+      and every track in @followed_in {
+        (old @followed_in).has(track) or logs_arrival(@outbox.events, track)
+      }
+  }
+
+  claim every method except [hear, file, follow_in, receive] {
+    @card.filed == old @card.filed and identical(@followed_in, old @followed_in)
+  }
+
+// The tracks that it has followed in are those under which it has filed a reading from the colony.
+pub spec fn Post.knows_its_arrivals(self, colony: Colony) -> Bool {
+  every track: TrackId {
+    @followed_in.has(track) == has_arrival(@card.filed, track, colony)
+  }
+}
 
 spec fn Post.last_term(self, track: TrackId) -> Int { @terms_taken.get(track) else 0 }
 
@@ -150,12 +174,18 @@ fn Post.send(edit self, to: PostId, take message: Message) {
 }
 
 fn Post.log(edit self, now: Time, take action: Action) {
+  proved require if action is :arrived(track) { @followed_in.has(track) }
+
   @outbox.events.push(Event { time: now, post: @id, action })
 }
 
 // Gives a reading to the one track that it fits best, or else begins a track with it.
 pub fn Post.hear(edit self, reading: Reading, briefing: Briefing) {
   claim @card.begun.size <= old @card.begun.size + 1
+  claim if (old self).knows_its_arrivals(briefing.coast.colony) {
+    @knows_its_arrivals(briefing.coast.colony)
+  }
+
   claim every register: Register {
     if (old self).keeps_to(register) and register.is_new(reading) and reading.post == @id {
       @keeps_to(register.after_reading(reading, @last_choice))
@@ -208,6 +238,10 @@ fn Post.best_track(self, reading: Reading, briefing: Briefing) -> TrackId? {
 
 fn Post.file(edit self, filing: Filing, now: Time, briefing: Briefing) {
   claim @card.begun == old @card.begun and @last_choice == old @last_choice
+  claim if (old self).knows_its_arrivals(briefing.coast.colony) {
+    @knows_its_arrivals(briefing.coast.colony)
+  }
+
   claim every register: Register {
     if (old self).keeps_to(register) and register.has_filing(filing) { @keeps_to(register) }
   }
@@ -223,6 +257,11 @@ fn Post.file(edit self, filing: Filing, now: Time, briefing: Briefing) {
 // A reading from inside the colony may be the only one, so the post that it was sent to files it,
 // even if that post has handed the track over since.
 fn Post.follow_in(edit self, filing: Filing, now: Time, briefing: Briefing) {
+  proved require briefing.coast.colony.contains(filing.reading.position)
+  claim if (old self).knows_its_arrivals(briefing.coast.colony) {
+    @knows_its_arrivals(briefing.coast.colony)
+  }
+
   claim every register: Register {
     if (old self).keeps_to(register) and register.has_filing(filing) { @keeps_to(register) }
   }
@@ -251,6 +290,11 @@ pub fn Post.receive(edit self, envelope: Envelope, now: Time, briefing: Briefing
   // No message adds a bird to the count, however often it comes.
   claim @card.begun.size <= old @card.begun.size
   claim every track in @card.begun { (old @card.begun).has(track) }
+
+  claim if (old self).knows_its_arrivals(briefing.coast.colony) {
+    @knows_its_arrivals(briefing.coast.colony)
+  }
+
   claim every register: Register {
     if (old self).keeps_to(register) and register.bears_out(envelope) and envelope.to == @id {
       @keeps_to((old self).register_after(envelope, register))
