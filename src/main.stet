@@ -29,6 +29,13 @@ Invent is cli.Cli
 Run is cli.Cli { file as "FILE", format as "--format" }
 
 fn simulate_night(given: Scenario, format: Format) -> Text {
+  claim match format {
+    :text => result == text.report_text(Report(night.run(given)))
+    :json => result.ends_with("\n")
+      and json.spells(result.bytes[..result.size - 1], Report(night.run(given)))
+    :log => result == text.log_text(night.run(given).events)
+  }
+
   finished = night.run(given)
   match format {
     :text => text.report_text(Report(finished))
@@ -38,6 +45,14 @@ fn simulate_night(given: Scenario, format: Format) -> Text {
 }
 
 fn output_of(command: Command) -> Text {
+  claim if succeeds and command is :run(options) {
+    any simulate_night(given, format) returned output {
+      output == result
+        and format == options.format
+        and any scenario.parse(_) returned parsed { parsed == given }
+    }
+  }
+
   match command {
     :invent(options) => {
       recipe = Recipe {
@@ -57,6 +72,11 @@ fn output_of(command: Command) -> Text {
 }
 
 fn main() -> u8 {
+  // It prints that output, and nothing else.
+  claim if result == 0 and output_of called {
+    any output_of(_) returned output { io.printed() == output.bytes }
+  }
+
   options = cli.read<Options>("seabirds") catch e { return cli.report(e) }
   output = output_of(options.command) catch e {
     return match e {

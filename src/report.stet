@@ -1,9 +1,11 @@
 // The night's results, as the JSON output has them.
 import json { Json }
-import ./count { Count, count }
-import ./night { Night }
+import ./count { Count, count, is_count_of }
+import ./events { logs_arrival }
+import ./night { Night, log_has_the_arrivals }
 import ./radio { Traffic }
 import ./readings { PostId, Reading, TrackId }
+import ./tracks { keeps_to_speed, stops_at_colony }
 
 pub data TrackReport {
   id: TrackId,
@@ -33,8 +35,47 @@ pub data Report {
 pub Report is Json
 
 pub fn Report.new(night: Night) -> Report {
+  // It has the final tracks, reading for reading, and their count.
+  spec gathered = night.final_tracks()
+  claim result.tracks.size == gathered.tracks.size and is_count_of(result.count, gathered)
+  claim every at, track in result.tracks {
+    track.id == gathered.tracks[at].id
+      and track.readings == gathered.tracks[at].readings
+      and track.reached_colony == gathered.tracks[at].has_reached(night.scenario.colony)
+  }
+
+  // So the spec's rules hold of what's reported, at the scenario's own speed.
+  claim every track in result.tracks {
+    track.readings.size > 0
+      and keeps_to_speed(track.readings, night.scenario.assumptions.max_speed)
+      and stops_at_colony(track.readings, night.scenario.colony)
+  }
+
+  claim every b in 0..result.tracks.size {
+    every a in 0..b {
+      every one in result.tracks[a].readings {
+        every other in result.tracks[b].readings { one.id != other.id }
+      }
+    }
+  }
+
+  // A track reaches the colony exactly when the log says that a post followed it in.
+  claim if night.is_all_logged() {
+    every track in result.tracks { track.reached_colony == logs_arrival(night.events, track.id) }
+  }
+
+  claim is_energy_of(result.energy, night) and result.messages.sent == night.radio.history.size
+
   scenario = night.scenario
   final = night.final_tracks()
+  prove every track in final.tracks {
+    if night.is_all_logged() {
+      track.has_reached(scenario.colony) == logs_arrival(night.events, track.id)
+    }
+  } by {
+    log_has_the_arrivals(night, track.id)
+  }
+
   owners = owners_by_track(night)
   Report {
     count: count(final, scenario.assumptions),
@@ -68,7 +109,20 @@ fn owners_by_track(night: Night) -> Map<TrackId, List<PostId>> {
   owners
 }
 
+// The figures are what each battery supplied, and the total is theirs.
+spec fn is_energy_of(energy: Energy, night: Night) -> Bool {
+  energy.posts.size == night.stations.size
+    and energy.total == energy.posts.sum(post => post.sleeping + post.listening + post.sending)
+    and every id, post in energy.posts {
+      battery = night.stations[id].battery
+      (post.post, post.sleeping, post.listening, post.sending, post.is_flat)
+        == (id, battery.on_sleeping, battery.on_listening, battery.on_sending, battery.is_flat)
+    }
+}
+
 fn energy(night: Night) -> Energy {
+  claim is_energy_of(result, night)
+
   var posts = List<PostEnergy>()
   for post, station in night.stations {
     battery = station.battery
@@ -82,7 +136,7 @@ fn energy(night: Night) -> Energy {
   }
 
   Energy {
-    total: night.stations.sum(station => station.battery.used()),
+    total: posts.sum(post => post.sleeping + post.listening + post.sending),
     if_always_listening: posts.size * night.scenario.duration * night.scenario.power.listening,
     posts,
   }

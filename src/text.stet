@@ -7,6 +7,8 @@ import ./readings { Time, TrackId }
 import ./report { Energy, Report, TrackReport }
 
 pub fn report_text(report: Report) -> Text {
+  claim result.starts_with(count_text(report))
+
   sections: List<Text> = [
     count_text(report),
     tracks_text(report),
@@ -17,6 +19,16 @@ pub fn report_text(report: Report) -> Text {
 }
 
 fn count_text(report: Report) -> Text {
+  // The first line has the count's own figures.
+  spec figures = report.count
+  claim result.starts_with(
+    if figures.fewest == figures.most {
+      "Flights counted: {figures.most} ({figures.reached_colony} heard reaching the colony)\n"
+    } else {
+      "Flights counted: {figures.fewest} to {figures.most} ({figures.reached_colony} heard reaching the colony)\n"
+    }
+  )
+
   count = report.count
   flights = if count.fewest == count.most {
     "{count.most}"
