@@ -1,0 +1,72 @@
+import ./battery { Power }
+import ./invent { Recipe, invent }
+import ./night { run }
+import ./scenario { Scenario }
+
+// The words of the one line that begins with this word.
+fn row(text: Str, first_word: Str) -> Text {
+  [line] = text.lines().filter(line => line.starts_with("{first_word} "))
+    else panic("one line begins with it")
+  line.words().list().join(" ")
+}
+
+fn expect_track(text: Str, track: TrackReport, count: Count) {
+  id = "T{Int(track.id)}"
+  var cells: List<Text> = [id]
+  for at in [0, track.readings.size - 1] {
+    reading = track.readings[at]
+    cells.push("{clock(reading.time)} ({reading.position.x}, {reading.position.y})")
+  }
+
+  cells.push("{track.readings.size}")
+  cells.push(if track.reached_colony { "yes" } else { "no" })
+  if text.contains("possible duplicate: {id} ") { cells.push("duplicate?") }
+  if count.ambiguous_crossings.any(crossing => [crossing.one, crossing.other].has(track.id)) {
+    cells.push("crossing?")
+  }
+
+  if cells.size == 5 { cells.push("-") }
+  cells.push(track.owners.map(post => "{post}").join(">"))
+  expect row(text, id) == cells.join(" ")
+}
+
+test "the text has every track, every mark and every post's energy" (seed: Int, is_weak: Bool) {
+  set_time_limit(120s)
+  report = Report(run(Scenario {
+    ..invent(Recipe { seed, posts: 7, birds: 12, crashes: 6 }),
+    power: Power { battery: if is_weak { 50_000 } else { 10_000_000 } },
+  }))
+
+  text = report_text(report)
+  count = report.count
+  expect text.count("\nT") == report.tracks.size + min(report.tracks.size, 1)  // With the heading.
+  for track in report.tracks { expect_track(text, track, count) }
+
+  expect text.count("possible duplicate:") == count.possible_duplicates.size
+  for mark in count.possible_duplicates {
+    expect text.contains(": T{Int(mark.track)} may be the bird of T{Int(mark.earlier)}\n")
+  }
+
+  expect text.count("ambiguous crossing:") == count.ambiguous_crossings.size
+  for mark in count.ambiguous_crossings {
+    expect text.contains(": T{Int(mark.one)} and T{Int(mark.other)}, {clock(mark.from)} to ")
+  }
+
+  expect text.contains("\nEnergy used: {joules(report.energy.total)} (")
+  for post in report.energy.posts {
+    used = "{joules(post.sleeping)} {joules(post.listening)} {joules(post.sending)}"
+    expect row(text, "{post.post}")
+      == "{post.post} {used}" + if post.is_flat { " flat" } else { "" }
+  }
+}
+
+test describe {
+  :withdrew(TrackId(7), TrackId(5)) => "withdraws T7, which repeats T5"
+  :offered(TrackId(7), 2)           => "offers T7 to post 2"
+  :retried(TrackId(7), 2)           => "retries handing T7 to post 2"
+  :took_over(TrackId(7), 2)         => "takes T7 over from post 2"
+  :lost(TrackId(7))                 => "gives up on T7"
+  :crashed                          => "crashes"
+  :restarted                        => "restarts"
+  :went_flat                        => "runs out of energy"
+}
