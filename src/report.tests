@@ -8,7 +8,7 @@ import ./plain_night { Account, PlainNight }
 import ./radio { Conditions, Percent }
 import ./samples { point }
 import ./scenario { Crash, Scenario }
-import ./search { Assumptions }
+import ./search { Assumptions, Trail }
 
 // The report's tracks that reach the colony are those that the log follows in, and they end there.
 fn check_arrivals(night: Night, report: Report) {
@@ -20,8 +20,8 @@ fn check_arrivals(night: Night, report: Report) {
   }
 }
 
-// The low end and the arrivals figure, worked out again from the tracks and the marks.
-fn check_figures(report: Report) {
+// Gives the same number to tracks that possible duplicates link.
+fn number_birds(report: Report) -> Map<TrackId, Int> {
   var birds = Map.of(report.tracks, track => (track.id, Int(track.id)))
   for _ in report.tracks {
     for mark in report.count.possible_duplicates {
@@ -30,9 +30,57 @@ fn check_figures(report: Report) {
     }
   }
 
+  birds
+}
+
+// The low end and the arrivals figure, worked out again from the tracks and the marks.
+fn check_figures(report: Report) {
+  birds = number_birds(report)
   arrived = report.tracks.filter(track => track.reached_colony)
   expect report.count.fewest == Set.of(birds.values()).size
   expect report.count.reached_colony == Set.of(arrived.map(track => birds[track.id])).size
+}
+
+// Whether a reading was inside the search for a track, while that was still being followed.
+fn is_in_search(reading: Reading, track: TrackReport, assumptions: Assumptions) -> Bool {
+  first = track.readings[0]
+  var trail = Trail(first)
+  for next in track.readings[1..] {
+    if next.time < reading.time { expect trail.add(next, assumptions.max_speed) }
+  }
+
+  is_over = if track.reached_colony {
+    track.readings.all(other => other.time < reading.time)
+  } else {
+    trail.is_lost(reading.time, assumptions)
+  }
+
+  first.time <= reading.time and not is_over and trail.covers(reading, assumptions)
+}
+
+// Two tracks that could have had the same reading are marked as crossing, or as one bird.
+fn check_marks(report: Report, assumptions: Assumptions) {
+  birds = number_birds(report)
+  crossings = report.count.ambiguous_crossings.flat_map(mark => [
+    (mark.one, mark.other),
+    (mark.other, mark.one),
+  ])
+  for track in report.tracks {
+    for rival in report.tracks {
+      if birds[track.id] == birds[rival.id] or crossings.has((track.id, rival.id)) { continue }
+      expect not track.readings.any(reading => is_in_search(reading, rival, assumptions))
+    }
+  }
+}
+
+// The tracks that have readings of two birds, and no mark to say that they may.
+fn unmarked_mixes(night: Night, report: Report) -> Int {
+  marked = report.count.ambiguous_crossings.flat_map(crossing => [crossing.one, crossing.other])
+    + report.count.possible_duplicates.flat_map(duplicate => [duplicate.track, duplicate.earlier])
+  report.tracks.count(track => {
+    birds = Set.of(track.readings.map(reading => night.calls[Int(reading.id)].bird))
+    birds.size != 1 and not marked.has(track.id)
+  })
 }
 
 // The report has what each post was charged for every second and every message.
@@ -77,6 +125,7 @@ fn check_rules(scenario: Scenario) {
     and report.count.reached_colony <= report.count.fewest
 
   check_figures(report)
+  check_marks(report, scenario.assumptions)
   check_energy(report.energy, plain.accounts, scenario)
   check_arrivals(night, report)
 
@@ -196,13 +245,7 @@ test "the count has the birds that were heard within its range, and marks the tr
   night = run(invent(Recipe { seed: each(0..40), posts: 13, birds: 8, crashes: 3 }))
   report = Report(night)
   expect report.count.fewest <= report.truth.birds_heard <= report.count.most
-
-  marked = report.count.ambiguous_crossings.flat_map(crossing => [crossing.one, crossing.other])
-    + report.count.possible_duplicates.flat_map(duplicate => [duplicate.track, duplicate.earlier])
-  for track in report.tracks {
-    birds = Set.of(track.readings.map(reading => night.calls[Int(reading.id)].bird))
-    expect birds.size == 1 or marked.has(track.id)
-  }
+  expect unmarked_mixes(night, report) == 0
 }
 
 test "a flight that reaches the colony during a handover ends with its first reading there" {
@@ -221,13 +264,14 @@ test "a flight that a new owner follows in has arrived, and no later one is take
 
 test "on 1,000 made-up nights, tracks stop at the colony, and the range nearly always holds" {
   set_time_limit(120s)
-  var held = 0, counted = 0, heard_inside = 0, nights_over = 0
+  var held = 0, counted = 0, heard_inside = 0, nights_over = 0, mixes = 0
   for seed in 0..1000 {
     scenario = invent(Recipe { seed, posts: 13, birds: 8, crashes: 3 })
     night = run(scenario)
     report = Report(night)
     check_arrivals(night, report)
     if report.count.fewest <= report.truth.birds_heard <= report.count.most { held += 1 }
+    mixes += unmarked_mixes(night, report)
 
     inside = night.calls.filter(call => scenario.colony.contains(call.reading.position))
     birds_inside = Set.of(inside.map(call => call.bird)).size
@@ -240,8 +284,6 @@ test "on 1,000 made-up nights, tracks stop at the colony, and the range nearly a
     }
   }
 
-  expect held >= 990
-
   // README.md quotes these, so change it with them.
-  expect (counted, heard_inside, nights_over) == (7608, 7778, 53)
+  expect (held, mixes, counted, heard_inside, nights_over) == (994, 12, 7608, 7778, 53)
 }
