@@ -12,57 +12,10 @@ import ./radio { Radio }
 import ./readings { PostId, Reading, ReadingId, Time, TrackId }
 import ./register { Register }
 import ./scenario { Scenario }
+import ./station { Station }
 import ./tracks {
   Card, FinalTracks, gather, has_arrival, has_each_card, has_no_repeats, is_consistent,
   is_gathered_from, is_never_empty, none_is_begun_twice,
-}
-
-pub data Station { post: Post, battery: Battery, is_crashed: Bool = false }
-
-fn Station.is_up(self) -> Bool { not @is_crashed and not @battery.is_flat }
-
-// Returns false if the post is down, or goes flat trying.
-fn Station.draw_power(edit self, load: Load, now: Time, edit events: List<Event>) -> Bool {
-  if not @is_up() { return false }
-  is_supplied = @battery.supply(load)
-  @post.gauge_battery(@battery.is_low())
-  if not is_supplied {
-    events.push(Event { time: now, post: @post.id, action: :went_flat })
-  }
-
-  is_supplied
-}
-
-// Since `before`, it has paid for one second of listening or of sleeping, unless it's down.
-spec fn Station.has_paid_a_second(self, before: Station, has_listened: Bool) -> Bool {
-  power = before.battery.power
-  paid = (
-    @battery.on_sleeping - before.battery.on_sleeping,
-    @battery.on_listening - before.battery.on_listening,
-  )
-  @is_crashed == before.is_crashed
-    and if @is_crashed or before.battery.is_flat {
-      @battery == before.battery and not has_listened
-    } else if has_listened {
-      paid == (0, power.listening)
-    } else {
-      paid == (power.sleeping, 0) or (@battery.is_flat and paid == (0, 0))
-    }
-}
-
-spec fn Station.is_charged(self, before: Station, is_down: Bool, calls: [Call]) -> Bool {
-  id = @post.id
-  was = Station { ..before, is_crashed: @is_crashed }
-  (before.battery.is_flat or @is_crashed == is_down)
-    and (@has_paid_a_second(was, true)
-      or @has_paid_a_second(was, false) and every call in calls { call.reading.post != id })
-}
-
-spec fn Station.has_only_sent(self, before: Station) -> Bool {
-  @is_crashed == before.is_crashed
-    and @battery.on_sleeping == before.battery.on_sleeping
-    and @battery.on_listening == before.battery.on_listening
-    and (before.is_up() or @battery == before.battery)
 }
 
 // A reading, with the truth that the posts are never told: which of the scenario's birds it was.
@@ -79,6 +32,7 @@ pub type Night {
   noise: random.Rng,
   register: ProofOnly<Register> = proof_only(Register {}),
 }
+  // The register bears out every post and every message, and has only readings that were heard.
   claim every id, station in @stations {
     station.post.id == id and station.post.keeps_to(@register)
   }
@@ -114,6 +68,7 @@ pub type Night {
     }
   }
 
+  // What the methods leave alone.
   claim every method {
     @scenario == old @scenario
       and @briefing == old @briefing
@@ -194,7 +149,7 @@ pub fn Night.step(edit self) {
 
   // Each post that's up pays for the second, and pays to listen if it hears anything.
   claim every id, station in @stations {
-    station.is_charged((old @stations)[id], @is_down(id, old @now), @calls[old @calls.size..])
+    is_charged(station, (old @stations)[id], @is_down(id, old @now), @calls[old @calls.size..])
   }
 
   @crash_and_restart()
@@ -220,6 +175,15 @@ pub fn Night.step(edit self) {
 
   @now += 1
   if @is_over() { @deliver_last_notices() }
+}
+
+// It has paid for the second unless it was down, and paid to listen if it heard one of these calls.
+spec fn is_charged(station: Station, before: Station, is_down: Bool, calls: [Call]) -> Bool {
+  id = station.post.id
+  was = Station { ..before, is_crashed: station.is_crashed }
+  (before.battery.is_flat or station.is_crashed == is_down)
+    and (station.has_paid_a_second(was, true)
+      or station.has_paid_a_second(was, false) and every call in calls { call.reading.post != id })
 }
 
 spec fn Night.is_down(self, id: PostId, time: Time) -> Bool {

@@ -1,6 +1,6 @@
 // The rules that every post follows. A post knows only its briefing, what it hears and what it's
 // sent. Each second it's given its messages, then its readings, and then a tick.
-part offer_rules
+part offer_rules, record_rules
 
 import ./coast { Coast, Colony }
 import ./events { Action, Event, logs_arrival }
@@ -40,7 +40,9 @@ pub type Post {
   pub readonly id: PostId,
   pub readonly outbox: Outbox = Outbox {},
   pub readonly is_battery_low: Bool = false,
-  pub readonly last_choice: ProofOnly<TrackId?> = proof_only(none),  // For its latest reading.
+
+  // The track that it gave its latest reading to, for the register.
+  pub readonly last_choice: ProofOnly<TrackId?> = proof_only(none),
 
   // These are kept in flash memory.
   pub readonly card: Card = Card {},
@@ -95,44 +97,6 @@ pub type Post {
   claim every method except [hear, file, follow_in, receive] {
     @card.filed == old @card.filed and identical(@followed_in, old @followed_in)
   }
-
-// The tracks that it has followed in are those under which it has filed a reading from the colony.
-pub spec fn Post.knows_its_arrivals(self, colony: Colony) -> Bool {
-  every track: TrackId {
-    @followed_in.has(track) == has_arrival(@card.filed, track, colony)
-  }
-}
-
-spec fn Post.last_term(self, track: TrackId) -> Int { @terms_taken.get(track) else 0 }
-
-spec fn Post.has_deed(self, track: TrackId, custody: Custody, register: Register) -> Bool {
-  if custody.role is :standing_in(heir) {
-    register.has_issued(Deed { track, term: custody.term + 1, post: heir })
-  } else {
-    register.is_current(Deed { track, term: custody.term, post: @id })
-      and custody.term <= @last_term(track)
-  }
-}
-
-// It has the deed to each track that it owns, and won't act again on one that it has given up. The
-// register bears out all that it has written down, or is about to send.
-pub spec fn Post.keeps_to(self, register: Register) -> Bool {
-  (every track, held in @held { @has_deed(track, held.custody, register) })
-    and (every deed: Deed {
-      if register.spent.has(deed) and deed.post == @id { deed.term <= @last_term(deed.track) }
-    })
-    and register.bears_out_card(@card, @id)
-    and every envelope in @outbox.envelopes { register.bears_out(envelope) }
-}
-
-// The register once this post has had that message. Only an awaited acceptance changes it.
-pub spec fn Post.register_after(self, envelope: Envelope, register: Register) -> Register {
-  :accept(track, term) = envelope.message else return register
-  held = @held.get(track) else return register
-  :offering(heir, _) = held.custody.role else return register
-  if heir != envelope.from or term != held.custody.term { return register }
-  register.after_grant(Deed { track, term, post: @id }, Deed { track, term: term + 1, post: heir })
-}
 
 pub fn Post.new(id: PostId) -> Post { Post { id } }
 

@@ -1,0 +1,46 @@
+// A post with its battery, as the simulation sees it.
+import ./battery { Battery, Load }
+import ./events { Event }
+import ./post { Post }
+import ./readings { Time }
+
+pub data Station { post: Post, battery: Battery, is_crashed: Bool = false }
+
+pub fn Station.is_up(self) -> Bool { not @is_crashed and not @battery.is_flat }
+
+// Returns false if the post is down, or goes flat trying.
+pub fn Station.draw_power(edit self, load: Load, now: Time, edit events: List<Event>) -> Bool {
+  if not @is_up() { return false }
+  is_supplied = @battery.supply(load)
+  @post.gauge_battery(@battery.is_low())
+  if not is_supplied {
+    events.push(Event { time: now, post: @post.id, action: :went_flat })
+  }
+
+  is_supplied
+}
+
+// Since `before`, it has paid for one second of listening or of sleeping, unless it's down.
+pub spec fn Station.has_paid_a_second(self, before: Station, has_listened: Bool) -> Bool {
+  power = before.battery.power
+  paid = (
+    @battery.on_sleeping - before.battery.on_sleeping,
+    @battery.on_listening - before.battery.on_listening,
+  )
+  @is_crashed == before.is_crashed
+    and if @is_crashed or before.battery.is_flat {
+      @battery == before.battery and not has_listened
+    } else if has_listened {
+      paid == (0, power.listening)
+    } else {
+      paid == (power.sleeping, 0) or (@battery.is_flat and paid == (0, 0))
+    }
+}
+
+// Since `before`, it has paid for nothing but messages, and for none if it was down.
+pub spec fn Station.has_only_sent(self, before: Station) -> Bool {
+  @is_crashed == before.is_crashed
+    and @battery.on_sleeping == before.battery.on_sleeping
+    and @battery.on_listening == before.battery.on_listening
+    and (before.is_up() or @battery == before.battery)
+}
