@@ -87,7 +87,6 @@ fn count_arrivals(final: FinalTracks, groups: Groups) -> Int {
       == final.tracks[..at].filter(other => other.has_reached(final.colony)).map(other => other.id)
     invariant leaders.size == count_birds(seen, groups.duplicates)
     invariant has_no_repeats(seen) and every id in seen { groups.tracks[..at].has(id) }
-    invariant every leader in leaders { leader < groups.tracks.size }
     invariant every leader, bird in groups.tracks {
       leaders.has(leader) == any id in seen { bird_of(id, groups.duplicates) == bird }
     }

@@ -70,11 +70,8 @@ pub fn Groups.join(edit self, earlier: Int, later: Int) {
   former = @leaders[later]
   if leader == former { return }
   moved = replace(edit @members[former], [])
-  for done, member in moved {
+  for member in moved {
     invariant @leaders.size == old @leaders.size
-    invariant every at, now in @leaders {
-      now == if moved[..done].has(at) { leader } else { (old @leaders)[at] }
-    }
 
     @leaders[member] = leader
   }

@@ -14,8 +14,8 @@ import ./register { Register }
 import ./scenario { Scenario }
 import ./station { Station }
 import ./tracks {
-  Card, FinalTracks, gather, has_arrival, has_each_card, has_no_repeats, is_consistent,
-  is_gathered_from, is_never_empty, none_is_begun_twice,
+  Card, FinalTracks, gather, has_arrival, has_no_repeats, is_consistent, is_gathered_from,
+  is_never_empty, none_is_begun_twice,
 }
 
 // A reading, with the truth that the posts are never told: which of the scenario's birds it was.
@@ -157,17 +157,10 @@ pub fn Night.step(edit self) {
   spec unpaid = @stations
   listeners = @power_microphones()
   @hear_calls(listeners)
-  spec heard = @calls
   for id in 0..@stations.size {
-    invariant @stations.size == unpaid.size
-      and @calls == heard
-      and @now == old @now
-      and @scenario == old @scenario
     invariant every at, station in @stations {
       station.has_paid_a_second(unpaid[at], listeners.has(at))
     }
-
-    invariant every at in 0..id { @stations[at].post.outbox.events.is_empty() }
 
     if @stations[id].is_up() { @stations[id].post.tick(@now, @briefing) }
     @transmit(id)
@@ -277,16 +270,10 @@ pub fn Night.final_tracks(self) -> FinalTracks {
   final = gather(@cards(), @scenario.assumptions.max_speed, @scenario.colony)
   prove every station in @stations {
     every filing in station.post.card.filed { filed.has(filing) }
-  } by {
-    has_each_card(@stations.map(other => other.post.card))
   }
 
   prove every filing in filed {
     any station in @stations { station.post.card.filed.has(filing) }
-  }
-
-  prove every track in final.tracks {
-    any filing in filed { filing.track == track.id }
   }
 
   prove every track in final.tracks { track.readings.size > 0 } by {
@@ -336,14 +323,8 @@ fn Night.power_microphones(edit self) -> List<PostId> {
   var listeners = List<PostId>()
   for id in 0..@stations.size {
     invariant @stations.size == old @stations.size and every listener in listeners { listener < id }
-    invariant every at in id..@stations.size { identical(@stations[at], (old @stations)[at]) }
     invariant every at in 0..id {
       @stations[at].has_paid_a_second((old @stations)[at], listeners.has(at))
-    }
-
-    invariant every at in 0..id {
-      listeners.has(at)
-        == (@stations[at].is_up() and (old @stations)[at].post.is_listening(@briefing))
     }
 
     edit station = @stations[id]

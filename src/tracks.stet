@@ -288,10 +288,6 @@ fn assemble(ids: [TrackId], filings: [Filing], max_speed: Speed, colony: Colony)
   }
 
   for done, filing in filings {
-    invariant final.colony == colony
-      and final.max_speed == max_speed
-      and final.tracks.size == ids.size
-    invariant every at, track in final.tracks { track.id == ids[at] }
     invariant every id, _ in final.holders {
       any earlier in filings[..done] { earlier.reading.id == id }
     }

@@ -45,7 +45,6 @@ pub proof fn a_mark_takes_off_one_at_most(tracks: [TrackId], marks: [Duplicate])
   before = marks[..marks.size - 1]
   a_mark_takes_off_one_at_most(tracks, before)
   one_more_mark(tracks, before, mark)
-  prove before + [mark] == marks
 }
 
 proof fn each_mark_links(marks: [Duplicate]) {
@@ -99,5 +98,4 @@ pub proof fn some_are_no_more_than_all(part: [TrackId], whole: [TrackId], marks:
   claim count_birds(part, marks) <= count_birds(whole, marks)
 
   prove birds_of(whole, marks).has_all(birds_of(part, marks))
-  prove birds_of(part, marks).size() <= birds_of(whole, marks).size()
 }

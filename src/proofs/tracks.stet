@@ -72,32 +72,6 @@ proof fn one_more_is_gathered(
   }
 
   claim is_gathered_up_to(done + 1, after, filings, max_speed, colony)
-
-  filing = filings[done]
-  unfold is_gathered_up_to(done, before, filings, max_speed, colony)
-  unfold is_gathered_up_to(done + 1, after, filings, max_speed, colony)
-  prove filings[..done + 1] == filings[..done] + [filing]
-  if filing.track != before.id or filings[..done].has(filing) and after == before { return }
-  prove every reading: Reading {
-    if is_kept_or_cut_off(reading, before.readings, max_speed, colony) {
-      is_kept_or_cut_off(reading, after.readings, max_speed, colony)
-    }
-  }
-
-  prove every earlier in filings[..done] {
-    if earlier.track == after.id {
-      is_settled(earlier.reading, after, filings, max_speed, colony)
-    }
-  }
-
-  if before.readings.last() is some(last) {
-    prove filings[..done].has(Filing { track: before.id, reading: last })
-    prove filings.has(Filing { track: before.id, reading: last })
-    prove last.time <= filing.reading.time
-    prove is_kept_or_cut_off(last, after.readings, max_speed, colony)
-  }
-
-  prove is_settled(filing.reading, after, filings, max_speed, colony)
 }
 
 proof fn order_is_ignored(
@@ -119,10 +93,4 @@ pub proof fn is_never_empty(track: Track, filed: [Filing], max_speed: Int, colon
   require is_gathered_from(track, filed, max_speed, colony)
   require any filing in filed { filing.track == track.id }
   claim track.readings.size > 0
-}
-
-pub proof fn has_each_card(cards: [Card]) {
-  claim every card in cards {
-    every filing in card.filed { cards.flat_map(other => other.filed).has(filing) }
-  }
 }
