@@ -48,7 +48,9 @@ None.
   take it before the next notice. A track is offered by where it should be in 10 seconds, and a new
   owner keeps it for at least 8.
 - A post's 30 seconds of being unavailable run from when its latest decline reaches the owner, or from
-  when the owner gives up on a third offer. An offer of a track that ends first doesn't count as unanswered.
+  when the owner gives up on a third offer. An offer of a track that ends first doesn't count as
+  unanswered. An owner deals with its tracks in turn, so it may offer one to a post in the very second
+  that it gives up on that post for another.
 - An owner keeps a track if it's the nearest itself. A tie goes to the post that's listed first.
 - Once a track is granted, the old owner stands in and follows the bird until the grant is confirmed.
 - A new owner is told of the latest readings that went to the old one. They steer its search, but are
@@ -57,7 +59,8 @@ None.
   followed the track in, and it tells the new owner to stop.
 - A post with under a tenth of its battery left declines tracks and offers its own. A flat one stays down.
 - A crash keeps a post's own tracks, what it has filed and which posts are unavailable, and loses what
-  it was helping with. Nobody takes over from a crashed owner: a helper begins a new track if it hears the bird.
+  it was helping with. Nobody takes over from a crashed owner: a helper begins a new track if it hears
+  the bird.
 - Two tracks are an ambiguous crossing if a reading of one was inside the search for the other, or
   if one began in a search that the other left by a sharp turn or before it had a heading.
 - A track is a possible duplicate if one bird could have made both it and an earlier track, if it

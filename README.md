@@ -18,8 +18,8 @@ The first report begins like this, and examples/crossing.txt has the rest:
     Birds simulated: 3 (3 heard)
 
 The high end of the count is the number of tracks, and the low end takes off one for each possible
-duplicate. The JSON has every reading of each track. The exit code is 1 for a bad scenario, 2 for a
-bad option or an unreadable file, and 3 if output was lost.
+duplicate. Tracks that may be one bird count as one arrival. The JSON has every reading of each track.
+The exit code is 1 for a bad scenario, 2 for a bad option or an unreadable file, and 3 if output was lost.
 
 ## When one bird counts as one
 No handover or retry ever begins a track. A bird that flies alone counts as exactly 1, with one track
@@ -72,34 +72,73 @@ The same scenario always gives the same night.
 
 ## The code
 src/post.stet has the rules that each post follows, with src/handover.stet and src/search.stet.
-src/night.stet simulates the world around them. src/tracks.stet and src/count.stet work out the
-results at dawn.
+src/night.stet simulates the world around them. src/tracks.stet, src/count.stet and src/groups.stet
+work out the results at dawn. src/register.stet, src/offer_rules.stet, src/record_rules.stet and
+src/proofs/ are only there for the proofs.
 
 ## What's proved
-- Whatever the posts have written down, each reading belongs to at most one final track, no track
-  exceeds the stated speed from one reading to the next, and only a track's last reading can be
-  inside the colony. That the good readings are all gathered, and that the report prints them, is
-  only tested.
-- A final track reaches the colony exactly when some post filed a reading from inside it under that
-  track, provided that no track was begun twice and no reading was filed under two. That the posts
-  keep to that, and log each arrival that they file, is only tested.
-- When an owner chooses whom to offer a track to, it picks the post nearest the predicted position
-  among those that it counts as available. Making the prediction, keeping the list of unavailable
-  posts and sending the offer are only tested.
-- No message, however often it's repeated, and no retry or timeout begins a track. The count's high
-  end is the number of tracks that posts began and didn't withdraw, however many posts held each.
+These hold for any scenario, whatever is lost, late, repeated or crashes. They're about runs that
+finish: that the program as a whole never panics is only tested.
+
+**Tracks**
+- In the report, each reading belongs to at most one track, no track exceeds the scenario's speed
+  from one reading to the next, and only a track's last reading can be inside the colony.
+- No track is begun twice, and no reading is filed under two. The report has just the tracks that
+  were begun and not withdrawn. Each has a reading or more, all of them heard by a post and filed
+  under that track.
+- A filed reading is only left off its track if it's too late or too far to go on to the track's
+  arrival, or if it can't follow, at the stated speed, a reading that was kept or that was cut off in
+  that way. The arrival is the earliest reading that was filed from inside the colony. Which track a
+  post chooses for a reading, and that it files the ones that it should, are only tested.
+- A track reaches the colony exactly when a post filed a reading there, and exactly when the log
+  says that a post followed it in.
+
+**Handovers**
+- No two posts own a track at once. A post that's standing in isn't an owner. That a handover gets
+  finished is only tested.
+- Each offer that a post makes either repeats one that awaits an answer, or goes to the available
+  post nearest to where the bird should be in 10 seconds, by its latest four readings. An owner that's
+  free to choose makes that offer at once, unless it's the nearest itself or no post is available.
+  The radio is given each message, unless the post is down or goes flat.
+- A post counts as unavailable for 30 seconds after it declines or its third offer times out, and to
+  itself while its battery is low, and at no other time. How long an owner waits before it chooses or
+  tries again, when a battery is low, and how a tie is settled are only tested.
+- No message, however often it's repeated, and no retry or timeout begins a track.
 - An owner that has granted a track never chooses another post for it, and a post acts on each grant
   at most once, even after a crash.
 - The search's radius grows with every second that a bird goes unheard.
-- A battery never supplies more than it holds. That each post is charged for what it does is only tested.
+
+**The count**
+- Its high end is the number of tracks. Its low end is that number once the tracks that possible
+  duplicates link are taken as one, and each possible duplicate takes off exactly one.
+- The arrivals figure is the number of tracks that reach the colony, with linked ones taken as one in
+  the same way. So it's never above the low end, it's 0 only if no track arrives, and with no possible
+  duplicates it's just the tracks that arrive. Which tracks get marked is only tested, and so is how
+  near the figures are to the real birds.
+
+**Energy**
+- Each second, a post that's up pays to listen if it's a sentry or has a track to follow or help with,
+  and otherwise to sleep. It hears nothing unless it has paid to listen. One that's down pays nothing.
+- Each post has paid for just the messages that it gave the radio, including those that were lost.
+- A battery never supplies more than it holds, and only goes flat when it can't supply a load. The
+  report has each battery's figures, and their total.
+
+**What's printed**
+- A `run` that exits with 0 has printed the output for the scenario that it parsed, and nothing else.
+  The JSON is exactly the report above, and the text begins with the count's own figures. The rest of
+  the text, the log's wording, each track's owners, and the other totals are only tested.
 
 ## What's only tested
-- On whole nights with generated faults, layouts and flights, no track ever has two owners.
-- The report's arrivals are the log's, on those nights and on `invent`'s seeds 0 to 999.
+- On nights with generated faults, layouts, flights and costs, a plain version of the world
+  (src/plain_night.tests) agrees with the simulation each second on what's heard, how much is sent and
+  what's paid. An audit (src/offers.tests) expects each offer and each repeat, to the second.
+- On those nights, two tracks are marked or linked if a reading of one was in the search for the other.
 - A lone bird counts as exactly 1, and reaches the colony, under the conditions above, at a headland
-  and on nights with generated posts, turns, calls and handover faults.
-- The marks, and whether the count's range holds the truth. Neither is guaranteed, since readings
+  and on nights with generated posts, turns, calls and handover faults. Of up to 8 birds that round the
+  headland one after another, the arrivals figure has just those that arrive.
+- The marks, and whether the count's figures hold the truth. Neither is guaranteed, since readings
   don't say which bird called. On `invent`'s seeds 0 to 999, the range held the number of birds heard
   on 994 nights, and 12 of 8,589 tracks mixed two birds with no mark. The reports counted 7,608
-  arrivals, where 7,778 birds had a reading inside the colony.
+  arrivals, where 7,778 birds had a reading inside the colony. On 53 nights the figure was above the
+  number of such birds, so it isn't a lower bound.
 - Large nights: 1,000 posts, or 3,000 birds, take a few seconds.
