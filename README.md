@@ -99,7 +99,8 @@ finish: that the program as a whole never panics is only tested.
 - Each offer that a post makes either repeats one that awaits an answer, or goes to the available
   post nearest to where the bird should be in 10 seconds, by its latest four readings. An owner that's
   free to choose makes that offer at once, unless it's the nearest itself or no post is available.
-  The radio is given each message, unless the post is down or goes flat.
+  The radio is given each message, unless the post is down or goes flat. That the simulation gives
+  each post its messages, and its turn every second, is only tested.
 - A post counts as unavailable for 30 seconds after it declines or its third offer times out, and to
   itself while its battery is low, and at no other time. How long an owner waits before it chooses or
   tries again, when a battery is low, and how a tie is settled are only tested.

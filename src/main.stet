@@ -72,7 +72,8 @@ fn output_of(command: Command) -> Text {
 }
 
 fn main() -> u8 {
-  // It prints that output, and nothing else.
+  // It prints the output of the command that it was given, and nothing else.
+  claim after cli.read<Options>(_, _, _, _, _) returned given { output_of(given.command) called }
   claim if result == 0 and output_of called {
     any output_of(_) returned output { io.printed() == output.bytes }
   }

@@ -251,8 +251,10 @@ pub fn Night.final_tracks(self) -> FinalTracks {
     }
   }
 
-  // Each track is there once, with the readings that were filed under it, and so with one at least.
-  spec filed = @stations.map(station => station.post.card).flat_map(card => card.filed)
+  // Each track that was begun is there once, with the readings that were filed under it.
+  spec cards = @stations.map(station => station.post.card)
+  spec filed = cards.flat_map(card => card.filed)
+  claim is_permutation(result.tracks.map(track => track.id), cards.flat_map(card => card.begun))
   claim has_no_repeats(result.tracks.map(track => track.id))
   claim every track in result.tracks {
     is_gathered_from(track, filed, result.max_speed, result.colony)

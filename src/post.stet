@@ -108,6 +108,8 @@ pub fn Post.held_tracks(self) -> List<TrackId> { @held.keys() }
 
 // A sleeping post hears no birds, but its radio can still wake it.
 pub fn Post.is_listening(self, briefing: Briefing) -> Bool {
+  claim result == (briefing.coast.sites[@id].sentry or @held.size + @watches.size > 0)
+
   briefing.coast.sites[@id].sentry or not @held.is_empty() or not @watches.is_empty()
 }
 
