@@ -113,6 +113,22 @@ test "one that turns back short of the colony doesn't" {
   }
 }
 
+// The first bird arrives while its track is changing hands. The second is first heard 51 seconds
+// later, coming from the other side.
+test "a bird that comes after another has arrived is counted too" {
+  scenario = Scenario {
+    duration: 300,
+    colony: Colony { position: point(800, 0) },
+    posts: List.filled_by(9, id => Site { position: point(200 * id, 0), sentry: true }),
+    birds: [flight([(0, -300, 80), (65, 800, 0)]), flight([(111, 1900, -34), (180, 800, 0)])].map(
+      bird => Bird { ..bird, calls_every: 6 }
+    ),
+  }
+
+  count = Report(run(Scenario { ..scenario, seed: 317 })).count
+  expect (count.fewest, count.most, count.reached_colony) == (2, 2, 2)
+}
+
 type Plan = arrives | falls_silent_for_a_while | turns_back
 type Plans = List<Plan> where it.size <= 8
 
