@@ -289,3 +289,38 @@ test "any lone bird that calls regularly arrives, if it's heard within 130 m of 
     expect_one_arrival(Report(run(draw_arriving_night(edit rng) else continue)))
   }
 }
+
+test "within half a minute of a lone bird's arrival, no post follows its track" (seed: Int) {
+  set_time_limit(120s)
+  var rng = random.new(seed)
+  for _ in 0..50 {
+    night = run(draw_arriving_night(edit rng) else continue)
+    expect night.stations.all(station => station.post.held_tracks().is_empty())
+  }
+}
+
+// Half a minute or more after the first has landed, a second bird calls for 20 seconds beside a
+// sentry, which may be on any side of the colony.
+fn add_latecomer(scenario: Scenario, edit rng: random.Rng) -> Scenario? {
+  centre = scenario.colony.position
+  spot = point(centre.x + rng.below(2001) - 1000, centre.y + rng.below(1001) - 500)
+  if centre.is_within(200, spot) { return none }
+  route = scenario.birds[0].route
+  start = route[route.size - 1].time + 30 + rng.below(60)
+  Scenario {
+    ..scenario,
+    duration: start + 30,
+    posts: scenario.posts + [Site { position: spot, range: 10, sentry: true }],
+    birds: scenario.birds + [flight([(start, spot.x, spot.y), (start + 20, spot.x, spot.y)])],
+  }
+}
+
+test "so the next bird gets a track of its own, wherever it's first heard" (seed: Int) {
+  set_time_limit(120s)
+  var rng = random.new(seed)
+  for _ in 0..50 {
+    alone = draw_arriving_night(edit rng) else continue
+    count = Report(run(add_latecomer(alone, edit rng) else continue)).count
+    expect (count.fewest, count.most, count.reached_colony) == (2, 2, 1)
+  }
+}
