@@ -22,6 +22,7 @@ None.
    whatever the faults.
 10. A lone bird that's heard in the colony is reported as reaching it, whatever happens to its
     handovers. README.md has the conditions.
+11. Once such a bird has arrived, its track ends at every post, so the next bird gets one of its own.
 
 ## Other rules
 - Every post's radio reaches every other. Receiving costs no energy, and nor does being down.
@@ -36,8 +37,11 @@ None.
   One that arrives and flies back out, to where a reading can be further off than that, may get a
   second track, since its flight has ended.
 - A post that takes a track over just as it arrives is still among its owners, and the log shows
-  each post that followed it into the colony, once. If the new owner never learns of the arrival, the
-  log has it give up on the track, which has still reached the colony.
+  each post that followed it into the colony, once. A post that already knows of the arrival confirms
+  the grant, but doesn't take the track over.
+- A post that learns of an arrival stops following the track for good, and tells any post that wakes it
+  for that track. If lost messages or crashes keep the news from an owner, the log has it give up on
+  the track, which has still reached the colony.
 - A track is tentative until it has four readings. Until then it isn't handed over, it's given up in
   a third of the usual time, and it's withdrawn, uncounted, if another track's search covers it and
   one bird could have made the latest readings of both.
@@ -58,9 +62,9 @@ None.
 - An old owner still files a reading from inside the colony that was sent to it. The log says that it
   followed the track in, and it tells the new owner to stop.
 - A post with under a tenth of its battery left declines tracks and offers its own. A flat one stays down.
-- A crash keeps a post's own tracks, what it has filed and which posts are unavailable, and loses what
-  it was helping with. Nobody takes over from a crashed owner: a helper begins a new track if it hears
-  the bird.
+- A crash keeps a post's own tracks, what it has filed, which tracks have arrived and which posts are
+  unavailable, and loses what it was helping with. Nobody takes over from a crashed owner: a helper
+  begins a new track if it hears the bird.
 - Two tracks are an ambiguous crossing if a reading of one was inside the search for the other, or
   if one began in a search that the other left by a sharp turn or before it had a heading.
 - A track is a possible duplicate if one bird could have made both it and an earlier track, if it

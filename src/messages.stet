@@ -11,7 +11,7 @@ pub type Message =
   | wake(Notice)          // Listen for this bird, and report to me.
   | heard(Filing)         // This reading fits your track best.
   | missed(Filing)        // I heard this while the track was on its way to you.
-  | arrived(TrackId)      // I've followed your track into the colony.
+  | arrived(TrackId)      // It has been followed into the colony, so stop for good.
   | ended(TrackId, Term)  // You can stop listening for it.
   | offer(TrackId, Term)  // Will you take this track?
   | accept(TrackId, Term)

@@ -44,11 +44,14 @@ pub type Post {
   // The track that it gave its latest reading to, for the register.
   pub readonly last_choice: ProofOnly<TrackId?> = proof_only(none),
 
+  // The tracks whose arrival it has filed itself.
+  pub readonly followed_in: ProofOnly<List<TrackId>> = proof_only([]),
+
   // These are kept in flash memory.
   pub readonly card: Card = Card {},
   held: Map<TrackId, Held> = Map(),
   terms_taken: Map<TrackId, Term> = Map(),  // The last grant of each track that it has acted on.
-  pub readonly followed_in: Set<TrackId> = Set(),  // The tracks whose arrival it has filed.
+  finished: Set<TrackId> = Set(),           // The tracks that it knows have arrived.
   unavailable: Unavailable = Map(),
 
   // These are lost in a crash.
@@ -58,6 +61,13 @@ pub type Post {
   // Nothing makes a post forget a grant that it has acted on.
   claim every method {
     every track, term in old @terms_taken { @terms_taken.get(track) is some(kept) and kept >= term }
+  }
+
+  // No late or repeated message sets it following a track that it knows has arrived.
+  claim every method except [hear] {
+    every track: TrackId {
+      if (old self).is_done_with(track) { @is_done_with(track) }
+    }
   }
 
   claim every method { @id == old @id }
@@ -104,6 +114,10 @@ pub fn Post.owns(self, track: TrackId) -> Bool {
   @held.get(track) is some(held) and held.custody.is_owner()
 }
 
+spec fn Post.is_done_with(self, track: TrackId) -> Bool {
+  @finished.has(track) and not @held.has(track) and not @watches.has(track)
+}
+
 pub fn Post.held_tracks(self) -> List<TrackId> { @held.keys() }
 
 // A sleeping post hears no birds, but its radio can still wake it.
@@ -148,6 +162,14 @@ fn Post.log(edit self, now: Time, take action: Action) {
 // Gives a reading to the one track that it fits best, or else begins a track with it.
 pub fn Post.hear(edit self, reading: Reading, briefing: Briefing) {
   claim @card.begun.size <= old @card.begun.size + 1
+
+  // A track that it knows has arrived gets no more readings. A new one is named after its reading.
+  claim every track: TrackId {
+    if (old self).is_done_with(track) and Int(track) != Int(reading.id) {
+      @is_done_with(track) and @last_choice != track
+    }
+  }
+
   claim if (old self).knows_its_arrivals(briefing.coast.colony) {
     @knows_its_arrivals(briefing.coast.colony)
   }
@@ -224,6 +246,7 @@ fn Post.file(edit self, filing: Filing, now: Time, briefing: Briefing) {
 // even if that post has handed the track over since.
 fn Post.follow_in(edit self, filing: Filing, now: Time, briefing: Briefing) {
   proved require briefing.coast.colony.contains(filing.reading.position)
+  claim @card == old @card or @is_done_with(filing.track)
   claim if (old self).knows_its_arrivals(briefing.coast.colony) {
     @knows_its_arrivals(briefing.coast.colony)
   }
@@ -238,18 +261,24 @@ fn Post.follow_in(edit self, filing: Filing, now: Time, briefing: Briefing) {
 
     // `end` tells the posts around the trail's latest reading. The arrival is filed either way.
     _ = held.trail.add(filing.reading, briefing.assumptions.max_speed)
-    @end(track, now, briefing)
   } else {
     watch = @watches.get(track) else return
     if not watch.trail.can_end_with(filing.reading, briefing.assumptions) { return }
     @send(watch.owner, :arrived(track))
   }
 
-  // Messages may be repeated, and several posts may have heard the call.
-  if @followed_in.has(track) { return }
-  @followed_in.add(track)
+  @finish(track, now, briefing)
+  @followed_in = proof_only(@followed_in + [track])
   @card.filed.push(filing)
   @log(now, :arrived(track))
+}
+
+// A track that went on after its arrival could take the next bird's readings, and they'd be cut off
+// at dawn. So a post remembers each arrival, and tells any post that's still searching.
+fn Post.finish(edit self, track: TrackId, now: Time, briefing: Briefing) {
+  @finished.add(track)
+  _ = @watches.swap_remove(track)
+  if @held.has(track) { @end(track, now, briefing) }
 }
 
 pub fn Post.receive(edit self, envelope: Envelope, now: Time, briefing: Briefing) {
@@ -267,6 +296,8 @@ pub fn Post.receive(edit self, envelope: Envelope, now: Time, briefing: Briefing
     }
   }
 
+  claim if envelope.message is :arrived(track) { @is_done_with(track) }
+
   // A post that declines is unavailable for 30 seconds.
   claim every post: PostId {
     @unavailable.get(post)
@@ -282,7 +313,7 @@ pub fn Post.receive(edit self, envelope: Envelope, now: Time, briefing: Briefing
     :wake(notice) => @wake(from, notice, now, briefing)
     :heard(filing) => @file(filing, now, briefing)
     :missed(filing) => @catch_up(filing, briefing)
-    :arrived(track) => if @held.has(track) { @end(track, now, briefing) }
+    :arrived(track) => @finish(track, now, briefing)
     :ended(track, term) => @forget(track, term)
     :offer(track, term) =>
       @send(from, if @is_battery_low { :decline(track, term) } else { :accept(track, term) })
@@ -321,7 +352,8 @@ fn Post.send_grant(edit self, track: TrackId, heir: PostId) {
 fn Post.take_over(edit self, from: PostId, notice: Notice, now: Time) {
   // A grant is acted on once, even if it comes again after the track has been passed on or ended.
   claim if notice.term > ((old @terms_taken).get(notice.track) else 0) {
-    @owns(notice.track) and @terms_taken.get(notice.track) == notice.term
+    (@owns(notice.track) or @finished.has(notice.track))
+      and @terms_taken.get(notice.track) == notice.term
   } else {
     @held == old @held and @terms_taken == old @terms_taken
   }
@@ -338,6 +370,7 @@ fn Post.take_over(edit self, from: PostId, notice: Notice, now: Time) {
   @send(from, :confirm(notice.track, notice.term))
   if notice.term <= (@terms_taken.get(notice.track) else 0) { return }
   @terms_taken[notice.track] = notice.term
+  if @finished.has(notice.track) { return }
   @held[notice.track] = Held { trail: notice.trail, custody: Custody(notice.term, now) }
   _ = @watches.swap_remove(notice.track)
   @log(now, :took_over(notice.track, from))
@@ -365,6 +398,11 @@ fn Post.forget(edit self, track: TrackId, term: Term) {
 
 fn Post.wake(edit self, owner: PostId, notice: Notice, now: Time, briefing: Briefing) {
   claim @card.begun.size <= old @card.begun.size
+
+  if @finished.has(notice.track) {
+    @send(owner, :arrived(notice.track))
+    return
+  }
 
   // Word from a later term ends a stand-in's job, even if the confirmation was lost.
   @forget(notice.track, notice.term)
@@ -551,5 +589,12 @@ fn Post.end(edit self, track: TrackId, now: Time, briefing: Briefing) {
   // A helper that wasn't told would go on giving the bird's readings to a track that was withdrawn.
   var helpers = Set.of(@helpers(held.trail, now, briefing))
   helpers.extend(held.last_woken)
-  for helper in helpers { @send(helper, :ended(track, held.custody.term)) }
+  if held.custody.role is :standing_in(heir) { helpers.add(heir) }
+  news: Message = if @finished.has(track) {
+    :arrived(track)
+  } else {
+    :ended(track, held.custody.term)
+  }
+
+  for helper in helpers { @send(helper, news) }
 }

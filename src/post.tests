@@ -288,6 +288,26 @@ test "it doesn't file a reading from outside the colony, or one that its bird co
   expect owner.card.filed.size == 4 and owner.take_outbox() == Outbox {}
 }
 
+test "a stand-in that follows a track in stops the new owner, even if that overtakes the grant" {
+  var (owner, heir) = about_to_grant()
+  owner.report_near_colony(reading(18, 18, 300))
+  var envelopes = owner.take_outbox().envelopes.filter(envelope => envelope.to == 1)
+  expect envelopes.map(envelope => envelope.message) is [:grant(_), :arrived(_)]
+  if each(false, true) { envelopes.reverse() }
+  for envelope in envelopes { heir.receive(envelope, 20, near_colony) }
+  expect not heir.is_listening(near_colony)
+}
+
+test "an owner that missed the news of an arrival gets it from a post that it wakes" {
+  var owner = first_owner(), helper = Post(1)
+  helper.deliver(2, :arrived(bird), 16)
+  helper.crash()
+  helper.deliver(0, :wake(owner.notice_of(bird)), 17)
+  expect not helper.is_listening(briefing) and helper.sent() == [(0, :arrived(bird))]
+  owner.deliver(1, :arrived(bird), 18)
+  expect owner.held_tracks().is_empty()
+}
+
 test "a grant that comes again, after a crash and after the track has ended, is only confirmed" {
   var (owner, heir) = about_to_grant()
   [grant] = relay(edit owner, edit heir, 18) else panic("one grant is sent")
