@@ -1,7 +1,7 @@
 import ./battery { Power }
 import ./birds { Bird, Period }
 import ./radio { Conditions }
-import ./samples { calm_night, commuter }
+import ./samples { calm_night, commuter, flight }
 import ./scenario { Crash }
 
 fn Night.owners(self) -> List<PostId> {
@@ -47,6 +47,12 @@ test "an owner that restarts soon carries on with its track" {
 test "when an owner stays down, a helper begins a new track" {
   night = run(crashing(4, 100, 600))
   expect night.spans().size == 2 and night.arrivals() == 1
+}
+
+test "an owner that restarts an hour later doesn't give the next bird to its old track" {
+  birds = [commuter(), flight([(3600, 0, 0), (3840, 3600, 0)])]
+  night = run(Scenario { ..crashing(0, 3, 3605), birds, duration: 3900 })
+  expect night.spans() == [(0, 0), (25, 230), (3605, 3830)]
 }
 
 test "a bird that goes quiet for a minute is found again, for more energy" {
