@@ -6,7 +6,7 @@ import ./invent { Recipe, invent }
 import ./night { run }
 import ./plain_night { Account, PlainNight }
 import ./radio { Conditions, Percent }
-import ./samples { point }
+import ./samples { flight, point, straight_coast }
 import ./scenario { Crash, Scenario }
 import ./search { Assumptions, Trail }
 
@@ -99,6 +99,21 @@ fn check_energy(energy: Energy, accounts: [Account], scenario: Scenario) {
   )
 }
 
+// No post has carried a track on after a longer silence than the scenario allows. A tentative track
+// is allowed a third of it.
+fn check_silences(night: Night) {
+  patience = night.scenario.assumptions.give_up_after
+  for station in night.stations {
+    for track in station.post.held_tracks() {
+      recent = station.post.notice_of(track).trail.recent
+      for at in 1..recent.size {
+        expect recent[at].time - recent[at - 1].time
+          <= if recent.size < 4 { patience / 3 } else { patience }
+      }
+    }
+  }
+}
+
 // Runs a night, and checks each rule that holds whatever the birds and the faults are.
 fn check_rules(scenario: Scenario) {
   var night = Night(scenario), plain = PlainNight(scenario)
@@ -106,6 +121,7 @@ fn check_rules(scenario: Scenario) {
   while not night.is_over() {
     night.step()
     plain.follow(night)
+    check_silences(night)
     for event in night.events[events_seen..] {
       if event.action is :began(track) { begun.push(track) }
       if event.action is :withdrew(track, _) { begun.retain(other => other != track) }
@@ -229,6 +245,34 @@ test "the rules hold for any layout and any flights" (
       down: Period { from, until: from + seconds },
     }),
   })
+}
+
+// Posts go down during the first bird's flight, and come back during the second's.
+test "however long posts are down, no track joins birds that fly 10 minutes apart" (
+  outages: [(Seconds, Seconds); 4],
+  faults: Faults,
+  calls_every: Few,
+) {
+  set_time_limit(120s)
+  coast = straight_coast(6)
+  night = run(Scenario {
+    duration: 900,
+    radio: faults.conditions(),
+    colony: coast.colony,
+    posts: coast.sites.map(site => Site { ..site, sentry: true }),
+    birds: [0, 720].map(start => Bird {
+      ..flight([(start, 0, 0), (start + 120, 1900, 0)]),
+      calls_every: 1 + calls_every,
+    }),
+    crashes: List.filled_by(4, post => Crash {
+      post,
+      down: Period { from: outages[post].0, until: 720 + outages[post].1 },
+    }),
+  })
+
+  for track in Report(night).tracks {
+    expect Set.of(track.readings.map(reading => night.calls[Int(reading.id)].bird)).size == 1
+  }
 }
 
 test "a lone bird counts the same, however often its handovers are lost, retried and repeated" {
