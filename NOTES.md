@@ -65,6 +65,8 @@ None.
 - A crash keeps a post's own tracks, what it has filed, which tracks have arrived and which posts are
   unavailable, and loses what it was helping with. Nobody takes over from a crashed owner: a helper
   begins a new track if it hears the bird.
+- Time that an owner spends down counts towards `give_up_after`. Once that's up, the track gets no more
+  readings, and isn't withdrawn.
 - Two tracks are an ambiguous crossing if a reading of one was inside the search for the other, or
   if one began in a search that the other left by a sharp turn or before it had a heading.
 - A track is a possible duplicate if one bird could have made both it and an earlier track, if it

@@ -136,13 +136,14 @@ finish: that the program as a whole never panics is only tested.
   (src/plain_night.tests) agrees with the simulation each second on what's heard, how much is sent and
   what's paid. An audit (src/offers.tests) expects each offer and each repeat, to the second.
 - On those nights, two tracks are marked or linked if a reading of one was in the search for the other.
+  No post carries a track on after a longer silence than `give_up_after`, even if it has been down.
 - A lone bird counts as exactly 1, and reaches the colony, under the conditions above, at a headland
   and on nights with generated posts, turns, calls and handover faults. Of up to 8 birds that round the
   headland one after another, the arrivals figure has just those that arrive. Half a minute after a
   lone bird arrives, no post follows its track, and the next bird gets one of its own.
 - The marks, and whether the count's figures hold the truth. Neither is guaranteed, since readings
   don't say which bird called. On `invent`'s seeds 0 to 999, the range held the number of birds heard
-  on 994 nights, and 12 of 8,597 tracks mixed two birds with no mark. The reports counted 7,610
-  arrivals, where 7,778 birds had a reading inside the colony. On 54 nights the figure was above the
+  on 994 nights, and 12 of 8,610 tracks mixed two birds with no mark. The reports counted 7,609
+  arrivals, where 7,778 birds had a reading inside the colony. On 53 nights the figure was above the
   number of such birds, so it isn't a lower bound.
 - Large nights: 1,000 posts, or 3,000 birds, take a few seconds.

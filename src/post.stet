@@ -210,9 +210,16 @@ fn is_at_colony(reading: Reading, briefing: Briefing) -> Bool {
   )
 }
 
+// A track is only given up at a tick, and a post that has been down has had none. By then any bird
+// could be taken for the track's own.
+fn Post.has_lost(self, track: TrackId, time: Time, briefing: Briefing) -> Bool {
+  @held.get(track) is some(held) and held.trail.is_lost(time, briefing.assumptions)
+}
+
 fn Post.best_track(self, reading: Reading, briefing: Briefing) -> TrackId? {
   var fits = List<(Rank, TrackId)>()
   for track, held in @held {
+    if @has_lost(track, reading.time, briefing) { continue }
     if held.trail.rank(reading, briefing.assumptions) is some(rank) { fits.push((rank, track)) }
   }
 
@@ -234,6 +241,7 @@ fn Post.file(edit self, filing: Filing, now: Time, briefing: Briefing) {
     if (old self).keeps_to(register) and register.has_filing(filing) { @keeps_to(register) }
   }
 
+  if @has_lost(filing.track, filing.reading.time, briefing) { return }
   if briefing.coast.colony.contains(filing.reading.position) {
     @follow_in(filing, now, briefing)
   } else if edit @held.get(filing.track) is some(held)
@@ -386,6 +394,7 @@ fn Post.missed_by(self, notice: Notice) -> Filing? {
 
 // The reading only moves the search on. It isn't filed, since the old owner may have done that.
 fn Post.catch_up(edit self, filing: Filing, briefing: Briefing) {
+  if @has_lost(filing.track, filing.reading.time, briefing) { return }
   edit held = @held.get(filing.track) else return
   _ = held.trail.add(filing.reading, briefing.assumptions.max_speed)
 }
@@ -417,6 +426,7 @@ fn Post.wake(edit self, owner: PostId, notice: Notice, now: Time, briefing: Brie
   if @missed_by(notice) is some(filing) { @send(owner, :missed(filing)) }
   @watches[notice.track] = Watch { owner, term: notice.term, trail: notice.trail, woken_at: now }
   for track in @held_tracks() {
+    if @has_lost(track, now, briefing) { continue }
     if gives_way(track, @held[track].trail, notice, briefing.assumptions) {
       @card.begun.retain(begun => begun != track)
       @log(now, :withdrew(track, notice.track))

@@ -117,6 +117,14 @@ test "a tentative track isn't withdrawn for one whose bird was heard elsewhere a
   expect post.card.begun == [TrackId(6)]
 }
 
+test "nor is one whose owner has been down, for a bird that comes long after it" {
+  var post = Post(1)
+  post.hear(reading(1, 1, 0), briefing)
+  post.crash()
+  post.deliver(0, wake_for(0, eastbound(100, 1000)), 116)
+  expect post.card.begun == [TrackId(1)]
+}
+
 test "an established track is never withdrawn" {
   var post = first_owner()
   post.deliver(1, wake_for(-1, eastbound(0, 0)), 16)
@@ -153,6 +161,19 @@ test "a track that stays unheard is lost, and its helpers may sleep" {
   }
 
   expect not helper.is_listening(briefing)
+}
+
+test "an owner takes a reading after 90 seconds of silence, and no later, however it comes" {
+  var post = first_owner()
+  silence = each(90, 91)
+  filing = Filing { track: bird, reading: reading(99, 15 + silence, 1500) }
+  match each(0..3) {
+    0 => post.hear(filing.reading, briefing)
+    1 => post.deliver(1, :heard(filing), filing.reading.time + 1)
+    else => post.deliver(1, :missed(filing), filing.reading.time + 1)
+  }
+
+  expect (post.notice_of(bird).trail.last() == filing.reading) == (silence == 90)
 }
 
 test "a crash loses what a post was helping with, but not its own tracks" {

@@ -329,5 +329,5 @@ test "on 1,000 made-up nights, tracks stop at the colony, and the range nearly a
   }
 
   // README.md quotes these, so change it with them.
-  expect (held, mixes, counted, heard_inside, nights_over) == (994, 12, 7610, 7778, 54)
+  expect (held, mixes, counted, heard_inside, nights_over) == (994, 12, 7609, 7778, 53)
 }
