@@ -5,10 +5,12 @@ import os
 import subprocess
 
 
+# Each run takes a few seconds at most, so the time limit leaves room for a slow machine.
 def seabirds(*arguments, scenario=None):
     text = None if scenario is None else json.dumps(scenario)
     command = [os.environ["PROGRAM"], *arguments]
-    return json.loads(subprocess.run(command, input=text, text=True, stdout=subprocess.PIPE, check=True).stdout)
+    done = subprocess.run(command, input=text, text=True, stdout=subprocess.PIPE, check=True, timeout=60)
+    return json.loads(done.stdout)
 
 
 def run_and_check(scenario):
@@ -45,3 +47,28 @@ extreme = {
 run_and_check(extreme)
 extreme["assumptions"]["reading_error"] = 0
 run_and_check(extreme)
+
+
+def point(x, y):
+    return {"x": x, "y": y}
+
+
+def flight(calls_every, *route):
+    return {"calls_every": calls_every, "route": [{"time": t, "position": point(x, y)} for t, x, y in route]}
+
+
+# The colony is out of earshot, so any track may be a piece of a longer flight.
+def count_pieces(birds):
+    scenario = {
+        "duration": day,
+        "assumptions": {"max_speed": 25},
+        "colony": {"position": point(5000, 0)},
+        "posts": [{"position": point(0, 0), "range": 1000, "sentry": True}],
+        "birds": birds,
+    }
+    count = run_and_check(scenario)["count"]
+    return count["fewest"], count["most"]
+
+
+# A bird sits by a sentry all day, and calls so seldom that each call begins a track.
+assert count_pieces([flight(40, (0, 100, 0), (day, 100, 0))]) == (1, day // 40)
