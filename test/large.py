@@ -2,6 +2,7 @@
 # Runs the built program, $PROGRAM, on large nights and on the ends of every range.
 import json
 import os
+import random
 import subprocess
 
 
@@ -72,3 +73,17 @@ def count_pieces(birds):
 
 # A bird sits by a sentry all day, and calls so seldom that each call begins a track.
 assert count_pieces([flight(40, (0, 100, 0), (day, 100, 0))]) == (1, day // 40)
+
+# Drawn days with over 1,000 pieces, which make large groups. Birds sit and call in turn, or pass
+# by, and a late visitor may be all that shows two groups to be two birds.
+for seed in range(12):
+    draw = random.Random(seed)
+    spots = [(450, 0), (-450, 0), (0, 450)][: draw.randint(1, 3)]
+    gap = draw.randint(40, 60)
+    birds = [flight(gap * len(spots), (gap * at, *spot), (day, *spot)) for at, spot in enumerate(spots)]
+    visit = gap * draw.randrange(day // gap - 50, day // gap)
+    birds += [flight(5, (visit, *spot)) for spot in spots]
+    for start in draw.sample(range(day - 100), draw.choice([0, 0, 300])):
+        birds.append(flight(5, (start, -700, -600), (start + 100, 700, -600)))
+    fewest, most = count_pieces(birds)
+    assert len(spots) <= fewest <= len(birds) and most > 1000
