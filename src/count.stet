@@ -181,16 +181,37 @@ fn group_duplicates(flights: [Flight], pairs: [(Int, Int)], assumptions: Assumpt
   })
 
   var groups = Groups(flights.map(flight => flight.id))
+  var clashes = Clashes { by_leader: List.filled(flights.size, Set<Size>()) }
   for (a, b) in candidates.sorted_by(((a, b)) => surprise(flights[a], flights[b].first())) {
+    (ours, theirs) = (groups.leaders[a], groups.leaders[b])
+    if ours == theirs or clashes.by_leader[ours].has(theirs) { continue }
     all_fit = groups.members_with(a).all(one => {
       groups.members_with(b)
         .all(other => could_be_one_bird(flights[one], flights[other], assumptions))
     })
 
-    if all_fit { groups.join(a, b) }
+    if all_fit {
+      groups.join(a, b)
+      clashes.pass_on(theirs, groups.leaders[a])
+    } else {
+      clashes.add(ours, theirs)
+    }
   }
 
   groups
+}
+
+// The groups that were found not to fit one bird. Groups only grow, so they never will, and no two
+// of their tracks have to be compared again.
+data Clashes { by_leader: List<Set<Size>> }
+
+fn Clashes.add(edit self, one: Size, other: Size) {
+  @by_leader[one].add(other)
+  @by_leader[other].add(one)
+}
+
+fn Clashes.pass_on(edit self, former: Size, leader: Size) {
+  for other in replace(edit @by_leader[former], Set()) { @add(leader, other) }
 }
 
 // At a crossing, both tracks may go after the same bird, and the other bird gets a third track. No
