@@ -114,10 +114,6 @@ pub fn Post.owns(self, track: TrackId) -> Bool {
   @held.get(track) is some(held) and held.custody.is_owner()
 }
 
-spec fn Post.is_done_with(self, track: TrackId) -> Bool {
-  @finished.has(track) and not @held.has(track) and not @watches.has(track)
-}
-
 pub fn Post.held_tracks(self) -> List<TrackId> { @held.keys() }
 
 // A sleeping post hears no birds, but its radio can still wake it.
@@ -162,6 +158,8 @@ fn Post.log(edit self, now: Time, take action: Action) {
 // Gives a reading to the one track that it fits best, or else begins a track with it.
 pub fn Post.hear(edit self, reading: Reading, briefing: Briefing) {
   claim @card.begun.size <= old @card.begun.size + 1
+
+  claim @has_finished_arrivals_since(old self)
 
   // A track that it knows has arrived gets no more readings. A new one is named after its reading.
   claim every track: TrackId {
@@ -254,7 +252,6 @@ fn Post.file(edit self, filing: Filing, now: Time, briefing: Briefing) {
 // even if that post has handed the track over since.
 fn Post.follow_in(edit self, filing: Filing, now: Time, briefing: Briefing) {
   proved require briefing.coast.colony.contains(filing.reading.position)
-  claim @card == old @card or @is_done_with(filing.track)
   claim if (old self).knows_its_arrivals(briefing.coast.colony) {
     @knows_its_arrivals(briefing.coast.colony)
   }
@@ -305,6 +302,7 @@ pub fn Post.receive(edit self, envelope: Envelope, now: Time, briefing: Briefing
   }
 
   claim if envelope.message is :arrived(track) { @is_done_with(track) }
+  claim @has_finished_arrivals_since(old self)
 
   // A post that declines is unavailable for 30 seconds.
   claim every post: PostId {
