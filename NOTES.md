@@ -1,7 +1,20 @@
 # Notes
 
 ## Open questions about the spec
-None.
+1. **Should a call from a bird that has already landed be able to end another bird's track?** Today it
+   can, with no mark, so the arrivals figure can be too high. With one bird calling 100 m from the
+   colony's centre, a second that flew straight past, 300 m out on that side, was counted as arriving on
+   38 to 100 of 100 seeds, depending on when it called. On `invent --seed 896`, 8 birds are reported as
+   "9 (9 heard reaching the colony)", because a silent bird's track took such a call. Posts could ignore
+   calls from where a bird has landed, but would then miss some real arrivals. Or the report could mark
+   doubtful arrivals, which changes its form.
+2. **Should the arrivals figure be a range?** Today it takes every possible duplicate as one, and on a
+   busy night most of those are separate birds. `invent --birds 1000` flies all its birds to the colony,
+   and 1,017 tracks arrive, but the figure is 790. With 3,000 birds it's 1,697, and 3,039 tracks arrive.
+   The number of tracks that arrive could be printed as a high end, which changes the report's form.
+3. **Should the report warn when birds are too close together to count?** Today it doesn't. Two that
+   stay within about 50 m of each other can be exactly 1 with no mark, and `invent --birds 10000` is
+   counted as "3270 to 7204". The number of readings that are on no track could serve as a warning.
 
 ## Rules that must always hold
 1. Each reading belongs to at most one final track.

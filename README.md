@@ -31,8 +31,9 @@ and no mark, however it turns and however many handover messages are lost or rep
   has to be heard before that, and mustn't fly away again.
 
 Outside those conditions, lost handovers may still change what's heard, and so the count, up or down.
-That includes any night on which birds fly close together. Two birds whose calls could all be one
-bird's, such as a pair a few seconds apart, can count as one with no mark.
+That includes any night on which birds fly close together. Two birds can count as one with no mark
+if they stay within about 50 m of each other, or if their calls could all be one bird's, as when one
+falls silent and the other then flies into its search.
 
 ## When a bird counts as reaching the colony
 A track is shown as reaching the colony exactly when the log says that a post followed it in, on any
@@ -51,8 +52,10 @@ Outside those conditions, an arrival can be missed when:
   lost, that post is down, or dawn comes first;
 - the bird has no track by then, or the post that hears it has no recent notice of the track;
 - the reading is too far from the track's latest ones for the stated speed;
-- birds come in close together, and the reading goes to another's track. That track may then be shown
-  as arriving by a call that wasn't its bird's.
+- birds come in close together, and the reading goes to another's track.
+
+A track can also be shown as arriving, with no mark, by a call that wasn't its bird's. A bird that has
+landed and goes on calling can do that to one that has fallen silent, or that only flies past the colony.
 
 ## A scenario
 It's JSON, in whole metres, seconds since dusk and millijoules. `invent` prints one with every field.
@@ -145,5 +148,7 @@ finish: that the program as a whole never panics is only tested.
   don't say which bird called. On `invent`'s seeds 0 to 999, the range held the number of birds heard
   on 994 nights, and 12 of 8,610 tracks mixed two birds with no mark. The reports counted 7,609
   arrivals, where 7,778 birds had a reading inside the colony. On 53 nights the figure was above the
-  number of such birds, so it isn't a lower bound.
-- Large nights: 1,000 posts, or 3,000 birds, take a few seconds.
+  number of such birds, so it isn't a lower bound. On busy nights it's far too low, and NOTES.md has
+  the figures.
+- Large nights: 1,000 posts with 20 birds, 3,000 birds with 13 posts, or a day of calls that begin 2,000
+  tracks, take a few seconds.
