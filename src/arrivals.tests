@@ -1,0 +1,50 @@
+// How sure the arrivals figure is, as the report prints it.
+import ./invent { Recipe, invent }
+import ./night { run }
+import ./report { Report }
+import ./scenario { Scenario }
+import ./text { report_text }
+
+fn printed(scenario: Scenario) -> Text { report_text(Report(run(scenario))) }
+
+test "a busy night's arrivals go up to the number of tracks that arrive" {
+  set_time_limit(120s)
+  expect printed(invent(Recipe { seed: 1, posts: 13, birds: 1000, crashes: 3 })).lines()[0]
+    == "Flights counted: 790 to 1056 (790 to 1017 heard reaching the colony)"
+}
+
+test "tracks that may be one bird are one arrival at the low end, and two at the high end" {
+  given = `{"seed":29,"duration":373,"radio":{"loss":10,"handover_loss":20,"repeats":5},`
+    + `"colony":{"position":{"x":1200,"y":27}},"posts":[`
+    + `{"position":{"x":0,"y":0},"sentry":true},{"position":{"x":400,"y":42}},`
+    + `{"position":{"x":800,"y":-34}},{"position":{"x":1200,"y":27}}],"birds":[`
+    + `{"calls_every":4,"route":[{"time":166,"position":{"x":0,"y":-45}},`
+    + `{"time":224,"position":{"x":800,"y":-43}},{"time":253,"position":{"x":1200,"y":27}}]},`
+    + `{"calls_every":6,"route":[{"time":170,"position":{"x":0,"y":-47}},`
+    + `{"time":224,"position":{"x":800,"y":-111}},{"time":253,"position":{"x":1200,"y":27}}]}]}`
+
+  expect printed(scenario.parse(given)) == """
+    Flights counted: 2 to 3 (2 to 3 heard reaching the colony)
+      possible duplicate: T19 may be the bird of T0
+      ambiguous crossing: T0 and T3, 0:02:50 to 0:04:02, near (560, -36)
+      ambiguous crossing: T0 and T19, 0:03:10 to 0:04:06, near (609, -103)
+      ambiguous crossing: T3 and T19, 0:03:10 to 0:04:02, near (602, -48)
+    Birds simulated: 2 (2 heard)
+
+    Track  First heard         Last heard          Readings  Colony  Marks                 Owners
+    T0     0:02:46 (-5, -58)   0:04:08 (1138, 13)         8  yes     crossing?             0>1>2
+    T3     0:02:50 (-5, -34)   0:04:02 (1061, 5)         17  yes     crossing?             0>1>2
+    T19    0:03:10 (336, -52)  0:04:06 (1102, 5)         10  yes     duplicate? crossing?  0>1>3
+
+    Energy used: 43.840 J (listening all night would take 89.520 J)
+    Post  Sleeping  Listening  Sending
+    0      0.000 J   22.380 J  1.340 J
+    1      0.258 J    6.900 J  1.980 J
+    2      0.292 J    4.860 J  1.240 J
+    3      0.310 J    3.780 J  0.500 J
+
+    Handovers: 6 completed, 9 retried
+    Messages: 253 sent, 32 lost, 10 delivered twice
+
+    """
+}
