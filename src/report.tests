@@ -9,6 +9,7 @@ import ./radio { Conditions, Percent }
 import ./samples { flight, point, straight_coast }
 import ./scenario { Crash, Scenario }
 import ./search { Assumptions, Trail }
+import ./text { report_text }
 
 // The report's tracks that reach the colony are those that the log follows in, and they end there.
 fn check_arrivals(night: Night, report: Report) {
@@ -18,6 +19,14 @@ fn check_arrivals(night: Night, report: Report) {
     expect track.reached_colony == is_followed_in
     expect night.scenario.colony.contains(last.position) == is_followed_in
   }
+
+  // The printed figure goes up to every track that the log follows in, even one that was withdrawn.
+  followed_in = Set.of(night.events.filter_map(event => {
+    if event.action is :arrived(track) { track } else { none }
+  }))
+
+  figure = report_text(report).lines()[0].cut_last('(').1 else panic("the arrivals are in brackets")
+  expect " {figure}".ends_with(" {followed_in.size} heard reaching the colony)")
 }
 
 // Gives the same number to tracks that possible duplicates link.
