@@ -8,11 +8,7 @@
    "9 (9 heard reaching the colony)", because a silent bird's track took such a call. Posts could ignore
    calls from where a bird has landed, but would then miss some real arrivals. Or the report could mark
    doubtful arrivals, which changes its form.
-2. **Should the arrivals figure be a range?** Today it takes every possible duplicate as one, and on a
-   busy night most of those are separate birds. `invent --birds 1000` flies all its birds to the colony,
-   and 1,017 tracks arrive, but the figure is 790. With 3,000 birds it's 1,697, and 3,039 tracks arrive.
-   The number of tracks that arrive could be printed as a high end, which changes the report's form.
-3. **Should the report warn when birds are too close together to count?** Today it doesn't. Two that
+2. **Should the report warn when birds are too close together to count?** Today it doesn't. Two that
    stay within about 50 m of each other can be exactly 1 with no mark, and `invent --birds 10000` is
    counted as "3270 to 7204". The number of readings that are on no track could serve as a warning.
 
@@ -36,6 +32,8 @@
 10. A lone bird that's heard in the colony is reported as reaching it, whatever happens to its
     handovers. README.md has the conditions.
 11. Once such a bird has arrived, its track ends at every post, so the next bird gets one of its own.
+12. Arrivals are a range. Its high end is exactly the number of tracks that the log says were followed
+    in, and its low end is never above that.
 
 ## Other rules
 - Every post's radio reaches every other. Receiving costs no energy, and nor does being down.

@@ -18,7 +18,9 @@ The first report begins like this, and examples/crossing.txt has the rest:
     Birds simulated: 3 (3 heard)
 
 The high end of the count is the number of tracks, and the low end takes off one for each possible
-duplicate. Tracks that may be one bird count as one arrival. The JSON has every reading of each track.
+duplicate. Arrivals are a range too. Its high end is the number of tracks that reach the colony, and
+its low end takes tracks that may be one bird as one. A range whose ends are equal is printed as one
+number. The JSON has every reading of each track.
 The exit code is 1 for a bad scenario, 2 for a bad option or an unreadable file, and 3 if output was lost.
 
 ## When one bird counts as one
@@ -117,9 +119,9 @@ finish: that the program as a whole never panics is only tested.
 **The count**
 - Its high end is the number of tracks. Its low end is that number once the tracks that possible
   duplicates link are taken as one, and each possible duplicate takes off exactly one.
-- The arrivals figure is the number of tracks that reach the colony, with linked ones taken as one in
-  the same way. So it's never above the low end, it's 0 only if no track arrives, and with no possible
-  duplicates it's just the tracks that arrive. Which tracks get marked is only tested, and so is how
+- The arrivals' high end is the number of tracks that reach the colony. Their low end takes linked ones
+  as one in the same way. So it's never above their high end or the count's low end, it's 0 only if no
+  track arrives, and with no possible duplicates the two ends are equal. Which tracks get marked is only tested, and so is how
   near the figures are to the real birds.
 
 **Energy**
@@ -148,7 +150,6 @@ finish: that the program as a whole never panics is only tested.
   don't say which bird called. On `invent`'s seeds 0 to 999, the range held the number of birds heard
   on 994 nights, and 12 of 8,610 tracks mixed two birds with no mark. The reports counted 7,609
   arrivals, where 7,778 birds had a reading inside the colony. On 53 nights the figure was above the
-  number of such birds, so it isn't a lower bound. On busy nights it's far too low, and NOTES.md has
-  the figures.
+  number of such birds, so it isn't a lower bound.
 - Large nights: 1,000 posts with 20 birds, 3,000 birds with 13 posts, or a day of calls that begin 2,000
   tracks, take a few seconds.

@@ -15,22 +15,24 @@ import ./tracks { FinalTracks, Track, has_no_repeats, keeps_to_speed }
 pub data Crossing { one: TrackId, other: TrackId, from: Time, to: Time, near: Point }
 
 pub data Count {
-  fewest: Int,          // If every possible duplicate is one.
-  most: Int,            // If none is.
-  reached_colony: Int,  // Of the fewest.
+  fewest: Int,               // If every possible duplicate is one.
+  most: Int,                 // If none is.
+  reached_colony: Int,       // Of the fewest.
+  reached_colony_most: Int,  // Of the most.
   possible_duplicates: List<Duplicate>,
   ambiguous_crossings: List<Crossing>,
 }
 
 pub Count is Json
 
-// Tracks that are linked by possible duplicates count once, in the low end and in the arrivals.
+// Tracks that are linked by possible duplicates count once in the low ends.
 pub spec fn is_count_of(count: Count, final: FinalTracks) -> Bool {
   arrived = final.tracks.filter(track => track.has_reached(final.colony))
   count.most == final.tracks.size
     and count.fewest == count_birds(final.tracks.map(track => track.id), count.possible_duplicates)
     and count.reached_colony
       == count_birds(arrived.map(track => track.id), count.possible_duplicates)
+    and count.reached_colony_most == arrived.size
 }
 
 pub fn count(final: FinalTracks, assumptions: Assumptions) -> Count {
@@ -67,6 +69,7 @@ pub fn count(final: FinalTracks, assumptions: Assumptions) -> Count {
     fewest: flights.size - duplicates.size,
     most: flights.size,
     reached_colony: count_arrivals(final, groups),
+    reached_colony_most: final.tracks.count(track => track.has_reached(final.colony)),
     possible_duplicates: duplicates,
     ambiguous_crossings: crossings,
   }

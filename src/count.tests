@@ -80,6 +80,11 @@ test "two tracks that stay side by side may be one bird" {
     == (1, 2, 1)
 }
 
+test "if both arrive, they're one arrival or two" {
+  result = count_legs([Leg { from: 0, to: 235 }, Leg { from: 0, to: 235, y: 20 }])
+  expect (result.reached_colony, result.reached_colony_most) == (1, 2)
+}
+
 test "flights that cross are two, and are marked where they may have swapped" {
   result = count_legs([
     Leg { from: 0, to: 100, y: -500, north: 10 },

@@ -42,12 +42,13 @@ fn number_birds(report: Report) -> Map<TrackId, Int> {
   birds
 }
 
-// The low end and the arrivals figure, worked out again from the tracks and the marks.
+// The low ends and the most arrivals, worked out again from the tracks and the marks.
 fn check_figures(report: Report) {
   birds = number_birds(report)
   arrived = report.tracks.filter(track => track.reached_colony)
   expect report.count.fewest == Set.of(birds.values()).size
   expect report.count.reached_colony == Set.of(arrived.map(track => birds[track.id])).size
+  expect report.count.reached_colony_most == arrived.size
 }
 
 // Whether a reading was inside the search for a track, while that was still being followed.

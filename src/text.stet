@@ -21,22 +21,13 @@ pub fn report_text(report: Report) -> Text {
 fn count_text(report: Report) -> Text {
   // The first line has the count's own figures.
   spec figures = report.count
-  claim result.starts_with(
-    if figures.fewest == figures.most {
-      "Flights counted: {figures.most} ({figures.reached_colony} heard reaching the colony)\n"
-    } else {
-      "Flights counted: {figures.fewest} to {figures.most} ({figures.reached_colony} heard reaching the colony)\n"
-    }
-  )
+  spec flights = range(figures.fewest, figures.most)
+  spec arrivals = range(figures.reached_colony, figures.reached_colony_most)
+  claim result.starts_with("Flights counted: {flights} ({arrivals} heard reaching the colony)\n")
 
   count = report.count
-  flights = if count.fewest == count.most {
-    "{count.most}"
-  } else {
-    "{count.fewest} to {count.most}"
-  }
-
-  var text = "Flights counted: {flights} ({count.reached_colony} heard reaching the colony)\n"
+  var text = "Flights counted: {range(count.fewest, count.most)} "
+  text.add("({range(count.reached_colony, count.reached_colony_most)} heard reaching the colony)\n")
   for duplicate in count.possible_duplicates {
     text.add(
       "  possible duplicate: {name(duplicate.track)} may be the bird of {name(duplicate.earlier)}\n"
@@ -49,6 +40,12 @@ fn count_text(report: Report) -> Text {
   }
 
   text + "Birds simulated: {report.truth.birds_flown} ({report.truth.birds_heard} heard)\n"
+}
+
+fn range(low: Int, high: Int) -> Text {
+  claim result == if low == high { "{low}" } else { "{low} to {high}" }
+
+  if low == high { "{high}" } else { "{low} to {high}" }
 }
 
 fn tracks_text(report: Report) -> Text {
