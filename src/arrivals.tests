@@ -1,7 +1,10 @@
 // How sure the arrivals figure is, as the report prints it.
+import ./birds { Bird }
+import ./coast { Colony }
 import ./invent { Recipe, invent }
 import ./night { run }
 import ./report { Report }
+import ./samples { flight, point, straight_coast }
 import ./scenario { Scenario }
 import ./text { report_text }
 
@@ -47,4 +50,53 @@ test "tracks that may be one bird are one arrival at the low end, and two at the
     Messages: 253 sent, 32 lost, 10 delivered twice
 
     """
+}
+
+// Eight posts on a straight coast, with the colony at the fifth.
+fn colony_night(birds: [Bird]) -> Scenario {
+  Scenario {
+    duration: 400,
+    colony: Colony { position: point(1600, 0) },
+    posts: straight_coast(8).sites,
+    birds: copy birds,
+  }
+}
+
+fn sitter(x: Int, y: Int, from: Int, to: Int) -> Bird { flight([(from, x, y), (to, x, y)]) }
+
+// It stays 30 m outside the colony.
+fn passer_by() -> Bird { flight([(1, 0, 180), (201, 2800, 180)]) }
+
+test "a passer-by whose track ends on a landed bird's call is a doubtful arrival" {
+  expect printed(colony_night([passer_by(), sitter(1600, 100, 0, 400)])) == """
+    Flights counted: 1 (0 to 1 heard reaching the colony)
+      doubtful arrival: T0 at 0:01:55, near (1590, 104), where another bird was calling
+    Birds simulated: 2 (2 heard)
+
+    Track  First heard       Last heard           Readings  Colony  Marks  Owners
+    T0     0:00:01 (2, 188)  0:01:55 (1590, 104)        23  yes?    -      0>1>2>3>4
+
+    Energy used: 54.532 J (listening all night would take 192.000 J)
+    Post  Sleeping  Listening  Sending
+    0      0.000 J   24.000 J  0.280 J
+    1      0.288 J    6.720 J  0.520 J
+    2      0.259 J    8.460 J  0.580 J
+    3      0.311 J    5.340 J  0.660 J
+    4      0.343 J    3.420 J  0.420 J
+    5      0.371 J    1.740 J  0.020 J
+    6      0.400 J    0.000 J  0.000 J
+    7      0.400 J    0.000 J  0.000 J
+
+    Handovers: 4 completed, 0 retried
+    Messages: 124 sent, 0 lost, 0 delivered twice
+
+    """
+}
+
+test "it is whatever the readings' errors" {
+  scenario = colony_night([passer_by(), sitter(1600, 100, 0, 400)])
+  for seed in 1..=100 {
+    expect printed(Scenario { ..scenario, seed })
+      .starts_with("Flights counted: 1 (0 to 1 heard reaching the colony)\n  doubtful arrival: T0 ")
+  }
 }
