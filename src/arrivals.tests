@@ -1,11 +1,15 @@
 // How sure the arrivals figure is, as the report prints it.
+import random
 import ./birds { Bird }
-import ./coast { Colony }
+import ./coast { Colony, Site }
 import ./invent { Recipe, invent }
 import ./night { run }
+import ./plain_doubts { plain_doubts }
+import ./radio { Conditions }
 import ./report { Report }
 import ./samples { flight, point, straight_coast }
 import ./scenario { Scenario }
+import ./search { Assumptions }
 import ./text { report_text }
 
 fn printed(scenario: Scenario) -> Text { report_text(Report(run(scenario))) }
@@ -99,4 +103,67 @@ test "it is whatever the readings' errors" {
     expect printed(Scenario { ..scenario, seed })
       .starts_with("Flights counted: 1 (0 to 1 heard reaching the colony)\n  doubtful arrival: T0 ")
   }
+}
+
+// Both ends are included.
+fn between(low: Int, high: Int, edit rng: random.Rng) -> Int { low + rng.below(high - low + 1) }
+
+// Birds land or fly past, among others that call from the ground for a while, in the colony or
+// around its edge. Some land on the very spot where another sits.
+fn draw_colony_night(edit rng: random.Rng) -> Scenario {
+  var birds = List<Bird>()
+  for _ in 0..between(1, 4, edit rng) {
+    (x, y) = (between(1440, 1700, edit rng), between(-160, 160, edit rng))
+    (start, lands, sits) = (rng.below(150), between(95, 130, edit rng), rng.below(200))
+    birds.push(sitter(x, y, sits, sits + between(1, 200, edit rng)))
+    birds.push(match rng.below(3) {
+      0 => flight([(start, 0, 0), (start + lands, x, y)])
+      1 => flight([(start, 0, 0), (start + lands, 1600, 0)])
+      else => flight([(start, 0, 2 * y), (start + 200, 2800, 2 * y)])
+    })
+  }
+
+  Scenario {
+    ..colony_night(birds.map(bird => Bird { ..bird, calls_every: between(1, 16, edit rng) })),
+    seed: rng.below(1_000_000),
+    assumptions: Assumptions {
+      max_speed: between(15, 30, edit rng),
+      reading_error: 10 * rng.below(4),
+    },
+    radio: Conditions { loss: 20 * rng.below(3) },
+  }
+}
+
+test "the report marks just the arrivals that the rule calls doubtful" (seed: Int) {
+  set_time_limit(120s)
+  var rng = random.new(seed)
+  for _ in 0..20 {
+    night = run(draw_colony_night(edit rng))
+    report = Report(night)
+    marked = report_text(report)
+      .lines()
+      .filter_map(line => (try line.strip_prefix("  doubtful arrival: T")).cut(' ').0.to_int())
+    expect marked == plain_doubts(report.tracks, night).map(track => Int(track))
+  }
+}
+
+// This goes by what the birds really did, and not by the rule.
+test "a track that follows a bird past a landed one that often calls is never a sure arrival" {
+  set_time_limit(120s)
+  var rng = random.new(0), taken_in = 0
+  for seed in 0..1000 {
+    (start, out) = (rng.below(60), between(180, 260, edit rng))
+    passing = flight([(start, 0, out), (start + between(170, 250, edit rng), 2800, out)])
+    landed = sitter(between(1520, 1680, edit rng), between(0, 100, edit rng), 0, 400)
+    birds = [
+      Bird { ..passing, calls_every: between(4, 10, edit rng) },
+      Bird { ..landed, calls_every: between(1, 5, edit rng) },
+    ]
+    report = Report(run(Scenario { ..colony_night(birds), seed }))
+    if not report.tracks[0].reached_colony { continue }
+    expect report_text(report).contains("doubtful arrival: T{Int(report.tracks[0].id)} ")
+    taken_in += 1
+  }
+
+  expect taken_in > 100
 }
