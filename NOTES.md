@@ -1,14 +1,7 @@
 # Notes
 
 ## Open questions about the spec
-1. **Should a call from a bird that has already landed be able to end another bird's track?** Today it
-   can, with no mark, so the arrivals figure can be too high. With one bird calling 100 m from the
-   colony's centre, a second that flew straight past, 300 m out on that side, was counted as arriving on
-   38 to 100 of 100 seeds, depending on when it called. On `invent --seed 896`, 8 birds are reported as
-   "9 (9 heard reaching the colony)", because a silent bird's track took such a call. Posts could ignore
-   calls from where a bird has landed, but would then miss some real arrivals. Or the report could mark
-   doubtful arrivals, which changes its form.
-2. **Should the report warn when birds are too close together to count?** Today it doesn't. Two that
+1. **Should the report warn when birds are too close together to count?** Today it doesn't. Two that
    stay within about 50 m of each other can be exactly 1 with no mark, and `invent --birds 10000` is
    counted as "3270 to 7204". The number of readings that are on no track could serve as a warning.
 
@@ -29,11 +22,13 @@
    adds nothing to the count.
 9. A track in the report reaches the colony exactly when the log says that a post followed it in,
    whatever the faults.
-10. A lone bird that's heard in the colony is reported as reaching it, whatever happens to its
-    handovers. README.md has the conditions.
+10. A lone bird that's heard in the colony is reported as exactly 1 arrival, with no mark, whatever
+    happens to its handovers. README.md has the conditions.
 11. Once such a bird has arrived, its track ends at every post, so the next bird gets one of its own.
 12. Arrivals are a range. Its high end is exactly the number of tracks that the log says were followed
     in, and its low end is never above that.
+13. An arrival is marked doubtful exactly when README.md's rule says so, and a doubtful one never adds
+    to the low end.
 
 ## Other rules
 - Every post's radio reaches every other. Receiving costs no energy, and nor does being down.
@@ -82,6 +77,9 @@
   if one began in a search that the other left by a sharp turn or before it had a heading.
 - A track is a possible duplicate if one bird could have made both it and an earlier track, if it
   begins at a crossing that may have left a bird behind, or if one of two crossing tracks stayed tentative.
+- Posts don't ignore a landed bird's calls, so one can end another bird's track.
+- A doubtful arrival still links its possible duplicates, so two sure arrivals that may each be its bird
+  are one in the low end.
 - "Listening all night" in the energy report leaves out messages and the batteries' limit.
 - Positions are within 10,000 km of 0 on each axis, the stated speed is at most 1,000 m/s, a reading's
   error at most 1,000 m, a battery at most 10^9 J and a cost at most 1,000 J, so that arithmetic is exact.

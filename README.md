@@ -19,8 +19,8 @@ The first report begins like this, and examples/crossing.txt has the rest:
 
 The high end of the count is the number of tracks, and the low end takes off one for each possible
 duplicate. Arrivals are a range too. Its high end is the number of tracks that reach the colony, and
-its low end takes tracks that may be one bird as one. A range whose ends are equal is printed as one
-number. The JSON has every reading of each track.
+its low end leaves out the doubtful ones, and takes tracks that may be one bird as one. A range whose
+ends are equal is printed as one number. The JSON has every reading of each track.
 The exit code is 1 for a bad scenario, 2 for a bad option or an unreadable file, and 3 if output was lost.
 
 ## When one bird counts as one
@@ -41,7 +41,8 @@ falls silent and the other then flies into its search.
 A track is shown as reaching the colony exactly when the log says that a post followed it in, on any
 night and with any faults. Its last reading is then inside the colony, and no earlier one is.
 
-A lone bird is reported as reaching it, however many handover messages are lost or repeated, if:
+A lone bird is reported as reaching it, as exactly 1 arrival with no mark, however many handover
+messages are lost or repeated, if:
 - it meets the conditions above for counting as exactly 1;
 - it calls at a regular interval, and flies on to the colony's centre;
 - a listening post hears one of its calls from within 130 m of the centre (with the default radius),
@@ -56,8 +57,22 @@ Outside those conditions, an arrival can be missed when:
 - the reading is too far from the track's latest ones for the stated speed;
 - birds come in close together, and the reading goes to another's track.
 
-A track can also be shown as arriving, with no mark, by a call that wasn't its bird's. A bird that has
-landed and goes on calling can do that to one that has fallen silent, or that only flies past the colony.
+## When an arrival is doubtful
+A bird that has landed and goes on calling can end the track of one that has fallen silent, or that
+only flies past the colony. So an arrival is marked as doubtful when posts heard two calls such that:
+- both came 1 to 30 seconds before the track's last reading, and at least 10 seconds apart;
+- each was read within twice the reading error of that last reading;
+- the track's own bird can't have made either: each is further from some reading of the track than the
+  stated speed allows, plus twice the reading error.
+
+Each limit includes its edge. Every reading that a post heard counts, whether or not it's on a track or
+was passed on. The track's Colony column says `yes?`, and the report begins like this:
+
+    Flights counted: 1 (0 to 1 heard reaching the colony)
+      doubtful arrival: T0 at 0:01:55, near (1590, 104), where another bird was calling
+
+In the JSON, the count's `reached_colony` is the low end, `reached_colony_most` is the high end, and
+`doubtful_arrivals` lists the tracks. A doubtful track's own `reached_colony` is true.
 
 ## A scenario
 It's JSON, in whole metres, seconds since dusk and millijoules. `invent` prints one with every field.
@@ -77,9 +92,9 @@ The same scenario always gives the same night.
 
 ## The code
 src/post.stet has the rules that each post follows, with src/handover.stet and src/search.stet.
-src/night.stet simulates the world around them. src/tracks.stet, src/count.stet and src/groups.stet
-work out the results at dawn. src/register.stet, src/offer_rules.stet, src/record_rules.stet and
-src/proofs/ are only there for the proofs.
+src/night.stet simulates the world around them. src/tracks.stet, src/count.stet, src/groups.stet and
+src/doubts.stet work out the results at dawn. src/register.stet, src/offer_rules.stet,
+src/record_rules.stet and src/proofs/ are only there for the proofs.
 
 ## What's proved
 These hold for any scenario, whatever is lost, late, repeated or crashes. They're about runs that
@@ -119,10 +134,15 @@ finish: that the program as a whole never panics is only tested.
 **The count**
 - Its high end is the number of tracks. Its low end is that number once the tracks that possible
   duplicates link are taken as one, and each possible duplicate takes off exactly one.
-- The arrivals' high end is the number of tracks that reach the colony. Their low end takes linked ones
-  as one in the same way. So it's never above their high end or the count's low end, it's 0 only if no
-  track arrives, and with no possible duplicates the two ends are equal. Which tracks get marked is only tested, and so is how
-  near the figures are to the real birds.
+- An arrival is listed as doubtful exactly when the rule above says so, in the tracks' order.
+- The arrivals' high end is the number of the report's tracks that reach the colony, which are those
+  that the log says were followed in. That the log never follows in a track that was withdrawn, and so
+  isn't in the report, is only tested.
+- Their low end is the number of those that aren't doubtful, with linked ones taken as one in the same
+  way. So it's never above their high end or the count's low end, it's 0 only if no arrival is sure,
+  and with no marks the two ends are equal.
+- Which tracks are marked as duplicates or crossings is only tested, and so is how near the figures are
+  to the real birds.
 
 **Energy**
 - Each second, a post that's up pays to listen if it's a sentry or has a track to follow or help with,
@@ -148,8 +168,7 @@ finish: that the program as a whole never panics is only tested.
   lone bird arrives, no post follows its track, and the next bird gets one of its own.
 - The marks, and whether the count's figures hold the truth. Neither is guaranteed, since readings
   don't say which bird called. On `invent`'s seeds 0 to 999, the range held the number of birds heard
-  on 994 nights, and 12 of 8,610 tracks mixed two birds with no mark. The reports counted 7,609
-  arrivals, where 7,778 birds had a reading inside the colony. On 53 nights the figure was above the
-  number of such birds, so it isn't a lower bound.
+  on 994 nights, and 12 of 8,610 tracks mixed two birds with no mark. The arrivals added up to 7,593 to
+  7,834, where 7,778 birds had a reading inside the colony.
 - Large nights: 1,000 posts with 20 birds, 3,000 birds with 13 posts, or a day of calls that begin 2,000
   tracks, take a few seconds.

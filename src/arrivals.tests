@@ -17,7 +17,7 @@ fn printed(scenario: Scenario) -> Text { report_text(Report(run(scenario))) }
 test "a busy night's arrivals go up to the number of tracks that arrive" {
   set_time_limit(120s)
   expect printed(invent(Recipe { seed: 1, posts: 13, birds: 1000, crashes: 3 })).lines()[0]
-    == "Flights counted: 790 to 1056 (790 to 1017 heard reaching the colony)"
+    == "Flights counted: 790 to 1056 (763 to 1017 heard reaching the colony)"
 }
 
 test "tracks that may be one bird are one arrival at the low end, and two at the high end" {

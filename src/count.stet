@@ -2,12 +2,13 @@
 // from what the posts noticed, so a lost message can't hide a doubt.
 import json { Json }
 import ./coast { Colony }
+import ./doubts { doubtful_arrivals, doubts_among, is_doubtful }
 import ./geometry { Point }
 import ./groups {
   Duplicate, Groups, a_mark_takes_off_one_at_most, bird_of, count_birds, marks_can_be_sorted,
   some_are_no_more_than_all,
 }
-import ./readings { Reading, Time, TrackId }
+import ./readings { Reading, Time, TrackId, is_in_order }
 import ./search { Assumptions, Trail }
 import ./tracks { FinalTracks, Track, has_no_repeats, keeps_to_speed }
 
@@ -17,8 +18,9 @@ pub data Crossing { one: TrackId, other: TrackId, from: Time, to: Time, near: Po
 pub data Count {
   fewest: Int,               // If every possible duplicate is one.
   most: Int,                 // If none is.
-  reached_colony: Int,       // Of the fewest.
+  reached_colony: Int,       // Of the fewest, and without the doubtful ones.
   reached_colony_most: Int,  // Of the most.
+  doubtful_arrivals: List<TrackId>,
   possible_duplicates: List<Duplicate>,
   ambiguous_crossings: List<Crossing>,
 }
@@ -26,33 +28,49 @@ pub data Count {
 pub Count is Json
 
 // Tracks that are linked by possible duplicates count once in the low ends.
-pub spec fn is_count_of(count: Count, final: FinalTracks) -> Bool {
-  arrived = final.tracks.filter(track => track.has_reached(final.colony))
+pub spec fn is_count_of(
+  count: Count,
+  final: FinalTracks,
+  heard: [Reading],
+  assumptions: Assumptions,
+) -> Bool {
+  sure = sure_among(final.tracks, final.colony, count.doubtful_arrivals)
   count.most == final.tracks.size
     and count.fewest == count_birds(final.tracks.map(track => track.id), count.possible_duplicates)
-    and count.reached_colony
-      == count_birds(arrived.map(track => track.id), count.possible_duplicates)
-    and count.reached_colony_most == arrived.size
+    and count.reached_colony == count_birds(sure, count.possible_duplicates)
+    and count.reached_colony_most == final.tracks.count(track => track.has_reached(final.colony))
+    and count.doubtful_arrivals == doubts_among(final.tracks, final.colony, heard, assumptions)
 }
 
-pub fn count(final: FinalTracks, assumptions: Assumptions) -> Count {
-  proved require final.max_speed == assumptions.max_speed
+spec fn sure_among(tracks: [Track], colony: Colony, doubtful: [TrackId]) -> [TrackId] {
+  tracks
+    .filter(track => track.has_reached(colony) and not doubtful.has(track.id))
+    .map(track => track.id)
+}
+
+// `heard` has every reading of the night, whether or not it's on a track.
+pub fn count(final: FinalTracks, heard: [Reading], assumptions: Assumptions) -> Count {
+  proved require final.max_speed == assumptions.max_speed and is_in_order(heard)
   proved require every track in final.tracks { track.readings.size > 0 }
   proved require has_no_repeats(final.tracks.map(track => track.id))
-  claim is_count_of(result, final)
+  claim is_count_of(result, final, heard, assumptions)
   claim result.most == final.tracks.size
   claim result.fewest == result.most - result.possible_duplicates.size
 
-  // No arrival is made up, and none is left out of the figure without a mark to say so.
-  spec arrived = final.tracks.count(track => track.has_reached(final.colony))
-  claim result.reached_colony <= min(arrived, result.fewest)
-  claim result.reached_colony >= max(arrived - result.possible_duplicates.size, min(arrived, 1))
+  // No arrival is made up, and none is left out of the low end without a mark to say so.
+  spec undoubted = result.reached_colony_most - result.doubtful_arrivals.size
+  claim result.reached_colony <= min(undoubted, result.fewest)
+  claim result.reached_colony >= max(undoubted - result.possible_duplicates.size, min(undoubted, 1))
 
   flights = final.tracks.map(track => Flight(track, final.colony, assumptions))
+  spec ids = final.tracks.map(track => track.id)
+  prove flights.map(flight => flight.id) == ids
   pairs = pairs_close_in_time(flights, assumptions)
   var groups = group_duplicates(flights, pairs, assumptions)
   var crossings = List<Crossing>()
   for (a, b) in pairs {
+    invariant groups.tracks == ids
+
     if groups.leaders[a] == groups.leaders[b] { continue }
     crossings.push(crossing(flights[a], flights[b], assumptions) else continue)
     if is_fragment(a, groups, flights) or is_fragment(b, groups, flights) { groups.join(a, b) }
@@ -60,41 +78,59 @@ pub fn count(final: FinalTracks, assumptions: Assumptions) -> Count {
 
   join_strays(edit groups, flights, pairs, crossings, assumptions)
   duplicates = groups.duplicates.sorted_by(duplicate => Int(duplicate.track))
-  spec ids = final.tracks.map(track => track.id)
-  spec arrivals =
-    final.tracks.filter(track => track.has_reached(final.colony)).map(track => track.id)
+  doubtful = doubtful_arrivals(final, heard, assumptions)
+  spec sure = sure_among(final.tracks, final.colony, doubtful)
   proof marks_can_be_sorted(ids, groups.duplicates, duplicates)
-  proof marks_can_be_sorted(arrivals, groups.duplicates, duplicates)
+  proof marks_can_be_sorted(sure, groups.duplicates, duplicates)
+  proof arrivals_add_up(final.tracks, final.colony, heard, assumptions)
   Count {
     fewest: flights.size - duplicates.size,
     most: flights.size,
-    reached_colony: count_arrivals(final, groups),
+    reached_colony: count_arrivals(final, doubtful, groups),
     reached_colony_most: final.tracks.count(track => track.has_reached(final.colony)),
+    doubtful_arrivals: doubtful,
     possible_duplicates: duplicates,
     ambiguous_crossings: crossings,
   }
 }
 
-fn count_arrivals(final: FinalTracks, groups: Groups) -> Int {
+// Each track that arrives is either sure or doubtful.
+proof fn arrivals_add_up(
+  tracks: [Track],
+  colony: Colony,
+  heard: [Reading],
+  assumptions: Assumptions,
+) {
+  require has_no_repeats(tracks.map(track => track.id))
+
+  spec doubtful = doubts_among(tracks, colony, heard, assumptions)
+  claim sure_among(tracks, colony, doubtful).size + doubtful.size
+    == tracks.count(track => track.has_reached(colony))
+
+  prove every track in tracks {
+    doubtful.has(track.id)
+      == (track.has_reached(colony) and is_doubtful(track.readings, heard, assumptions))
+  }
+}
+
+fn count_arrivals(final: FinalTracks, doubtful: [TrackId], groups: Groups) -> Int {
   proved require groups.tracks == final.tracks.map(track => track.id)
-  spec arrived =
-    final.tracks.filter(track => track.has_reached(final.colony)).map(track => track.id)
-  claim result == count_birds(arrived, groups.duplicates)
-  claim result <= min(arrived.size, final.tracks.size - groups.duplicates.size)
-  claim result >= max(arrived.size - groups.duplicates.size, min(arrived.size, 1))
+  spec sure = sure_among(final.tracks, final.colony, doubtful)
+  claim result == count_birds(sure, groups.duplicates)
+  claim result <= min(sure.size, final.tracks.size - groups.duplicates.size)
+  claim result >= max(sure.size - groups.duplicates.size, min(sure.size, 1))
 
   var leaders = Set<Size>()
   spec var seen: List<TrackId> = []
   for at, track in final.tracks {
-    invariant seen
-      == final.tracks[..at].filter(other => other.has_reached(final.colony)).map(other => other.id)
+    invariant seen == sure_among(final.tracks[..at], final.colony, doubtful)
     invariant leaders.size == count_birds(seen, groups.duplicates)
     invariant has_no_repeats(seen) and every id in seen { groups.tracks[..at].has(id) }
     invariant every leader, bird in groups.tracks {
       leaders.has(leader) == any id in seen { bird_of(id, groups.duplicates) == bird }
     }
 
-    if track.has_reached(final.colony) {
+    if track.has_reached(final.colony) and not doubtful.has(track.id) {
       leaders.add(groups.leaders[at])
       spec seen = seen + [track.id]
     }

@@ -25,7 +25,8 @@ fn count_legs(legs: [Leg]) -> Count {
     }
   }
 
-  count(gather([card], 25, Colony { position: point(3600, 0) }), Assumptions {})
+  heard = card.filed.map(filing => filing.reading).sorted_by(reading => reading.time)
+  count(gather([card], 25, Colony { position: point(3600, 0) }), heard, Assumptions {})
 }
 
 fn Count.numbers(self) -> (Int, Int, Int) { (@fewest, @most, @reached_colony) }

@@ -19,6 +19,7 @@ fn expect_one_bird(report: Report) {
 fn expect_one_arrival(report: Report) {
   expect_one_bird(report)
   expect report.count.reached_colony == 1 and report.tracks[0].reached_colony
+  expect report.count.reached_colony_most == 1 and report.count.doubtful_arrivals.is_empty()
 }
 
 // The coast runs east for 1,200 m, and then north for 1,200 m to the colony.

@@ -23,7 +23,7 @@ test "the JSON has the count, the energy and every reading of each track" with s
   with_tool(() => {
     expect run_command("run - --format json", input: tiny).stdout
       == `{"count":{"fewest":1,"most":1,"reached_colony":1,"reached_colony_most":1,`
-        + `"possible_duplicates":[],"ambiguous_crossings":[]},`
+        + `"doubtful_arrivals":[],"possible_duplicates":[],"ambiguous_crossings":[]},`
         + `"truth":{"birds_flown":1,"birds_heard":1},`
         + `"handovers":{"completed":0,"retries":0},"messages":{"sent":0,"lost":0,"repeated":0},`
         + `"energy":{"total":600,"if_always_listening":600,"posts":[`

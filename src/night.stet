@@ -9,7 +9,7 @@ import ./geometry { Point }
 import ./messages { Envelope }
 import ./post { Briefing, Post }
 import ./radio { Radio }
-import ./readings { PostId, Reading, ReadingId, Time, TrackId }
+import ./readings { PostId, Reading, ReadingId, Time, TrackId, is_in_order }
 import ./register { Register }
 import ./scenario { Scenario }
 import ./station { Station }
@@ -40,6 +40,11 @@ pub type Night {
   claim every track, _ in @register.current { Int(track) < @calls.size }
   claim every id, filing in @register.filings {
     @calls.get(Int(id)) is some(call) and call.reading == filing.reading
+  }
+
+  // The calls are in order of time.
+  claim every b, call in @calls {
+    call.reading.time <= @now and every a in 0..b { @calls[a].reading.time <= call.reading.time }
   }
 
   // Each post has paid for every message that it has put on the air, and for no other.
@@ -215,6 +220,13 @@ fn Night.deliver_last_notices(edit self) {
       @events.extend(@stations[envelope.to].post.take_outbox().events)
     }
   }
+}
+
+// Every reading that a post heard, without the truth.
+pub fn Night.readings(self) -> List<Reading> {
+  claim result == @calls.map(call => call.reading) and is_in_order(result)
+
+  @calls.map(call => call.reading)
 }
 
 // Every post's card is collected, even if the post is down.

@@ -28,3 +28,9 @@ pub Reading is Json
 pub fn can_fly(from: Reading, to: Reading, max_speed: Speed) -> Bool {
   from.time < to.time and from.position.is_within(max_speed * (to.time - from.time), to.position)
 }
+
+pub spec fn is_in_order(readings: [Reading]) -> Bool {
+  every b in 0..readings.size {
+    every a in 0..b { readings[a].time <= readings[b].time }
+  }
+}

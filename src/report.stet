@@ -37,7 +37,9 @@ pub Report is Json
 pub fn Report.new(night: Night) -> Report {
   // It has the final tracks, reading for reading, and their count.
   spec gathered = night.final_tracks()
-  claim result.tracks.size == gathered.tracks.size and is_count_of(result.count, gathered)
+  spec heard = night.calls.map(call => call.reading)
+  claim result.tracks.size == gathered.tracks.size
+  claim is_count_of(result.count, gathered, heard, night.scenario.assumptions)
   claim every at, track in result.tracks {
     track.id == gathered.tracks[at].id
       and track.readings == gathered.tracks[at].readings
@@ -78,7 +80,7 @@ pub fn Report.new(night: Night) -> Report {
 
   owners = owners_by_track(night)
   Report {
-    count: count(final, scenario.assumptions),
+    count: count(final, night.readings(), scenario.assumptions),
     truth: Truth {
       birds_flown: scenario.birds.count(bird => bird.route[0].time < scenario.duration),
       birds_heard: Set.of(night.calls.map(call => call.bird)).size,

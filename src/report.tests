@@ -4,6 +4,7 @@ import ./birds { Bird, Period, Waypoint }
 import ./coast { Colony, Site }
 import ./invent { Recipe, invent }
 import ./night { run }
+import ./plain_doubts { plain_doubts }
 import ./plain_night { Account, PlainNight }
 import ./radio { Conditions, Percent }
 import ./samples { flight, point, straight_coast }
@@ -19,6 +20,8 @@ fn check_arrivals(night: Night, report: Report) {
     expect track.reached_colony == is_followed_in
     expect night.scenario.colony.contains(last.position) == is_followed_in
   }
+
+  expect report.count.doubtful_arrivals == plain_doubts(report.tracks, night)
 
   // The printed figure goes up to every track that the log follows in, even one that was withdrawn.
   followed_in = Set.of(night.events.filter_map(event => {
@@ -47,7 +50,8 @@ fn check_figures(report: Report) {
   birds = number_birds(report)
   arrived = report.tracks.filter(track => track.reached_colony)
   expect report.count.fewest == Set.of(birds.values()).size
-  expect report.count.reached_colony == Set.of(arrived.map(track => birds[track.id])).size
+  sure = arrived.filter(track => not report.count.doubtful_arrivals.has(track.id))
+  expect report.count.reached_colony == Set.of(sure.map(track => birds[track.id])).size
   expect report.count.reached_colony_most == arrived.size
 }
 
@@ -318,7 +322,8 @@ test "a flight that a new owner follows in has arrived, and no later one is take
 
 test "on 1,000 made-up nights, tracks stop at the colony, and the range nearly always holds" {
   set_time_limit(120s)
-  var held = 0, counted = 0, heard_inside = 0, nights_over = 0, mixes = 0
+  var held = 0, mixes = 0, low_ends = 0, high_ends = 0, heard_inside = 0
+  var nights_over = 0, nights_under = 0
   for seed in 0..1000 {
     scenario = invent(Recipe { seed, posts: 13, birds: 8, crashes: 3 })
     night = run(scenario)
@@ -329,9 +334,11 @@ test "on 1,000 made-up nights, tracks stop at the colony, and the range nearly a
 
     inside = night.calls.filter(call => scenario.colony.contains(call.reading.position))
     birds_inside = Set.of(inside.map(call => call.bird)).size
-    counted += report.count.reached_colony
+    low_ends += report.count.reached_colony
+    high_ends += report.count.reached_colony_most
     heard_inside += birds_inside
     if report.count.reached_colony > birds_inside { nights_over += 1 }
+    if report.count.reached_colony_most < birds_inside { nights_under += 1 }
     for track in report.tracks {
       before_last = track.readings[..track.readings.size - 1]
       expect not before_last.any(reading => scenario.colony.contains(reading.position))
@@ -339,5 +346,7 @@ test "on 1,000 made-up nights, tracks stop at the colony, and the range nearly a
   }
 
   // README.md quotes these, so change it with them.
-  expect (held, mixes, counted, heard_inside, nights_over) == (994, 12, 7609, 7778, 53)
+  expect (held, mixes) == (994, 12)
+  expect (low_ends, high_ends, heard_inside) == (7593, 7834, 7778)
+  expect (nights_over, nights_under) == (52, 36)
 }

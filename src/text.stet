@@ -28,6 +28,13 @@ fn count_text(report: Report) -> Text {
   count = report.count
   var text = "Flights counted: {range(count.fewest, count.most)} "
   text.add("({range(count.reached_colony, count.reached_colony_most)} heard reaching the colony)\n")
+  for track in report.tracks {
+    if not count.doubtful_arrivals.has(track.id) { continue }
+    last = track.readings[track.readings.size - 1]
+    text.add("  doubtful arrival: {name(track.id)} at {clock(last.time)}, ")
+    text.add("near {place(last.position)}, where another bird was calling\n")
+  }
+
   for duplicate in count.possible_duplicates {
     text.add(
       "  possible duplicate: {name(duplicate.track)} may be the bird of {name(duplicate.earlier)}\n"
@@ -61,13 +68,18 @@ fn tracks_text(report: Report) -> Text {
       "{clock(first.time)} {place(first.position)}",
       "{clock(last.time)} {place(last.position)}",
       "{track.readings.size}",
-      if track.reached_colony { "yes" } else { "no" },
+      arrival(track, report.count),
       marks(track, report.count),
       track.owners.map(post => "{post}").join(">"),
     ])
   }
 
   unicode.format_table(rows, [:left, :left, :left, :right])
+}
+
+fn arrival(track: TrackReport, count: Count) -> Str {
+  if count.doubtful_arrivals.has(track.id) { return "yes?" }
+  if track.reached_colony { "yes" } else { "no" }
 }
 
 fn marks(track: TrackReport, count: Count) -> Text {

@@ -19,7 +19,8 @@ fn expect_track(text: Str, track: TrackReport, count: Count) {
   }
 
   cells.push("{track.readings.size}")
-  cells.push(if track.reached_colony { "yes" } else { "no" })
+  colony = if track.reached_colony { "yes" } else { "no" }
+  cells.push(if text.contains("doubtful arrival: {id} ") { "{colony}?" } else { colony })
   if text.contains("possible duplicate: {id} ") { cells.push("duplicate?") }
   if count.ambiguous_crossings.any(crossing => [crossing.one, crossing.other].has(track.id)) {
     cells.push("crossing?")
@@ -41,6 +42,15 @@ test "the text has every track, every mark and every post's energy" (seed: Int, 
   count = report.count
   expect text.count("\nT") == report.tracks.size + min(report.tracks.size, 1)  // With the heading.
   for track in report.tracks { expect_track(text, track, count) }
+
+  // The doubtful arrivals come straight after the first line.
+  expect text.count("doubtful arrival:") == count.doubtful_arrivals.size
+  for at, track in report.tracks.filter(track => count.doubtful_arrivals.has(track.id)) {
+    last = track.readings[track.readings.size - 1]
+    expect text.lines()[1 + at]
+      == "  doubtful arrival: T{Int(track.id)} at {clock(last.time)}, "
+        + "near ({last.position.x}, {last.position.y}), where another bird was calling"
+  }
 
   expect text.count("possible duplicate:") == count.possible_duplicates.size
   for mark in count.possible_duplicates {

@@ -1,0 +1,98 @@
+// Finds the arrivals that are in doubt, because the track may have ended on a landed bird's call.
+import ./coast { Colony }
+import ./readings { Reading, TrackId, is_in_order }
+import ./search { Assumptions }
+import ./tracks { FinalTracks, Track }
+
+// These are in seconds.
+const look_back = 30
+const calls_apart = 10
+
+// This doesn't call the code's own distance, so that a slip there can't hide.
+spec fn is_read_within(metres: Int, a: Reading, b: Reading) -> Bool {
+  east = a.position.x - b.position.x
+  north = a.position.y - b.position.y
+  east * east + north * north <= metres * metres
+}
+
+// The call was read where the track ends, and the track's own bird can't have made it.
+spec fn is_rival_call(call: Reading, readings: [Reading], assumptions: Assumptions) -> Bool {
+  opaque
+  last = readings.last() else return false
+  errors = 2 * assumptions.reading_error
+  is_read_within(errors, call, last) and any own in readings {
+    not is_read_within(assumptions.max_speed * (own.time - call.time).abs() + errors, own, call)
+  }
+}
+
+// Two such calls came 1 to 30 seconds before the track's last reading, and 10 or more apart.
+pub spec fn is_doubtful(readings: [Reading], heard: [Reading], assumptions: Assumptions) -> Bool {
+  opaque
+  last = readings.last() else return false
+  any one in heard {
+    any other in heard {
+      last.time - 30 <= one.time
+        and one.time + 10 <= other.time <= last.time - 1
+        and is_rival_call(one, readings, assumptions)
+        and is_rival_call(other, readings, assumptions)
+    }
+  }
+}
+
+pub spec fn doubts_among(
+  tracks: [Track],
+  colony: Colony,
+  heard: [Reading],
+  assumptions: Assumptions,
+) -> [TrackId] {
+  tracks
+    .filter(track => track.has_reached(colony) and is_doubtful(track.readings, heard, assumptions))
+    .map(track => track.id)
+}
+
+// `heard` has every reading of the night, whether or not it's on a track.
+pub fn doubtful_arrivals(
+  final: FinalTracks,
+  heard: [Reading],
+  assumptions: Assumptions,
+) -> List<TrackId> {
+  proved require is_in_order(heard)
+  claim result == doubts_among(final.tracks, final.colony, heard, assumptions)
+
+  var doubtful = List<TrackId>()
+  for done, track in final.tracks {
+    invariant doubtful == doubts_among(final.tracks[..done], final.colony, heard, assumptions)
+
+    if track.has_reached(final.colony)
+        and ends_beside_a_caller(track.readings, heard, assumptions) {
+      doubtful.push(track.id)
+    }
+  }
+
+  doubtful
+}
+
+fn ends_beside_a_caller(readings: [Reading], heard: [Reading], assumptions: Assumptions) -> Bool {
+  proved require readings.size > 0 and is_in_order(heard)
+  claim result == is_doubtful(readings, heard, assumptions)
+
+  end = readings[readings.size - 1].time
+  from = heard.partition_point(call => call.time < end - look_back)
+  until = heard.partition_point(call => call.time < end)
+  recent = heard[from..until]
+  prove every call in heard { recent.has(call) == (1 <= end - call.time <= 30) }
+  first =
+    recent.find_where(call => is_from_another_bird(call, readings, assumptions)) else return false
+  recent.any(call => {
+    call.time - recent[first].time >= calls_apart
+      and is_from_another_bird(call, readings, assumptions)
+  })
+}
+
+fn is_from_another_bird(call: Reading, readings: [Reading], assumptions: Assumptions) -> Bool {
+  proved require readings.size > 0
+  claim result == is_rival_call(call, readings, assumptions)
+
+  call.position.is_within(2 * assumptions.reading_error, readings[readings.size - 1].position)
+    and not readings.all(own => assumptions.could_be_one_bird(own, call))
+}
