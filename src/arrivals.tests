@@ -1,4 +1,5 @@
 // How sure the arrivals figure is, as the report prints it.
+import json
 import random
 import ./birds { Bird }
 import ./coast { Colony, Site }
@@ -103,6 +104,134 @@ test "it is whatever the readings' errors" {
     expect printed(Scenario { ..scenario, seed })
       .starts_with("Flights counted: 1 (0 to 1 heard reaching the colony)\n  doubtful arrival: T0 ")
   }
+}
+
+fn lander() -> Bird { flight([(0, 0, 0), (110, 1540, 0)]) }
+
+test "a bird that lands well away from a calling one is a sure arrival" {
+  expect printed(colony_night([lander(), sitter(1700, 0, 0, 400)])) == """
+    Flights counted: 1 (1 heard reaching the colony)
+    Birds simulated: 2 (2 heard)
+
+    Track  First heard       Last heard          Readings  Colony  Marks  Owners
+    T0     0:00:00 (-7, 10)  0:01:45 (1479, 11)        22  yes     -      0>1>2>3>4
+
+    Energy used: 50.795 J (listening all night would take 192.000 J)
+    Post  Sleeping  Listening  Sending
+    0      0.000 J   24.000 J  0.300 J
+    1      0.289 J    6.660 J  0.500 J
+    2      0.296 J    6.240 J  0.660 J
+    3      0.322 J    4.680 J  0.660 J
+    4      0.351 J    2.940 J  0.340 J
+    5      0.377 J    1.380 J  0.000 J
+    6      0.400 J    0.000 J  0.000 J
+    7      0.400 J    0.000 J  0.000 J
+
+    Handovers: 4 completed, 0 retried
+    Messages: 123 sent, 0 lost, 0 delivered twice
+
+    """
+}
+
+// The readings are exact. The track ends at 105 seconds, just where another bird calls every 5
+// seconds between these times.
+fn landing_after_calls(from: Int, to: Int) -> Scenario {
+  Scenario {
+    ..colony_night([lander(), sitter(1470, 0, from, to)]),
+    assumptions: Assumptions { reading_error: 0 },
+  }
+}
+
+test "one that lands where another called 30 and 20 seconds before is doubtful" {
+  expect printed(landing_after_calls(75, 85)) == """
+    Flights counted: 1 (0 to 1 heard reaching the colony)
+      doubtful arrival: T0 at 0:01:45, near (1470, 0), where another bird was calling
+    Birds simulated: 2 (2 heard)
+
+    Track  First heard     Last heard         Readings  Colony  Marks  Owners
+    T0     0:00:00 (0, 0)  0:01:45 (1470, 0)        22  yes?    -      0>1>2>3>4
+
+    Energy used: 49.654 J (listening all night would take 192.000 J)
+    Post  Sleeping  Listening  Sending
+    0      0.000 J   24.000 J  0.300 J
+    1      0.296 J    6.240 J  0.540 J
+    2      0.296 J    6.240 J  0.660 J
+    3      0.325 J    4.500 J  0.600 J
+    4      0.354 J    2.760 J  0.340 J
+    5      0.383 J    1.020 J  0.000 J
+    6      0.400 J    0.000 J  0.000 J
+    7      0.400 J    0.000 J  0.000 J
+
+    Handovers: 4 completed, 0 retried
+    Messages: 122 sent, 0 lost, 0 delivered twice
+
+    """
+}
+
+test "it isn't if the calls began too early, or were too close together" {
+  (from, to) = each((70, 80), (95, 100))
+  expect printed(landing_after_calls(from, to)) == """
+    Flights counted: 1 (1 heard reaching the colony)
+    Birds simulated: 2 (2 heard)
+
+    Track  First heard     Last heard         Readings  Colony  Marks  Owners
+    T0     0:00:00 (0, 0)  0:01:45 (1470, 0)        22  yes     -      0>1>2>3>4
+
+    Energy used: 49.654 J (listening all night would take 192.000 J)
+    Post  Sleeping  Listening  Sending
+    0      0.000 J   24.000 J  0.300 J
+    1      0.296 J    6.240 J  0.540 J
+    2      0.296 J    6.240 J  0.660 J
+    3      0.325 J    4.500 J  0.600 J
+    4      0.354 J    2.760 J  0.340 J
+    5      0.383 J    1.020 J  0.000 J
+    6      0.400 J    0.000 J  0.000 J
+    7      0.400 J    0.000 J  0.000 J
+
+    Handovers: 4 completed, 0 retried
+    Messages: 122 sent, 0 lost, 0 delivered twice
+
+    """
+}
+
+test "the JSON has both ends and the doubtful arrivals, whose tracks still reach the colony" {
+  expect json.encode(Report(run(landing_after_calls(90, 100))))
+    == `{"count":{"fewest":1,"most":1,"reached_colony":0,"reached_colony_most":1,`
+      + `"doubtful_arrivals":[0],"possible_duplicates":[],"ambiguous_crossings":[]},`
+      + `"truth":{"birds_flown":2,"birds_heard":2},"handovers":{"completed":4,"retries":0},`
+      + `"messages":{"sent":122,"lost":0,"repeated":0},`
+      + `"energy":{"total":49654,"if_always_listening":192000,"posts":[`
+      + `{"post":0,"sleeping":0,"listening":24000,"sending":300,"is_flat":false},`
+      + `{"post":1,"sleeping":296,"listening":6240,"sending":540,"is_flat":false},`
+      + `{"post":2,"sleeping":296,"listening":6240,"sending":660,"is_flat":false},`
+      + `{"post":3,"sleeping":325,"listening":4500,"sending":600,"is_flat":false},`
+      + `{"post":4,"sleeping":354,"listening":2760,"sending":340,"is_flat":false},`
+      + `{"post":5,"sleeping":383,"listening":1020,"sending":0,"is_flat":false},`
+      + `{"post":6,"sleeping":400,"listening":0,"sending":0,"is_flat":false},`
+      + `{"post":7,"sleeping":400,"listening":0,"sending":0,"is_flat":false}]},"tracks":[`
+      + `{"id":0,"reached_colony":true,"owners":[0,1,2,3,4],"readings":[`
+      + `{"id":0,"post":0,"time":0,"position":{"x":0,"y":0}},`
+      + `{"id":1,"post":0,"time":5,"position":{"x":70,"y":0}},`
+      + `{"id":3,"post":0,"time":10,"position":{"x":140,"y":0}},`
+      + `{"id":5,"post":0,"time":15,"position":{"x":210,"y":0}},`
+      + `{"id":8,"post":1,"time":20,"position":{"x":280,"y":0}},`
+      + `{"id":10,"post":1,"time":25,"position":{"x":350,"y":0}},`
+      + `{"id":13,"post":1,"time":30,"position":{"x":420,"y":0}},`
+      + `{"id":15,"post":1,"time":35,"position":{"x":490,"y":0}},`
+      + `{"id":18,"post":2,"time":40,"position":{"x":560,"y":0}},`
+      + `{"id":20,"post":2,"time":45,"position":{"x":630,"y":0}},`
+      + `{"id":22,"post":2,"time":50,"position":{"x":700,"y":0}},`
+      + `{"id":24,"post":2,"time":55,"position":{"x":770,"y":0}},`
+      + `{"id":27,"post":2,"time":60,"position":{"x":840,"y":0}},`
+      + `{"id":29,"post":2,"time":65,"position":{"x":910,"y":0}},`
+      + `{"id":32,"post":3,"time":70,"position":{"x":980,"y":0}},`
+      + `{"id":34,"post":3,"time":75,"position":{"x":1050,"y":0}},`
+      + `{"id":36,"post":3,"time":80,"position":{"x":1120,"y":0}},`
+      + `{"id":38,"post":3,"time":85,"position":{"x":1190,"y":0}},`
+      + `{"id":40,"post":3,"time":90,"position":{"x":1260,"y":0}},`
+      + `{"id":44,"post":3,"time":95,"position":{"x":1330,"y":0}},`
+      + `{"id":49,"post":4,"time":100,"position":{"x":1400,"y":0}},`
+      + `{"id":53,"post":4,"time":105,"position":{"x":1470,"y":0}}]}]}`
 }
 
 // Both ends are included.

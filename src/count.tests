@@ -13,7 +13,7 @@ data Leg {
 }
 
 // The tracks are named 0, 1, 2 and so on, and the colony is at (3600, 0).
-fn count_legs(legs: [Leg]) -> Count {
+fn count_legs(legs: [Leg], other_calls: [Reading] = []) -> Count {
   var card = Card {}
   for leg in legs {
     if not leg.is_a_turn { card.begun.push(TrackId(card.begun.size)) }
@@ -25,8 +25,9 @@ fn count_legs(legs: [Leg]) -> Count {
     }
   }
 
-  heard = card.filed.map(filing => filing.reading).sorted_by(reading => reading.time)
-  count(gather([card], 25, Colony { position: point(3600, 0) }), heard, Assumptions {})
+  heard = card.filed.map(filing => filing.reading) + other_calls
+  final = gather([card], 25, Colony { position: point(3600, 0) })
+  count(final, heard.sorted_by(reading => reading.time), Assumptions {})
 }
 
 fn Count.numbers(self) -> (Int, Int, Int) { (@fewest, @most, @reached_colony) }
@@ -84,6 +85,16 @@ test "two tracks that stay side by side may be one bird" {
 test "if both arrive, they're one arrival or two" {
   result = count_legs([Leg { from: 0, to: 235 }, Leg { from: 0, to: 235, y: 20 }])
   expect (result.reached_colony, result.reached_colony_most) == (1, 2)
+}
+
+// The two tracks may be one bird. Another calls near where one ends, or the other, or both.
+test "a doubtful arrival adds nothing to the low end, and takes no sure one off it" {
+  legs = [0, 20].map(y => Leg { from: 0, to: 235, x: 10, y })
+  for (y, doubtful, low_end) in [(-20, [0], 1), (40, [1], 1), (10, [0, 1], 0)] {
+    result = count_legs(legs, [reading(1000, 210, 3460, y), reading(1001, 220, 3460, y)])
+    expect result.doubtful_arrivals.map(track => Int(track)) == doubtful
+    expect (result.reached_colony, result.reached_colony_most) == (low_end, 2)
+  }
 }
 
 test "flights that cross are two, and are marked where they may have swapped" {
