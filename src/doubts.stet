@@ -1,8 +1,10 @@
 // Finds the arrivals that are in doubt, because the track may have ended on a landed bird's call.
+part proofs/doubts
+
 import ./coast { Colony }
 import ./readings { Reading, TrackId, is_in_order }
 import ./search { Assumptions }
-import ./tracks { FinalTracks, Track }
+import ./tracks { FinalTracks, Track, keeps_to_speed }
 
 // These are in seconds.
 const look_back = 30
@@ -15,14 +17,17 @@ spec fn is_read_within(metres: Int, a: Reading, b: Reading) -> Bool {
   east * east + north * north <= metres * metres
 }
 
+spec fn is_in_reach(call: Reading, own: Reading, assumptions: Assumptions) -> Bool {
+  flown = assumptions.max_speed * (own.time - call.time).abs()
+  is_read_within(flown + 2 * assumptions.reading_error, own, call)
+}
+
 // The call was read where the track ends, and the track's own bird can't have made it.
 spec fn is_rival_call(call: Reading, readings: [Reading], assumptions: Assumptions) -> Bool {
   opaque
   last = readings.last() else return false
-  errors = 2 * assumptions.reading_error
-  is_read_within(errors, call, last) and any own in readings {
-    not is_read_within(assumptions.max_speed * (own.time - call.time).abs() + errors, own, call)
-  }
+  is_read_within(2 * assumptions.reading_error, call, last)
+    and any own in readings { not is_in_reach(call, own, assumptions) }
 }
 
 // Two such calls came 1 to 30 seconds before the track's last reading, and 10 or more apart.
@@ -56,7 +61,7 @@ pub fn doubtful_arrivals(
   heard: [Reading],
   assumptions: Assumptions,
 ) -> List<TrackId> {
-  proved require is_in_order(heard)
+  proved require final.max_speed == assumptions.max_speed and is_in_order(heard)
   claim result == doubts_among(final.tracks, final.colony, heard, assumptions)
 
   var doubtful = List<TrackId>()
@@ -73,7 +78,8 @@ pub fn doubtful_arrivals(
 }
 
 fn ends_beside_a_caller(readings: [Reading], heard: [Reading], assumptions: Assumptions) -> Bool {
-  proved require readings.size > 0 and is_in_order(heard)
+  proved require readings.size > 0 and keeps_to_speed(readings, assumptions.max_speed)
+  proved require is_in_order(heard)
   claim result == is_doubtful(readings, heard, assumptions)
 
   end = readings[readings.size - 1].time
@@ -90,9 +96,14 @@ fn ends_beside_a_caller(readings: [Reading], heard: [Reading], assumptions: Assu
 }
 
 fn is_from_another_bird(call: Reading, readings: [Reading], assumptions: Assumptions) -> Bool {
-  proved require readings.size > 0
+  proved require readings.size > 0 and keeps_to_speed(readings, assumptions.max_speed)
   claim result == is_rival_call(call, readings, assumptions)
 
-  call.position.is_within(2 * assumptions.reading_error, readings[readings.size - 1].position)
-    and not readings.all(own => assumptions.could_be_one_bird(own, call))
+  last = readings[readings.size - 1]
+  if not call.position.is_within(2 * assumptions.reading_error, last.position) { return false }
+
+  // A track can be a day long, but its readings before this one rule out no more than it does.
+  latest = max(readings.partition_point(own => own.time <= call.time) - 1, 0)
+  proof earlier_readings_agree(call, readings, latest, assumptions)
+  not readings[latest..].all(own => assumptions.could_be_one_bird(own, call))
 }

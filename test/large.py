@@ -87,3 +87,16 @@ for seed in range(12):
         birds.append(flight(5, (start, -700, -600), (start + 100, 700, -600)))
     fewest, most = count_pieces(birds)
     assert len(spots) <= fewest <= len(birds) and most > 1000
+
+# A bird takes all day to arrive, and a flock sits beside it for its last half minute, among 100
+# posts. Each of those calls may be the bird's own, so they all have to be held against its track.
+count = run_and_check({
+    "duration": day,
+    "assumptions": {"max_speed": 25, "reading_error": 5},
+    "colony": {"position": point(1000, 0)},
+    "posts": [{"position": point(400, 0), "range": 600, "sentry": True}]
+    + [{"position": point(844, 0), "range": 0, "sentry": True}] * 99,
+    "birds": [flight(1, (0, 0, 0), (day - 100, 843, 0), (day - 21, 843, 0), (day - 10, 931, 0))]
+    + [flight(1, (day - 50, 844, 0), (day - 21, 844, 0))] * 1000,
+})["count"]
+assert (count["reached_colony"], count["reached_colony_most"]) == (1, 1)
