@@ -1,9 +1,16 @@
 # Notes
 
 ## Open questions about the spec
-1. **Should the report warn when birds are too close together to count?** Today it doesn't. Two that
-   stay within about 50 m of each other can be exactly 1 with no mark, and `invent --birds 10000` is
-   counted as "3270 to 7204". The number of readings that are on no track could serve as a warning.
+1. **Should an arrival also be doubtful when its track began too late to rule out the earlier calls?**
+   Today it isn't, so a passer-by can still add to the low end. Once a landed bird's call has ended its
+   track, a post may begin another, and the next such call ends that too. The new track is so short that
+   its bird could have made all the earlier calls. With one bird calling 100 m from the centre, another
+   flying past 180 m out, and every post a sentry, the low end is 1 or 2 on 48 of seeds 1 to 100, though
+   nothing arrives. Doubting any arrival that ends where a doubtful one just did should catch these, but
+   would mark more real ones.
+2. **Is a call that's exactly at the limit of a track's reach another bird's?** The rule says "further
+   than", and also that each limit includes its edge. Today the edge is within the bird's reach, so such
+   a call raises no doubt. Otherwise, with no reading error, a track's own readings would count against it.
 
 ## Rules that must always hold
 1. Each reading belongs to at most one final track.
@@ -80,6 +87,7 @@
 - Posts don't ignore a landed bird's calls, so one can end another bird's track.
 - A doubtful arrival still links its possible duplicates, so two sure arrivals that may each be its bird
   are one in the low end.
+- There's no warning for birds that are too close together to count.
 - "Listening all night" in the energy report leaves out messages and the batteries' limit.
 - Positions are within 10,000 km of 0 on each axis, the stated speed is at most 1,000 m/s, a reading's
   error at most 1,000 m, a battery at most 10^9 J and a cost at most 1,000 J, so that arithmetic is exact.

@@ -74,6 +74,17 @@ was passed on. The track's Colony column says `yes?`, and the report begins like
 In the JSON, the count's `reached_colony` is the low end, `reached_colony_most` is the high end, and
 `doubtful_arrivals` lists the tracks. A doubtful track's own `reached_colony` is true.
 
+## The limits of the figures
+- A track that ends on the call of a bird that's still flying in may go unmarked (`invent --seed 896`),
+  and a bird that really lands beside a calling one is marked.
+- A passer-by can go unmarked too, if the landed bird seldom calls or was only just heard, or if the
+  track is too short to rule out the earlier calls. That's common among sentries, which begin a second
+  track for the passer-by once its first has ended.
+- Neither end of the arrivals' range is a guarantee. On `invent`'s seeds 0 to 999, it holds the number
+  of birds with a reading in the colony on 912 nights. It's too high on 52, and too low on 36.
+- Crowds are undercounted, with no warning. With `invent`'s 13 posts and seeds 0 to 3, the flights' range
+  holds 4,000 birds, but is too low for 6,000.
+
 ## A scenario
 It's JSON, in whole metres, seconds since dusk and millijoules. `invent` prints one with every field.
 The same scenario always gives the same night.
@@ -165,7 +176,10 @@ finish: that the program as a whole never panics is only tested.
 - A lone bird counts as exactly 1, and reaches the colony, under the conditions above, at a headland
   and on nights with generated posts, turns, calls and handover faults. Of up to 8 birds that round the
   headland one after another, the arrivals figure has just those that arrive. Half a minute after a
-  lone bird arrives, no post follows its track, and the next bird gets one of its own.
+  lone bird arrives, no post follows its track, and the next bird gets one of its own. That a lone
+  bird's arrival is never doubtful is tested on the same nights.
+- On 1,000 drawn nights with a landed bird that calls at least every 5 seconds, the track that follows a
+  passer-by up the coast is never a sure arrival.
 - The marks, and whether the count's figures hold the truth. Neither is guaranteed, since readings
   don't say which bird called. On `invent`'s seeds 0 to 999, the range held the number of birds heard
   on 994 nights, and 12 of 8,610 tracks mixed two birds with no mark. The arrivals added up to 7,593 to

@@ -296,3 +296,18 @@ test "a track that follows a bird past a landed one that often calls is never a 
 
   expect taken_in > 100
 }
+
+// README.md gives these two as limits of the rule, so change it with them.
+test "a track that ends on the call of a bird that's still flying in can go unmarked" {
+  expect printed(invent(Recipe { seed: 896, posts: 13, birds: 8, crashes: 3 }))
+    .starts_with("Flights counted: 9 (9 heard reaching the colony)\n")
+}
+
+test "so can a second track that a sentry begins for a passer-by" {
+  scenario = colony_night([passer_by(), sitter(1600, 100, 0, 400)])
+  posts = scenario.posts.map(site => Site { ..site, sentry: true })
+  counts =
+    List.filled_by(100, at => Report(run(Scenario { ..scenario, posts, seed: 1 + at })).count)
+  expect counts.all(count => count.doubtful_arrivals.size == 1)
+  expect counts.count(count => count.reached_colony > 0) == 48
+}

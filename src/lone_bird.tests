@@ -157,6 +157,7 @@ test "of birds that fly one after another, the arrivals figure has just those th
   posts = scenario.posts.map(site => Site { ..site, sentry: true })
   count = Report(run(Scenario { ..scenario, seed, posts, duration: 300 * plans.size })).count
   expect count.reached_colony == plans.count(plan => plan != :turns_back)
+  expect count.reached_colony_most == count.reached_colony
   expect count.most == plans.size + plans.count(plan => plan == :falls_silent_for_a_while)
 }
 
