@@ -261,6 +261,30 @@ test "the rules hold for any layout and any flights" (
   })
 }
 
+// Tracks begin so near the colony that they arrive while they're tentative, and can be withdrawn.
+test "the rules hold for birds that are first heard just outside the colony" (
+  seed: Int,
+  faults: Faults,
+  starts: [(Few, Step, Few); 3],
+  sitter: (Step, Step, Few),
+) {
+  set_time_limit(120s)
+  landing = starts.map(((start, y, calls_every)) => Bird {
+    ..flight([(5 * start, 210, 15 * y), (5 * start + 14, 400, 0), (60, 400, 0)]),
+    calls_every: 1 + calls_every,
+  })
+
+  (x, y) = (400 + 20 * sitter.0, 20 * sitter.1)
+  check_rules(Scenario {
+    seed,
+    duration: 60,
+    radio: faults.conditions(),
+    colony: Colony { position: point(400, 0) },
+    posts: List.filled_by(4, id => Site { position: point(100 * id, 0), sentry: true }),
+    birds: landing[..] + [Bird { ..flight([(0, x, y), (60, x, y)]), calls_every: 1 + sitter.2 }],
+  })
+}
+
 // Posts go down during the first bird's flight, and come back during the second's.
 test "however long posts are down, no track joins birds that fly 10 minutes apart" (
   outages: [(Seconds, Seconds); 4],
