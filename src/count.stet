@@ -151,9 +151,7 @@ fn Flight.new(track: Track, colony: Colony, assumptions: Assumptions) -> Flight 
 
   var trail = Trail(track.readings.first() else panic("a track has the reading that began it"))
   var trails: List<Trail> = [trail]
-  for done, reading in track.readings[1..] {
-    invariant trail.last() == track.readings[done]
-
+  for reading in track.readings[1..] {
     if not trail.add(reading, assumptions.max_speed) { panic("a final track keeps to the speed") }
     trails.push(trail)
   }

@@ -65,9 +65,7 @@ pub fn doubtful_arrivals(
   claim result == doubts_among(final.tracks, final.colony, heard, assumptions)
 
   var doubtful = List<TrackId>()
-  for done, track in final.tracks {
-    invariant doubtful == doubts_among(final.tracks[..done], final.colony, heard, assumptions)
-
+  for track in final.tracks {
     if track.has_reached(final.colony)
         and ends_beside_a_caller(track.readings, heard, assumptions) {
       doubtful.push(track.id)

@@ -53,7 +53,6 @@ pub fn Groups.new(take tracks: List<TrackId>) -> Groups {
   proved require has_no_repeats(tracks)
   claim result.tracks == tracks
 
-  proof a_mark_takes_off_one_at_most(tracks, [])
   Groups {
     leaders: List.filled_by(tracks.size, at => at),
     members: List.filled_by(tracks.size, at => [at]),
@@ -70,11 +69,7 @@ pub fn Groups.join(edit self, earlier: Int, later: Int) {
   former = @leaders[later]
   if leader == former { return }
   moved = replace(edit @members[former], [])
-  for member in moved {
-    invariant @leaders.size == old @leaders.size
-
-    @leaders[member] = leader
-  }
+  for member in moved { @leaders[member] = leader }
 
   prove every at, now in @leaders {
     now == if (old @leaders)[at] == former { leader } else { (old @leaders)[at] }

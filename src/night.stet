@@ -102,11 +102,6 @@ pub proof fn log_has_the_arrivals(night: Night, track: TrackId) {
   claim logs_arrival(night.events, track) == any station in night.stations {
     has_arrival(station.post.card.filed, track, night.scenario.colony)
   }
-
-  prove every station in night.stations {
-    station.post.followed_in.has(track)
-      == has_arrival(station.post.card.filed, track, night.scenario.colony)
-  }
 }
 
 pub fn Night.new(scenario: Scenario) -> Night {
@@ -337,9 +332,6 @@ fn Night.power_microphones(edit self) -> List<PostId> {
   var listeners = List<PostId>()
   for id in 0..@stations.size {
     invariant @stations.size == old @stations.size and every listener in listeners { listener < id }
-    invariant every at in 0..id {
-      @stations[at].has_paid_a_second((old @stations)[at], listeners.has(at))
-    }
 
     edit station = @stations[id]
     is_listening = station.post.is_listening(@briefing)

@@ -6,6 +6,11 @@ proof fn products_keep_order(a: Int, b: Int, c: Int, d: Int) {
   claim a * c <= b * d
 }
 
+proof fn roots_keep_order(a: Int, b: Int) {
+  require b >= 0 and a * a <= b * b
+  claim a <= b
+}
+
 // Two steps, of these lengths at most, go no further than their sum.
 proof fn steps_add_up(x: Int, y: Int, first: Int, u: Int, v: Int, second: Int) {
   require first >= 0 and x * x + y * y <= first * first
@@ -16,8 +21,7 @@ proof fn steps_add_up(x: Int, y: Int, first: Int, u: Int, v: Int, second: Int) {
   spec cross = x * v - y * u
   prove dot * dot + cross * cross == (x * x + y * y) * (u * u + v * v)
   products_keep_order(x * x + y * y, first * first, u * u + v * v, second * second)
-  prove dot * dot <= (first * second) * (first * second)
-  prove dot <= first * second
+  roots_keep_order(dot, first * second)
 }
 
 // If a track's bird could get to a later call from one reading, it could from all those before.
@@ -44,6 +48,5 @@ proof fn earlier_readings_agree(
     call.position.y - via.position.y,
     assumptions.max_speed * (call.time - via.time) + 2 * assumptions.reading_error,
   )
-  prove is_in_reach(call, from, assumptions)
   earlier_readings_agree(call, readings, at - 1, assumptions)
 }
