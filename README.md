@@ -65,8 +65,9 @@ only flies past the colony. So an arrival is marked as doubtful when posts heard
 - the track's own bird can't have made either: each is further from some reading of the track than the
   stated speed allows, plus twice the reading error.
 
-Each limit includes its edge. Every reading that a post heard counts, whether or not it's on a track or
-was passed on. The track's Colony column says `yes?`, and the report begins like this:
+Each limit includes its edge, so a call at the very limit of the bird's reach may be its own. Every
+reading that a post heard counts, whether or not it's on a track or was passed on. The track's Colony
+column says `yes?`, and the report begins like this:
 
     Flights counted: 1 (0 to 1 heard reaching the colony)
       doubtful arrival: T0 at 0:01:55, near (1590, 104), where another bird was calling
@@ -178,8 +179,8 @@ finish: that the program as a whole never panics is only tested.
   headland one after another, the arrivals figure has just those that arrive. Half a minute after a
   lone bird arrives, no post follows its track, and the next bird gets one of its own. That a lone
   bird's arrival is never doubtful is tested on the same nights.
-- On 1,000 drawn nights with a landed bird that calls at least every 5 seconds, the track that follows a
-  passer-by up the coast is never a sure arrival.
+- On 1,000 drawn nights with no faults, and a landed bird that calls at least every 5 seconds, the track
+  that follows a passer-by up the coast is never a sure arrival.
 - The marks, and whether the count's figures hold the truth. Neither is guaranteed, since readings
   don't say which bird called. On `invent`'s seeds 0 to 999, the range held the number of birds heard
   on 994 nights, and 12 of 8,610 tracks mixed two birds with no mark. The arrivals added up to 7,593 to
