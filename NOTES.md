@@ -1,16 +1,10 @@
 # Notes
 
 ## Open questions about the spec
-1. **Should an arrival also be doubtful when its track began too late to rule out the earlier calls?**
-   Today it isn't, so a passer-by can still add to the low end. Once a landed bird's call has ended its
-   track, a post may begin another, and the next such call ends that too. The new track is so short that
-   its bird could have made all the earlier calls. With one bird calling 100 m from the centre, another
-   flying past 180 m out, and every post a sentry, the low end is 1 or 2 on 48 of seeds 1 to 100, though
-   nothing arrives. Doubting any arrival that ends where a doubtful one just did should catch these, but
-   would mark more real ones.
-2. **Is a call that's exactly at the limit of a track's reach another bird's?** The rule says "further
-   than", and also that each limit includes its edge. Today the edge is within the bird's reach, so such
-   a call raises no doubt. Otherwise, with no reading error, a track's own readings would count against it.
+1. **Should an invented season's birds be spread over the ten hours?** Today they set off as they do in
+   an invented scenario, about two minutes apart from dusk, so the usual 8 have all left within 16
+   minutes. A sentry that goes flat later that night has missed none of them, and the count only drops
+   on the night after.
 
 ## Rules that must always hold
 1. Each reading belongs to at most one final track.
@@ -24,7 +18,8 @@
    conditions.
 5. No two posts own the same track at once, whatever is lost or crashes.
 6. The count marks its doubts: flights that may have been mixed up, and tracks that may be one bird.
-7. No post spends more energy than its battery holds.
+7. No post spends energy that it doesn't have, or holds more than a full battery. At every dawn of a
+   season, what it has left is exactly a full battery, plus all that it gained, less all that it used.
 8. A flight ends with its first reading inside the colony. What's cut off belongs to no track, and
    adds nothing to the count.
 9. A track in the report reaches the colony exactly when the log says that a post followed it in,
@@ -36,6 +31,9 @@
     in, and its low end is never above that.
 13. An arrival is marked doubtful exactly when README.md's rule says so, and a doubtful one never adds
     to the low end.
+14. Every rule of a night holds throughout a season, and a night that begins with every battery full is
+    exactly what `run` gives.
+15. A season's totals are exactly its nights' sums, and only whole nights enter the average.
 
 ## Other rules
 - Every post's radio reaches every other. Receiving costs no energy, and nor does being down.
@@ -74,7 +72,10 @@
   only on the track if the old owner filed them.
 - An old owner still files a reading from inside the colony that was sent to it. The log says that it
   followed the track in, and it tells the new owner to stop.
-- A post with under a tenth of its battery left declines tracks and offers its own. A flat one stays down.
+- A post with under a tenth of a full battery declines tracks and offers its own, from dusk if it begins
+  the night that way. A flat one stays down until the next dusk.
+- A post goes flat when it can't pay for something, and not when it reaches 0. It keeps what it couldn't
+  spend. If it goes flat on a message, it has already listened or slept in that second, and hasn't missed it.
 - A crash keeps a post's own tracks, what it has filed, which tracks have arrived and which posts are
   unavailable, and loses what it was helping with. Nobody takes over from a crashed owner: a helper
   begins a new track if it hears the bird.
@@ -89,5 +90,9 @@
   are one in the low end.
 - There's no warning for birds that are too close together to count.
 - "Listening all night" in the energy report leaves out messages and the batteries' limit.
+- A post may be swapped twice in a day, and gains nothing the second time.
+- A night of no seconds is whole, and each whole night weighs the same in the average, however long it is.
+- An invented season has `--birds` birds and `--crashes` crashes on each night, and full sun. The crashes
+  come at any time of the night. A longer season from the same options begins with the same nights.
 - Positions are within 10,000 km of 0 on each axis, the stated speed is at most 1,000 m/s, a reading's
   error at most 1,000 m, a battery at most 10^9 J and a cost at most 1,000 J, so that arithmetic is exact.
