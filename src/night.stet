@@ -1,13 +1,13 @@
 // Runs a scenario a second at a time. It stands for the world around the posts: the birds, the
 // radio, the batteries and the crashes. The same scenario always gives the same night.
 import random
-import ./battery { Battery, Load }
+import ./battery { Battery, Load, Millijoules }
 import ./birds { blur }
 import ./coast { Coast }
 import ./events { Action, Event, logs_arrival }
 import ./geometry { Point }
 import ./messages { Envelope }
-import ./post { Briefing, Post }
+import ./post { Briefing }
 import ./radio { Radio }
 import ./readings { PostId, Reading, ReadingId, Time, TrackId, is_in_order }
 import ./register { Register }
@@ -78,6 +78,9 @@ pub type Night {
     @scenario == old @scenario
       and @briefing == old @briefing
       and @stations.size == old @stations.size
+      and every id, station in @stations {
+        station.battery.at_dusk == (old @stations)[id].battery.at_dusk
+      }
   }
   claim every method except [step, hear_calls, hear] { @calls == old @calls }
   claim every method except [step] { @now == old @now }
@@ -104,13 +107,21 @@ pub proof fn log_has_the_arrivals(night: Night, track: TrackId) {
   }
 }
 
-pub fn Night.new(scenario: Scenario) -> Night {
+// Each post has a charge, and none is more than a full battery.
+pub spec fn are_charges(charges: [Millijoules], posts: Int, full: Int) -> Bool {
+  charges.size == posts and every charge in charges { charge <= full }
+}
+
+// `charges` has what's in each post's battery at dusk.
+pub fn Night.new(scenario: Scenario, charges: [Millijoules]) -> Night {
+  proved require are_charges(charges, scenario.posts.size, scenario.power.battery)
+
   Night {
     scenario,
-    stations: List.filled_by(scenario.posts.size, id => Station {
-      post: Post(id),
-      battery: Battery(scenario.power),
-    }),
+    stations: List.filled_by(
+      scenario.posts.size,
+      id => Station(id, Battery(scenario.power, charges[id])),
+    ),
     radio: Radio(scenario.radio, random.stream(scenario.seed, 0)),
     noise: random.stream(scenario.seed, 1),
     briefing: Briefing {
@@ -121,10 +132,19 @@ pub fn Night.new(scenario: Scenario) -> Night {
   }
 }
 
+// A night by itself begins on full batteries.
 pub fn run(scenario: Scenario) -> Night {
   claim result.scenario == scenario and result.now == scenario.duration and result.is_all_logged()
 
-  var night = Night(scenario)
+  run_on(scenario, List.filled(scenario.posts.size, scenario.power.battery))
+}
+
+pub fn run_on(scenario: Scenario, charges: [Millijoules]) -> Night {
+  proved require are_charges(charges, scenario.posts.size, scenario.power.battery)
+  claim result.scenario == scenario and result.now == scenario.duration and result.is_all_logged()
+  claim result.stations.map(station => station.battery.at_dusk) == charges
+
+  var night = Night(scenario, charges)
   while not night.is_over() {
     invariant night.scenario == scenario
       and night.now <= scenario.duration

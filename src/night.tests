@@ -75,3 +75,12 @@ test "a post whose battery is flat does nothing more" {
   expect not night.calls.any(call => call.reading.post == 0 and call.reading.time > flat.time)
   expect not night.events.any(event => event.post == 0 and event.time > flat.time)
 }
+
+// On one of these nights, an offer reaches it in the very second that it restarts.
+test "a post that's low and down at dusk takes no track, whenever it restarts" {
+  scenario = crashing(1, 0, each(1..40))
+  var charges = List.filled(10, scenario.power.battery)
+  charges[1] = scenario.power.battery / 10 - 1
+  night = run_on(scenario, charges)
+  expect not night.owners().has(1) and night.arrivals() == 1
+}

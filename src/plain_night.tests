@@ -2,6 +2,7 @@
 // own beside a night's, so it sees every message, even those that the radio loses. It keeps its own
 // accounts, and mustn't share any code with night.stet or battery.stet.
 import random
+import ./battery { Millijoules }
 import ./coast { Coast }
 import ./night { Call, Night }
 import ./offers { OfferAudit }
@@ -15,6 +16,7 @@ pub data Account { sleeping: Int = 0, listening: Int = 0, sending: Int = 0, is_f
 
 pub type PlainNight {
   scenario: Scenario,
+  charges: List<Millijoules>,  // At dusk.
   briefing: Briefing,
   posts: List<Post>,
   audits: List<OfferAudit>,
@@ -24,7 +26,7 @@ pub type PlainNight {
   calls_seen: Size = 0,
 }
 
-pub fn PlainNight.new(scenario: Scenario) -> PlainNight {
+pub fn PlainNight.new(scenario: Scenario, charges: [Millijoules]) -> PlainNight {
   briefing = Briefing {
     coast: Coast { sites: scenario.posts, colony: scenario.colony },
     assumptions: scenario.assumptions,
@@ -33,6 +35,7 @@ pub fn PlainNight.new(scenario: Scenario) -> PlainNight {
 
   PlainNight {
     scenario,
+    charges: copy charges,
     briefing,
     posts: List.filled_by(scenario.posts.size, id => Post(id)),
     audits: List.filled_by(scenario.posts.size, id => OfferAudit(id, briefing)),
@@ -69,7 +72,7 @@ fn PlainNight.is_up(self, id: PostId) -> Bool {
 fn PlainNight.can_pay(edit self, id: PostId, cost: Int) -> Bool {
   if not @is_up(id) { return false }
   edit account = @accounts[id]
-  left = @scenario.power.battery - account.sleeping - account.listening - account.sending - cost
+  left = @charges[id] - account.sleeping - account.listening - account.sending - cost
   account.is_flat = left < 0
   @posts[id].gauge_battery(10 * left < @scenario.power.battery)
   left >= 0
@@ -77,6 +80,10 @@ fn PlainNight.can_pay(edit self, id: PostId, cost: Int) -> Bool {
 
 fn PlainNight.deliver(edit self) {
   for id in 0..@posts.size {
+    if @now == 0 {
+      @posts[id].gauge_battery(10 * @charges[id] < @scenario.power.battery)
+    }
+
     if not @is_up(id) { @posts[id].crash() }
   }
 

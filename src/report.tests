@@ -1,5 +1,5 @@
 // Whole nights, held against the rules in NOTES.md and against what the birds really did.
-import ./battery { Power }
+import ./battery { Millijoules, Power }
 import ./birds { Bird, Period, Waypoint }
 import ./coast { Colony, Site }
 import ./invent { Recipe, invent }
@@ -98,7 +98,7 @@ fn unmarked_mixes(night: Night, report: Report) -> Int {
 }
 
 // The report has what each post was charged for every second and every message.
-fn check_energy(energy: Energy, accounts: [Account], scenario: Scenario) {
+fn check_energy(energy: Energy, accounts: [Account], charges: [Millijoules]) {
   expect energy.posts == List.filled_by(accounts.size, post => PostEnergy {
     post,
     sleeping: accounts[post].sleeping,
@@ -109,7 +109,7 @@ fn check_energy(energy: Energy, accounts: [Account], scenario: Scenario) {
 
   expect energy.total == accounts.sum(post => post.sleeping + post.listening + post.sending)
   expect energy.posts.all(
-    post => post.sleeping + post.listening + post.sending <= scenario.power.battery
+    post => post.sleeping + post.listening + post.sending <= charges[post.post]
   )
 }
 
@@ -128,9 +128,13 @@ fn check_silences(night: Night) {
   }
 }
 
-// Runs a night, and checks each rule that holds whatever the birds and the faults are.
 fn check_rules(scenario: Scenario) {
-  var night = Night(scenario), plain = PlainNight(scenario)
+  check_rules_on(scenario, List.filled(scenario.posts.size, scenario.power.battery))
+}
+
+// Runs a night, and checks each rule that holds whatever the birds and the faults are.
+fn check_rules_on(scenario: Scenario, charges: [Millijoules]) {
+  var night = Night(scenario, charges), plain = PlainNight(scenario, charges)
   var begun = List<TrackId>(), events_seen = 0
   while not night.is_over() {
     night.step()
@@ -156,7 +160,7 @@ fn check_rules(scenario: Scenario) {
 
   check_figures(report)
   check_marks(report, scenario.assumptions)
-  check_energy(report.energy, plain.accounts, scenario)
+  check_energy(report.energy, plain.accounts, charges)
   check_arrivals(night, report)
 
   // The posts keep readings apart by themselves, before the cards are gathered.
@@ -225,6 +229,23 @@ test "the rules hold whatever things cost, as the batteries run out" (
     radio: faults.conditions(),
     power: Power { battery: 5 * lasts * max(listening, 1), sleeping, listening, sending },
   })
+}
+
+// Each post begins with up to a fifth of a battery, so some are low or empty from dusk.
+test "the rules hold whatever is left in the batteries at dusk" (
+  seed: Int,
+  faults: Faults,
+  crashes: Few,
+  shares: [Percent; 6],
+) {
+  set_time_limit(120s)
+  scenario = Scenario {
+    ..invent(Recipe { seed, posts: 6, birds: 3, crashes }),
+    radio: faults.conditions(),
+    power: Power { battery: 200_000 },
+  }
+
+  check_rules_on(scenario, shares.map(share => 400 * share))
 }
 
 // Posts may share a spot, and birds may hover, turn back, break the speed limit or fly through the

@@ -2,9 +2,17 @@
 import ./battery { Battery, Load }
 import ./events { Event }
 import ./post { Post }
-import ./readings { Time }
+import ./readings { PostId, Time }
 
 pub data Station { post: Post, battery: Battery, is_crashed: Bool = false }
+
+// A post that's down at dusk can be offered a track as it restarts, before it has drawn any power.
+// So it has to know from the start whether its battery is low.
+pub fn Station.new(id: PostId, battery: Battery) -> Station {
+  var post = Post(id)
+  post.gauge_battery(battery.is_low())
+  Station { post, battery }
+}
 
 pub fn Station.is_up(self) -> Bool { not @is_crashed and not @battery.is_flat }
 
