@@ -24,6 +24,7 @@ pub type Battery {
   pub readonly on_sleeping: Millijoules = 0,
   pub readonly on_listening: Millijoules = 0,
   pub readonly on_sending: Millijoules = 0,
+  pub readonly seconds: Int = 0,  // How long it has kept its post sleeping or listening.
   pub readonly is_flat: Bool = false,
 }
   // No post spends energy that it doesn't have, or holds more than a full battery.
@@ -59,6 +60,7 @@ pub fn Battery.supply(edit self, load: Load) -> Bool {
     == old @on_listening + if result and load is :listening { @power.listening } else { 0 }
   claim @on_sending
     == old @on_sending + if result and load is :sending { @power.sending } else { 0 }
+  claim @seconds == old @seconds + if result and load is not :sending { 1 } else { 0 }
 
   amount = cost(@power, load)
   if @used() + amount > @at_dusk { @is_flat = true }
@@ -69,6 +71,7 @@ pub fn Battery.supply(edit self, load: Load) -> Bool {
     :sending => @on_sending += amount
   }
 
+  if load is not :sending { @seconds += 1 }
   true
 }
 

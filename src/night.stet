@@ -144,6 +144,14 @@ pub fn run_on(scenario: Scenario, charges: [Millijoules]) -> Night {
   claim result.scenario == scenario and result.now == scenario.duration and result.is_all_logged()
   claim result.stations.map(station => station.battery.at_dusk) == charges
 
+  // A post misses no more than the night, and none of it unless it crashes or goes flat.
+  claim every id, station in result.stations {
+    0 <= result.missed(id) <= scenario.duration
+      and (result.missed(id) == 0
+        or station.battery.is_flat
+        or any crash in scenario.crashes { crash.post == id })
+  }
+
   var night = Night(scenario, charges)
   while not night.is_over() {
     invariant night.scenario == scenario
@@ -162,6 +170,9 @@ pub spec fn Night.is_all_logged(self) -> Bool {
 }
 
 pub fn Night.is_over(self) -> Bool { @now >= @scenario.duration }
+
+// The seconds so far that a post has spent neither listening nor sleeping.
+pub fn Night.missed(self, id: PostId) -> Int { @now - @stations[id].battery.seconds }
 
 pub fn Night.step(edit self) {
   require not @is_over()

@@ -84,3 +84,16 @@ test "a post that's low and down at dusk takes no track, whenever it restarts" {
   night = run_on(scenario, charges)
   expect not night.owners().has(1) and night.arrivals() == 1
 }
+
+test "a post misses the seconds that it's down, even if they'd have cost nothing" {
+  night = run(Scenario { ..crashing(4, 590, 900), power: Power { sleeping: 0, listening: 0 } })
+  expect (night.missed(0), night.missed(3), night.missed(4)) == (0, 0, 10)
+}
+
+test "a post misses the second that it can't pay for, but not one in which a message flattens it" {
+  quiet = run(Scenario { ..calm_night([]), power: Power { battery: 659 } })
+  expect quiet.missed(0) == 590
+
+  busy = run(Scenario { ..calm_night([commuter()]), power: Power { battery: 79 } })
+  expect busy.events.has(Event { time: 0, post: 0, action: :went_flat }) and busy.missed(0) == 599
+}

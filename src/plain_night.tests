@@ -22,6 +22,7 @@ pub type PlainNight {
   audits: List<OfferAudit>,
   radio: Radio,
   pub readonly accounts: List<Account>,
+  pub readonly missed: List<Int>,  // Each post's seconds of being crashed or flat.
   now: Time = 0,
   calls_seen: Size = 0,
 }
@@ -41,6 +42,7 @@ pub fn PlainNight.new(scenario: Scenario, charges: [Millijoules]) -> PlainNight 
     audits: List.filled_by(scenario.posts.size, id => OfferAudit(id, briefing)),
     radio: Radio(scenario.radio, random.stream(scenario.seed, 0)),
     accounts: List.filled(scenario.posts.size, Account {}),
+    missed: List.filled(scenario.posts.size, 0),
   }
 }
 
@@ -53,6 +55,7 @@ pub fn PlainNight.follow(edit self, night: Night) {
   @now += 1
 
   expect night.radio.traffic == @radio.traffic
+  expect @missed == List.filled_by(@posts.size, id => night.missed(id))
   expect @accounts == night.stations.map(station => Account {
     sleeping: station.battery.on_sleeping,
     listening: station.battery.on_listening,
@@ -106,6 +109,7 @@ fn PlainNight.listen(edit self, calls: [Call]) {
       audible = @birds_in_earshot(id)
     }
 
+    if not @is_up(id) { @missed[id] += 1 }
     heard = calls.filter(call => call.reading.post == id)
     expect heard.map(call => Int(call.bird)) == audible
     for call in heard { @posts[id].hear(call.reading, @briefing) }

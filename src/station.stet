@@ -34,14 +34,15 @@ pub spec fn Station.has_paid_a_second(self, before: Station, has_listened: Bool)
   paid = (
     @battery.on_sleeping - before.battery.on_sleeping,
     @battery.on_listening - before.battery.on_listening,
+    @battery.seconds - before.battery.seconds,
   )
   @is_crashed == before.is_crashed
     and if @is_crashed or before.battery.is_flat {
       @battery == before.battery and not has_listened
     } else if has_listened {
-      paid == (0, power.listening)
+      paid == (0, power.listening, 1)
     } else {
-      paid == (power.sleeping, 0) or (@battery.is_flat and paid == (0, 0))
+      paid == (power.sleeping, 0, 1) or (@battery.is_flat and paid == (0, 0, 0))
     }
 }
 
@@ -50,5 +51,6 @@ pub spec fn Station.has_only_sent(self, before: Station) -> Bool {
   @is_crashed == before.is_crashed
     and @battery.on_sleeping == before.battery.on_sleeping
     and @battery.on_listening == before.battery.on_listening
+    and @battery.seconds == before.battery.seconds
     and (before.is_up() or @battery == before.battery)
 }
