@@ -3,17 +3,20 @@ import cli
 import io
 import json
 import ./invent { PostCount, Recipe, invent }
+import ./ledger { SeasonReport }
 import ./night
 import ./report { Report }
 import ./scenario { Scenario }
+import ./season { Season }
 import ./text
 
 // Simulates listening posts that hand seabirds' tracks along a coast.
 data Options { command: Command }
 
 type Command =
-  | invent(Invent)  // print a made-up scenario
-  | run(Run)        // simulate a scenario, and print the count, the tracks and the energy used
+  | invent(Invent)     // print a made-up scenario
+  | run(Run)           // simulate a scenario, and print the count, the tracks and the energy used
+  | season(RunSeason)  // simulate many nights on the same batteries, and print their figures
 
 data Invent { seed: Int = 1, posts: PostCount = 13, birds: Size = 8, crashes: Size = 3 }
 
@@ -22,11 +25,17 @@ data Run {
   format: Format = :text,  // log lists what each post did
 }
 
+data RunSeason {
+  file: cli.FileOrDash?,  // the season, or else standard input
+  format: Format = :text,
+} where format is not :log, "a season has no log"
+
 type Format = text | json | log
 
 Options is cli.Cli { command as "COMMAND" }
 Invent is cli.Cli
 Run is cli.Cli { file as "FILE", format as "--format" }
+RunSeason is cli.Cli { file as "FILE", format as "--format" }
 
 fn simulate_night(given: Scenario, format: Format) -> Text {
   claim match format {
@@ -44,12 +53,31 @@ fn simulate_night(given: Scenario, format: Format) -> Text {
   }
 }
 
+fn simulate_season(given: Season, format: Format) -> Text {
+  claim if format is :json {
+    result.ends_with("\n") and json.spells(result.bytes[..result.size - 1], SeasonReport(given))
+  } else {
+    result == text.season_text(SeasonReport(given), given)
+  }
+
+  report = SeasonReport(given)
+  if format is :json { json.encode(report) + "\n" } else { text.season_text(report, given) }
+}
+
 fn output_of(command: Command) -> Text {
   claim if succeeds and command is :run(options) {
     any simulate_night(given, format) returned output {
       output == result
         and format == options.format
         and any scenario.parse(_) returned parsed { parsed == given }
+    }
+  }
+
+  claim if succeeds and command is :season(options) {
+    any simulate_season(given, format) returned output {
+      output == result
+        and format == options.format
+        and any season.parse(_) returned parsed { parsed == given }
     }
   }
 
@@ -68,6 +96,10 @@ fn output_of(command: Command) -> Text {
       input = io.reader_or_stdin(options.file?.path()).read_all()
       simulate_night(scenario.parse(input), options.format)
     }
+    :season(options) => {
+      input = io.reader_or_stdin(options.file?.path()).read_all()
+      simulate_season(season.parse(input), options.format)
+    }
   }
 }
 
@@ -80,8 +112,9 @@ fn main() -> u8 {
 
   options = cli.read<Options>("seabirds") catch e { return cli.report(e) }
   output = output_of(options.command) catch e {
+    input = if options.command is :season(_) { "season" } else { "scenario" }
     return match e {
-      json.Error(problem) => io.report(1, "seabirds: bad scenario: {problem}")
+      json.Error(problem) => io.report(1, "seabirds: bad {input}: {problem}")
       io.Error(problem) => io.report(2, "seabirds: {problem}")
     }
   }

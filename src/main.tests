@@ -67,3 +67,165 @@ test "each kind of mistake has its message and its exit code" with scenarios {
     }
   })
 }
+
+// Posts 400 m apart, with the colony at the last. The first few are sentries.
+fn season_json(posts: Int, sentries: Int, settings: Str, nights: [Text]) -> Text {
+  sites = List.filled_by(posts, id => "\{\"position\":{at(400 * id)},\"sentry\":{id < sentries}}")
+  "\{\"colony\":\{\"position\":{at(400 * (posts - 1))}},\"posts\":[{sites.join(",")}],"
+    + "{settings},\"nights\":[{nights.join(",")}]}"
+}
+
+fn night_json(duration: Int, birds: [Text], rest: Str = "") -> Text {
+  comma = if rest.is_empty() { "" } else { "," }
+  "\{\"duration\":{duration},\"birds\":[{birds.join(",")}]{comma}{rest}}"
+}
+
+// By default, it flies from the first of four posts to the last.
+fn bird(start: Int, seconds: Int = 80, from: Int = 0, to: Int = 1200) -> Text {
+  "\{\"route\":[\{\"time\":{start},\"position\":{at(from)}},"
+    + "\{\"time\":{start + seconds},\"position\":{at(to)}}]}"
+}
+
+fn crashes(outages: [(Int, Int, Int)]) -> Text {
+  listed = outages.map(
+    ((post, from, until)) => "\{\"post\":{post},\"down\":\{\"from\":{from},\"until\":{until}}}"
+  )
+  "\"crashes\":[{listed.join(",")}]"
+}
+
+fn at(x: Int) -> Text { "\{\"x\":{x},\"y\":0}" }
+
+const no_error = `"assumptions":{"reading_error":0}`
+
+test "a season's count drops when its sentry goes flat, and comes back with a swap" with scenarios {
+  late = night_json(400, [bird(250)])
+  input = season_json(4, 1, no_error + `,"power":{"battery":60000,"sending":60}`, [
+    night_json(400, [bird(10), bird(250)]),
+    late,
+    late,
+    late,
+    night_json(400, [bird(10), bird(250)], `"swaps":[0]`),
+  ])
+
+  with_tool(() => {
+    expect run_command("season", input: input) == CommandResult {
+      stdout: """
+        Season's flights: 5 (5 heard reaching the colony)
+        Whole nights: 3 of 5 (1.7 arrivals a night)
+
+        Night  Flights  Arrivals    Energy  Down too long
+        1      2        2         56.515 J  -
+        2      1        1         41.911 J  -
+        3      0        0         10.320 J  0
+        4      0        0          1.200 J  0
+        5      2        2         57.448 J  -
+
+        Post      Used    Gained      Left  First flat
+        0     85.980 J  60.000 J  34.020 J  night 3
+        1     33.272 J   0.000 J  26.728 J  -
+        2     30.450 J   0.000 J  29.550 J  -
+        3     17.692 J   0.000 J  42.308 J  -
+
+        """,
+    }
+  })
+}
+
+test "a season's JSON has the totals, and each night's figures for every post" with scenarios {
+  settings = no_error
+    + `,"power":{"battery":10000},"panels":[{"post":0,"gives":3333},{"post":1,"gives":250}]`
+  days = ["", `"sun":0`, `"sun":50`, `"swaps":[0]`]
+  input = season_json(2, 1, settings, days.map(day => night_json(100, [], day)))
+  zero = `{"fewest":0,"most":0,"reached_colony":0,"reached_colony_most":0}`
+  with_tool(() => {
+    expect run_command("season --format json", input: input).stdout
+      == `{"count":`
+        + zero
+        + `,"whole_nights":2,"whole_count":`
+        + zero
+        + `,"nights":[`
+        + `{"count":`
+        + zero
+        + `,"is_whole":true,"posts":[`
+        + `{"post":0,"gained":0,"used":6000,"left":4000,"missed":0,"is_flat":false},`
+        + `{"post":1,"gained":0,"used":100,"left":9900,"missed":0,"is_flat":false}]},`
+        + `{"count":`
+        + zero
+        + `,"is_whole":false,"posts":[`
+        + `{"post":0,"gained":0,"used":3960,"left":40,"missed":34,"is_flat":true},`
+        + `{"post":1,"gained":0,"used":100,"left":9800,"missed":0,"is_flat":false}]},`
+        + `{"count":`
+        + zero
+        + `,"is_whole":false,"posts":[`
+        + `{"post":0,"gained":1666,"used":1680,"left":26,"missed":72,"is_flat":true},`
+        + `{"post":1,"gained":125,"used":100,"left":9825,"missed":0,"is_flat":false}]},`
+        + `{"count":`
+        + zero
+        + `,"is_whole":true,"posts":[`
+        + `{"post":0,"gained":9974,"used":6000,"left":4000,"missed":0,"is_flat":false},`
+        + `{"post":1,"gained":175,"used":100,"left":9900,"missed":0,"is_flat":false}]}]}`
+        + "\n"
+  })
+}
+
+test "a night on which a post is crashed for over a tenth is left out of the average"
+    with scenarios {
+  input = season_json(4, 1, no_error, [
+    night_json(400, [bird(10)], crashes([(1, 300, 340)])),
+    night_json(400, [bird(10)], crashes([(1, 300, 341), (3, 200, 260)])),
+    night_json(400, [], crashes([(2, 360, 900)])),
+    night_json(400, [], crashes([(0, 0, 30), (0, 10, 40)])),
+    night_json(400, [bird(0), bird(40, seconds: 25, from: 1050, to: 1050)]),
+  ])
+
+  with_tool(() => {
+    expect run_command("season", input: input).stdout == """
+      Season's flights: 3 (2 to 3 heard reaching the colony)
+      Whole nights: 4 of 5 (0.3 to 0.5 arrivals a night)
+
+      Night  Flights  Arrivals    Energy  Down too long
+      1      1        1         37.498 J  -
+      2      1        1         38.890 J  1,3
+      3      0        0         25.160 J  -
+      4      0        0         22.800 J  -
+      5      1        0 to 1    39.169 J  -
+
+      Post       Used   Gained        Left  First flat
+      0     118.560 J  0.000 J  9881.440 J  -
+      1      19.092 J  0.000 J  9980.908 J  -
+      2      15.910 J  0.000 J  9984.090 J  -
+      3       9.955 J  0.000 J  9990.045 J  -
+
+      """
+  })
+}
+
+test "a season with no whole night has no average" with scenarios {
+  input =
+    season_json(2, 1, no_error + `,"power":{"battery":3000}`, List.filled(2, night_json(100, [])))
+  with_tool(() => {
+    expect run_command("season", input: input).stdout == """
+      Season's flights: 0 (0 heard reaching the colony)
+      Whole nights: 0 of 2
+
+      Night  Flights  Arrivals   Energy  Down too long
+      1      0        0         3.100 J  0
+      2      0        0         0.100 J  0
+
+      Post     Used   Gained     Left  First flat
+      0     3.000 J  0.000 J  0.000 J  night 1
+      1     0.200 J  0.000 J  2.800 J  -
+
+      """
+  })
+}
+
+test "a season with a mistake in a later night prints no report" with scenarios {
+  input = season_json(4, 1, no_error, [night_json(400, []), night_json(400, [], `"swaps":[4]`)])
+  with_tool(() => {
+    expect run_command("season", input: input) == CommandResult {
+      exit_code: 1,
+      stderr: "seabirds: bad season: a swap names a post that doesn't exist\n",
+    }
+  })
+}

@@ -1,10 +1,12 @@
-// Writes the report and the log for people to read.
+// Writes the reports and the log for people to read.
 import unicode
 import ./count { Count }
 import ./events { Action, Event }
 import ./geometry { Point }
+import ./ledger { SeasonReport }
 import ./readings { Time, TrackId }
 import ./report { Energy, Report, TrackReport }
+import ./season { Season }
 
 pub fn report_text(report: Report) -> Text {
   claim result.starts_with(count_text(report))
@@ -116,6 +118,71 @@ fn radio_text(report: Report) -> Text {
   messages = report.messages
   "Handovers: {report.handovers.completed} completed, {report.handovers.retries} retried\n"
     + "Messages: {messages.sent} sent, {messages.lost} lost, {messages.repeated} delivered twice\n"
+}
+
+pub fn season_text(report: SeasonReport, season: Season) -> Text {
+  claim result.starts_with(totals_text(report))
+
+  totals_text(report) + "\n" + nights_text(report, season) + "\n" + posts_text(report)
+}
+
+fn totals_text(report: SeasonReport) -> Text {
+  // The first line has the totals' own figures.
+  spec figures = report.count
+  spec flights = range(figures.fewest, figures.most)
+  spec arrivals = range(figures.reached_colony, figures.reached_colony_most)
+  claim result.starts_with("Season's flights: {flights} ({arrivals} heard reaching the colony)\n")
+
+  count = report.count
+  var text = "Season's flights: {range(count.fewest, count.most)} "
+  text.add("({range(count.reached_colony, count.reached_colony_most)} heard reaching the colony)\n")
+  text.add("Whole nights: {report.whole_nights} of {report.nights.size}")
+  if report.whole_nights > 0 {
+    low = average(report.whole_count.reached_colony, report.whole_nights)
+    high = average(report.whole_count.reached_colony_most, report.whole_nights)
+    text.add(" ({if low == high { low } else { "{low} to {high}" }} arrivals a night)")
+  }
+
+  text + "\n"
+}
+
+// To one decimal, with halves rounded up.
+fn average(total: Int, nights: Int) -> Text {
+  tenths = (20 * total + nights) / (2 * nights)
+  "{tenths / 10}.{tenths % 10}"
+}
+
+fn nights_text(report: SeasonReport, season: Season) -> Text {
+  var rows: List<List<Text>> = [["Night", "Flights", "Arrivals", "Energy", "Down too long"]]
+  for at, night in report.nights {
+    down = night.posts.filter(post => post.is_down_too_long(season.nights[at].duration))
+    rows.push([
+      "{at + 1}",
+      range(night.count.fewest, night.count.most),
+      range(night.count.reached_colony, night.count.reached_colony_most),
+      joules(night.posts.sum(post => post.used)),
+      if down.is_empty() { "-" } else { down.map(post => "{post.post}").join(",") },
+    ])
+  }
+
+  unicode.format_table(rows, [:left, :left, :left, :right])
+}
+
+fn posts_text(report: SeasonReport) -> Text {
+  var rows: List<List<Text>> = [["Post", "Used", "Gained", "Left", "First flat"]]
+  nights = report.nights
+  for id, post in nights[nights.size - 1].posts {
+    first_flat = nights.find_where(night => night.posts[id].is_flat)
+    rows.push([
+      "{id}",
+      joules(nights.sum(night => night.posts[id].used)),
+      joules(nights.sum(night => night.posts[id].gained)),
+      joules(post.left),
+      if first_flat is some(at) { "night {at + 1}" } else { "-" },
+    ])
+  }
+
+  unicode.format_table(rows, [:left, :right, :right, :right])
 }
 
 pub fn log_text(events: [Event]) -> Text {

@@ -1,5 +1,6 @@
 import ./battery { Power }
 import ./invent { Recipe, invent }
+import ./ledger { Figures, Summary }
 import ./night { run }
 import ./scenario { Scenario }
 
@@ -79,4 +80,26 @@ test describe {
   :crashed                          => "crashes"
   :restarted                        => "restarts"
   :went_flat                        => "runs out of energy"
+}
+
+fn second_line(low: Int, high: Int, whole_nights: Int) -> Text {
+  count = Figures { fewest: 900, most: 999, reached_colony: 800, reached_colony_most: 888 }
+  report = SeasonReport {
+    count,
+    whole_nights,
+    whole_count: Figures { ..count, reached_colony: low, reached_colony_most: high },
+    nights: List.filled(50, Summary { count, is_whole: false, posts: [] }),
+  }
+
+  [first, second] = totals_text(report).lines() else panic("there are two lines")
+  expect first == "Season's flights: 900 to 999 (800 to 888 heard reaching the colony)"
+  second
+}
+
+test "each end of the average has one decimal, halves up, and ends that print alike print once" {
+  expect second_line(0, 0, 0) == "Whole nights: 0 of 50"
+  expect second_line(0, 12, 1) == "Whole nights: 1 of 50 (0.0 to 12.0 arrivals a night)"
+  expect second_line(1, 3, 4) == "Whole nights: 4 of 50 (0.3 to 0.8 arrivals a night)"
+  expect second_line(397, 398, 40) == "Whole nights: 40 of 50 (9.9 to 10.0 arrivals a night)"
+  expect second_line(38, 41, 40) == "Whole nights: 40 of 50 (1.0 arrivals a night)"
 }
