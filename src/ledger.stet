@@ -6,7 +6,7 @@ import ./daytime { recharge }
 import ./night { Night, are_charges, run, run_on }
 import ./readings { PostId }
 import ./report { Report }
-import ./season { Season }
+import ./season { NightNumber, Season }
 
 // A count without its marks.
 pub data Figures { fewest: Int, most: Int, reached_colony: Int, reached_colony_most: Int }
@@ -43,6 +43,15 @@ pub fn SeasonReport.new(season: Season) -> SeasonReport {
   nights = first_nights(season, season.nights.size)
   whole = nights.filter(night => night.is_whole)
   SeasonReport { count: total(nights), whole_nights: whole.size, whole_count: total(whole), nights }
+}
+
+// One night in full, on the batteries that the season left it. No later night is simulated.
+pub fn run_night(season: Season, number: NightNumber) -> Night {
+  proved require number <= season.nights.size
+  claim result.scenario == season.scenario(number - 1) and result.is_all_logged()
+
+  at = number - 1
+  run_next(season, at, left_after(season, first_nights(season, at)))
 }
 
 spec fn is_total_of(total: Figures, nights: [Summary]) -> Bool {

@@ -3,11 +3,11 @@ import cli
 import io
 import json
 import ./invent { PostCount, Recipe, invent }
-import ./ledger { SeasonReport }
-import ./night
+import ./ledger { SeasonReport, run_night }
+import ./night { Night }
 import ./report { Report }
 import ./scenario { Scenario }
-import ./season { Season }
+import ./season { NightNumber, Season }
 import ./text
 
 // Simulates listening posts that hand seabirds' tracks along a coast.
@@ -26,26 +26,28 @@ data Run {
 }
 
 data RunSeason {
-  file: cli.FileOrDash?,  // the season, or else standard input
-  format: Format = :text,
-} where format is not :log, "a season has no log"
+  file: cli.FileOrDash?,   // the season, or else standard input
+  format: Format = :text,  // log lists what each post did, and needs --night
+  night: NightNumber?,     // print only this night, as run would
+} where format is not :log or night is not none, "--format log needs --night"
 
 type Format = text | json | log
+
+type NoSuchNight { last: Int }
 
 Options is cli.Cli { command as "COMMAND" }
 Invent is cli.Cli
 Run is cli.Cli { file as "FILE", format as "--format" }
 RunSeason is cli.Cli { file as "FILE", format as "--format" }
 
-fn simulate_night(given: Scenario, format: Format) -> Text {
+fn night_output(finished: Night, format: Format) -> Text {
   claim match format {
-    :text => result == text.report_text(Report(night.run(given)))
-    :json => result.ends_with("\n")
-      and json.spells(result.bytes[..result.size - 1], Report(night.run(given)))
-    :log => result == text.log_text(night.run(given).events)
+    :text => result == text.report_text(Report(finished))
+    :json =>
+      result.ends_with("\n") and json.spells(result.bytes[..result.size - 1], Report(finished))
+    :log => result == text.log_text(finished.events)
   }
 
-  finished = night.run(given)
   match format {
     :text => text.report_text(Report(finished))
     :json => json.encode(Report(finished)) + "\n"
@@ -53,11 +55,27 @@ fn simulate_night(given: Scenario, format: Format) -> Text {
   }
 }
 
-fn simulate_season(given: Season, format: Format) -> Text {
-  claim if format is :json {
-    result.ends_with("\n") and json.spells(result.bytes[..result.size - 1], SeasonReport(given))
-  } else {
-    result == text.season_text(SeasonReport(given), given)
+fn simulate_night(given: Scenario, format: Format) -> Text {
+  claim result == night_output(night.run(given), format)
+
+  night_output(night.run(given), format)
+}
+
+fn simulate_season(given: Season, only: NightNumber?, format: Format) -> Text {
+  claim fails == (only is some(number) and number > given.nights.size)
+  claim if succeeds {
+    if only is some(number) {
+      result == night_output(run_night(given, number), format)
+    } else if format is :json {
+      result.ends_with("\n") and json.spells(result.bytes[..result.size - 1], SeasonReport(given))
+    } else {
+      result == text.season_text(SeasonReport(given), given)
+    }
+  }
+
+  if only is some(number) {
+    if number > given.nights.size { fail NoSuchNight { last: given.nights.size } }
+    return night_output(run_night(given, number), format)
   }
 
   report = SeasonReport(given)
@@ -74,8 +92,9 @@ fn output_of(command: Command) -> Text {
   }
 
   claim if succeeds and command is :season(options) {
-    any simulate_season(given, format) returned output {
+    any simulate_season(given, only, format) returned output {
       output == result
+        and only == options.night
         and format == options.format
         and any season.parse(_) returned parsed { parsed == given }
     }
@@ -98,7 +117,7 @@ fn output_of(command: Command) -> Text {
     }
     :season(options) => {
       input = io.reader_or_stdin(options.file?.path()).read_all()
-      simulate_season(season.parse(input), options.format)
+      simulate_season(season.parse(input), options.night, options.format)
     }
   }
 }
@@ -115,6 +134,7 @@ fn main() -> u8 {
     input = if options.command is :season(_) { "season" } else { "scenario" }
     return match e {
       json.Error(problem) => io.report(1, "seabirds: bad {input}: {problem}")
+      NoSuchNight(missing) => io.report(2, "seabirds: the season ends with night {missing.last}")
       io.Error(problem) => io.report(2, "seabirds: {problem}")
     }
   }

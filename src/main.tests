@@ -229,3 +229,84 @@ test "a season with a mistake in a later night prints no report" with scenarios 
     }
   })
 }
+
+test "a post that earlier nights left low declines a track, in that night's log" with scenarios {
+  input = season_json(4, 2, no_error + `,"power":{"battery":200000,"sending":60}`, [
+    night_json(3010, []),
+    night_json(100, [bird(0)], `"swaps":[0]`),
+  ])
+
+  with_tool(() => {
+    expect run_command("season --night 2 --format log", input: input).stdout == """
+      0:00:00 post 0 begins T0
+      0:00:00 post 1 begins T1
+      0:00:02 post 1 withdraws T1, which repeats T0
+      0:00:15 post 0 offers T0 to post 1
+      0:00:19 post 0 offers T0 to post 2
+      0:00:24 post 2 takes T0 over from post 0
+      0:00:57 post 2 offers T0 to post 3
+      0:01:00 post 3 takes T0 over from post 2
+      0:01:10 post 3 follows T0 into the colony
+
+      """
+  })
+}
+
+test "one night's report has its own seed, and its own energy alone" with scenarios {
+  input = season_json(4, 1, `"radio":{"loss":10,"handover_loss":20}`, [
+    night_json(400, [bird(10)]),
+    night_json(400, [bird(10)], `"swaps":[0,1,2,3]`),
+  ])
+
+  with_tool(() => {
+    expect run_command("season --night 2", input: input).stdout == """
+      Flights counted: 1 (1 heard reaching the colony)
+      Birds simulated: 1 (1 heard)
+
+      Track  First heard       Last heard          Readings  Colony  Marks  Owners
+      T0     0:00:10 (1, -11)  0:01:25 (1124, 13)        16  yes     -      0>1>2>3
+
+      Energy used: 40.332 J (listening all night would take 96.000 J)
+      Post  Sleeping  Listening  Sending
+      0      0.000 J   24.000 J  0.320 J
+      1      0.326 J    4.440 J  0.560 J
+      2      0.297 J    6.180 J  0.500 J
+      3      0.349 J    3.060 J  0.300 J
+
+      Handovers: 3 completed, 1 retried
+      Messages: 84 sent, 9 lost, 0 delivered twice
+
+      """
+  })
+}
+
+test "a night on full batteries prints just what run does, in each format" with scenarios {
+  plan = night_json(400, [bird(10), bird(30)], crashes([(1, 40, 90)]) + `,"seed":5`)
+  swapped = plan.replace(`"seed"`, `"swaps":[0,1,2,3],"seed"`)
+  input = season_json(4, 1, `"radio":{"loss":10},"power":{"battery":30000}`, [plan, plan, swapped])
+  alone = (input.cut_text(`"nights"`).0) + plan[1..]
+  with_tool(() => {
+    for format in ["text", "json", "log"] {
+      expected = run_command("run --format {format}", input: alone)
+      expect expected.exit_code == 0
+      expect run_command("season --night 1 --format {format}", input: input) == expected
+      expect run_command("season --night 2 --format {format}", input: input) != expected
+      expect run_command("season --night 3 --format {format}", input: input) == expected
+    }
+  })
+}
+
+test "a night that doesn't exist, or a log of no one night, exits with 2" with scenarios {
+  input = season_json(4, 1, no_error, List.filled(2, night_json(400, [])))
+  with_tool(() => {
+    expect run_command("season --night 3", input: input)
+      == CommandResult { exit_code: 2, stderr: "seabirds: the season ends with night 2\n" }
+    expect run_command("season --night 0", input: input)
+      == CommandResult { exit_code: 2, stderr: "seabirds: --night must be 1 to 366 (see --help)\n" }
+
+    expect run_command("season --format log", input: input) == CommandResult {
+      exit_code: 2,
+      stderr: "seabirds: --format log needs --night (see --help)\n",
+    }
+  })
+}

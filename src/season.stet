@@ -21,8 +21,9 @@ pub data Plan {
   crashes: List<Crash> = [],
 }
 
-pub const most_nights = 366
+const most_nights = 366
 
+pub type NightNumber = Int where 1 <= it <= most_nights
 pub type Plans = List<Plan> where 1 <= it.size <= most_nights, "must have 1 to 366 nights"
 
 pub data Season {
