@@ -1,10 +1,12 @@
-// Makes up a scenario: posts along a winding coast, and birds that follow it to the colony.
+// Makes up a scenario or a season: posts along a winding coast, and birds that follow it to the
+// colony.
 import random
 import ./birds { Bird, Period, Waypoint }
 import ./coast { Colony, Site }
 import ./geometry { Point }
 import ./radio { Conditions }
 import ./scenario { Crash, Scenario }
+import ./season { NightNumber, Plan, Season }
 
 // With more, the slowest bird might not reach the colony within a day.
 pub type PostCount = Int where 2 <= it <= 1000
@@ -22,30 +24,63 @@ const fastest = 17
 const sentry_every = 6
 const seconds_between_birds = 120  // On average, until the night is full.
 const last_departure = 8 * 3600
+const shortest_season_night = 10 * 3600
 
 pub fn invent(recipe: Recipe) -> Scenario {
   var rng = random.new(recipe.seed)
   posts = invent_posts(recipe.posts, edit rng)
-  departures = 1 + min(recipe.birds * seconds_between_birds, last_departure)
-  birds = List
-    .filled_by(recipe.birds, _ => invent_bird(posts, rng.below(departures), edit rng))
-    .sorted_by(bird => bird.route[0].time)
-  duration = 120 + (birds.map(bird => bird.route[bird.route.size - 1].time).max() else 0)
+  birds = invent_birds(posts, recipe.birds, edit rng)
+  duration = time_needed(birds)
   Scenario {
     seed: recipe.seed,
     duration,
     radio: Conditions { loss: 10, handover_loss: 20, repeats: 5 },
     colony: Colony { position: posts[posts.size - 1].position },
-    crashes: List.filled_by(recipe.crashes, _ => {
-      from = rng.below(duration)
-      Crash {
-        post: rng.below(posts.size),
-        down: Period { from, until: from + between(30, 300, edit rng) },
-      }
-    }),
+    crashes: invent_crashes(recipe, duration, edit rng),
     posts,
     birds,
   }
+}
+
+// The coast is that of the recipe's scenario. Its numbers of birds and crashes are for each night.
+pub fn invent_season(recipe: Recipe, nights: NightNumber) -> Season {
+  usual = invent(Recipe { ..recipe, birds: 0, crashes: 0 })
+  var rng = random.stream(recipe.seed, 1)
+  first_seed = rng.below(1_000_000_000)
+  Season {
+    assumptions: usual.assumptions,
+    power: usual.power,
+    radio: usual.radio,
+    colony: usual.colony,
+    posts: usual.posts,
+    nights: List.filled_by(nights, at => {
+      birds = invent_birds(usual.posts, recipe.birds, edit rng)
+      duration = max(time_needed(birds), shortest_season_night)
+      crashes = invent_crashes(recipe, duration, edit rng)
+      Plan { seed: first_seed + at, duration, birds, crashes }
+    }),
+  }
+}
+
+fn invent_birds(posts: [Site], count: Size, edit rng: random.Rng) -> List<Bird> {
+  departures = 1 + min(count * seconds_between_birds, last_departure)
+  List
+    .filled_by(count, _ => invent_bird(posts, rng.below(departures), edit rng))
+    .sorted_by(bird => bird.route[0].time)
+}
+
+fn time_needed(birds: [Bird]) -> Int {
+  120 + (birds.map(bird => bird.route[bird.route.size - 1].time).max() else 0)
+}
+
+fn invent_crashes(recipe: Recipe, duration: Int, edit rng: random.Rng) -> List<Crash> {
+  List.filled_by(recipe.crashes, _ => {
+    from = rng.below(duration)
+    Crash {
+      post: rng.below(recipe.posts),
+      down: Period { from, until: from + between(30, 300, edit rng) },
+    }
+  })
 }
 
 // Both ends are included.

@@ -2,7 +2,7 @@
 import cli
 import io
 import json
-import ./invent { PostCount, Recipe, invent }
+import ./invent { PostCount, Recipe, invent, invent_season }
 import ./ledger { SeasonReport, run_night }
 import ./night { Night }
 import ./report { Report }
@@ -14,11 +14,17 @@ import ./text
 data Options { command: Command }
 
 type Command =
-  | invent(Invent)     // print a made-up scenario
+  | invent(Invent)     // print a made-up scenario or season
   | run(Run)           // simulate a scenario, and print the count, the tracks and the energy used
   | season(RunSeason)  // simulate many nights on the same batteries, and print their figures
 
-data Invent { seed: Int = 1, posts: PostCount = 13, birds: Size = 8, crashes: Size = 3 }
+data Invent {
+  seed: Int = 1,
+  posts: PostCount = 13,
+  birds: Size = 8,
+  crashes: Size = 3,
+  nights: NightNumber?,  // print a season of this many nights
+}
 
 data Run {
   file: cli.FileOrDash?,   // the scenario, or else standard input
@@ -109,7 +115,12 @@ fn output_of(command: Command) -> Text {
         crashes: options.crashes,
       }
 
-      json.pretty(json.encode(invent(recipe))) + "\n"
+      made = match options.nights {
+        some(nights) => json.encode(invent_season(recipe, nights))
+        none => json.encode(invent(recipe))
+      }
+
+      json.pretty(made) + "\n"
     }
     :run(options) => {
       input = io.reader_or_stdin(options.file?.path()).read_all()

@@ -310,3 +310,20 @@ test "a night that doesn't exist, or a log of no one night, exits with 2" with s
     }
   })
 }
+
+// The second night's bird is silent for the end of its flight, so it isn't heard arriving.
+test "a made-up season can be run, and has 1 to 366 nights" with scenarios {
+  with_tool(() => {
+    made = run_command("invent --nights 2 --birds 1 --posts 4 --crashes 0").stdout
+    expect run_command("season", input: made).stdout.starts_with(
+      "Season's flights: 2 (1 heard reaching the colony)\n"
+        + "Whole nights: 2 of 2 (0.5 arrivals a night)\n"
+    )
+    for nights in [0, 367] {
+      expect run_command("invent --nights {nights}") == CommandResult {
+        exit_code: 2,
+        stderr: "seabirds: --nights must be 1 to 366 (see --help)\n",
+      }
+    }
+  })
+}
