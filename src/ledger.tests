@@ -1,5 +1,8 @@
 import ./battery { Power }
 import ./birds { Period }
+import ./invent { Recipe, invent_season }
+import ./plain_season { check_season }
+import ./radio { Percent }
 import ./samples { commuter, straight_coast }
 import ./scenario { Crash }
 import ./season { Panel, Plan }
@@ -45,4 +48,42 @@ test "a night is whole if no post misses more than a tenth of it, and a crash en
 
   expect SeasonReport(season_of(plans)).nights.map(night => (night.posts[3].missed, night.is_whole))
     == [(10, true), (11, false), (10, true), (1, false), (0, true)]
+}
+
+type Five = Int where 0 <= it < 5
+
+data Day { sun: Percent, swaps: [Five?; 2], crash: (Five, Percent, Percent), has_seed: Bool }
+
+// A battery lasts for up to five of these short nights of listening, and a panel may fill it.
+test "a season agrees with the plain version, whatever the costs, the sun and the crashes" (
+  seed: Int,
+  costs: [Percent; 3],
+  lasts: Percent,
+  panels: [Percent?; 5],
+  days: [Day; 5],
+) {
+  set_time_limit(120s)
+  made = invent_season(Recipe { seed, posts: 5, birds: 2, crashes: 0 }, 5)
+  [sleeping, listening, sending] = costs
+  battery = 15 * lasts * max(listening, 1)
+  check_season(Season {
+    ..made,
+    power: Power { battery, sleeping, listening, sending },
+    panels: [4, 2, 0, 1, 3].filter_map(post => Panel {
+      post,
+      gives: (try panels[post]) * battery / 90,
+    }),
+    nights: List.filled_by(days.size, at => {
+      day = days[at]
+      (post, from, seconds) = day.crash
+      Plan {
+        seed: if day.has_seed { made.nights[at].seed } else { none },
+        duration: 300,
+        sun: day.sun,
+        swaps: day.swaps.filter_map(swap => swap),
+        birds: made.nights[at].birds,
+        crashes: [Crash { post, down: Period { from: 3 * from, until: 3 * from + seconds + 1 } }],
+      }
+    }),
+  })
 }
