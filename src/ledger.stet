@@ -116,10 +116,15 @@ fn left_after(season: Season, nights: [Summary]) -> List<Millijoules> {
 fn run_next(season: Season, at: Size, left: [Millijoules]) -> Night {
   proved require at < season.nights.size
     and are_charges(left, season.posts.size, season.power.battery)
+  claim result.scenario == season.scenario(at) and result.now == season.nights[at].duration
+  claim result.stations.map(station => station.battery.at_dusk)
+    == recharge(season, season.nights[at], left)
 
   // A night that begins with every battery full is exactly what `run` gives.
-  claim if every station in result.stations { station.battery.at_dusk == season.power.battery } {
-    identical(result, run(season.scenario(at)))
+  claim if run(season.scenario(at)) returns alone {
+    if every station in result.stations { station.battery.at_dusk == season.power.battery } {
+      identical(result, alone)
+    }
   }
 
   run_on(season.scenario(at), recharge(season, season.nights[at], left))
@@ -139,7 +144,8 @@ fn summarize(night: Night, before: [Millijoules]) -> Summary {
     and result.count.reached_colony_most == reported.reached_colony_most
   claim result.posts.size == night.stations.size and every id, post in result.posts {
     battery = night.stations[id].battery
-    (post.post, post.missed, post.is_flat) == (id, night.missed(id), battery.is_flat)
+    (post.post, post.is_flat) == (id, battery.is_flat)
+      and post.missed == night.now - battery.seconds
       and post.used == battery.on_sleeping + battery.on_listening + battery.on_sending
       and before[id] + post.gained == battery.at_dusk
       and post.left == battery.at_dusk - post.used

@@ -115,6 +115,10 @@ pub spec fn are_charges(charges: [Millijoules], posts: Int, full: Int) -> Bool {
 // `charges` has what's in each post's battery at dusk.
 pub fn Night.new(scenario: Scenario, charges: [Millijoules]) -> Night {
   proved require are_charges(charges, scenario.posts.size, scenario.power.battery)
+  claim result.scenario == scenario and result.now == 0 and result.is_all_logged()
+  claim result.stations.size == charges.size and every id, station in result.stations {
+    station.battery.at_dusk == charges[id] and station.battery.seconds == 0
+  }
 
   Night {
     scenario,
@@ -143,25 +147,32 @@ pub fn run_on(scenario: Scenario, charges: [Millijoules]) -> Night {
   proved require are_charges(charges, scenario.posts.size, scenario.power.battery)
   claim result.scenario == scenario and result.now == scenario.duration and result.is_all_logged()
   claim result.stations.map(station => station.battery.at_dusk) == charges
-
-  // A post misses no more than the night, and none of it unless it crashes or goes flat.
-  claim every id, station in result.stations {
-    0 <= result.missed(id) <= scenario.duration
-      and (result.missed(id) == 0
-        or station.battery.is_flat
-        or any crash in scenario.crashes { crash.post == id })
-  }
+  claim result.misses_only_when_down()
 
   var night = Night(scenario, charges)
   while not night.is_over() {
     invariant night.scenario == scenario
       and night.now <= scenario.duration
       and night.is_all_logged()
+    invariant night.stations.size == charges.size
+      and every id, station in night.stations { station.battery.at_dusk == charges[id] }
+
+    invariant night.misses_only_when_down()
 
     night.step()
   }
 
   night
+}
+
+// A post misses no more than the time that has passed, and nothing unless it crashes or goes flat.
+pub spec fn Night.misses_only_when_down(self) -> Bool {
+  every id, station in @stations {
+    0 <= station.battery.seconds <= @now
+      and (station.battery.seconds == @now
+        or station.battery.is_flat
+        or any crash in @scenario.crashes { crash.post == id })
+  }
 }
 
 // No post has an event that's yet to be put in the log.
