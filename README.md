@@ -9,6 +9,7 @@ marks ambiguous crossings and possible duplicates.
     tmp/main run examples/crossing.json              # two birds cross, and an owner crashes
     tmp/main run examples/crossing.json --format log # what each post did
     tmp/main invent --seed 2 --birds 20 | tmp/main run --format json
+    tmp/main invent --nights 7 | tmp/main season     # a week on the same batteries
 
 The first report begins like this, and examples/crossing.txt has the rest:
 
@@ -21,7 +22,8 @@ The high end of the count is the number of tracks, and the low end takes off one
 duplicate. Arrivals are a range too. Its high end is the number of tracks that reach the colony, and
 its low end leaves out the doubtful ones, and takes tracks that may be one bird as one. A range whose
 ends are equal is printed as one number. The JSON has every reading of each track.
-The exit code is 1 for a bad scenario, 2 for a bad option or an unreadable file, and 3 if output was lost.
+The exit code is 1 for a bad scenario or season, 2 for a bad option or an unreadable file, and 3 if
+output was lost.
 
 ## When one bird counts as one
 No handover or retry ever begins a track. A bird that flies alone counts as exactly 1, with one track
@@ -102,15 +104,48 @@ The same scenario always gives the same night.
 | `power` | Each `battery` (10,000,000), and the cost of a second of `sleeping` (1) or `listening` (60) and of `sending` a message (20) |
 | `seed` | For the readings' errors and the radio's faults (1) |
 
+## A season
+`season` runs 1 to 366 nights on the same batteries. Its input has a scenario's `colony`, `posts`,
+`assumptions`, `power` and `radio`, and:
+
+| Field | What it says, with defaults |
+|-|-|
+| `panels` | Each one's `post`, and the millijoules that it `gives` on a sunny day, up to 10^12 (none). A post has one at most |
+| `nights` | Each one's `duration`, `birds`, `crashes` and `seed` (its number, counting from 1). For the day before it, the percentage of `sun` (100), and the posts whose battery someone `swaps` (none) |
+
+Batteries begin full, and keep what's left at dawn. Daytime costs nothing. Each day a panel adds `gives`
+times `sun` percent, rounded down, stopping at full, and then each swap fills its post's battery. Both
+count as gained, by what they really add. A post is low when it has under a tenth of a full battery. A
+flat post starts again at the next dusk with whatever it has. Nothing else carries over.
+
+A post misses each second that it spends neither listening nor sleeping, because it's crashed or flat.
+A night is whole unless some post misses more than a tenth of it. The week above begins like this:
+
+    Season's flights: 36 to 44 (35 to 39 heard reaching the colony)
+    Whole nights: 4 of 7 (7.0 to 7.8 arrivals a night)
+
+The first line adds up every night's figures, and the second averages the whole nights' arrivals, each
+end to one decimal, halves up. A table of nights names the posts that missed over a tenth, and a table
+of posts has what each used, gained and has left, and the first night that it went flat.
+- `--format json` has the totals, the whole nights' totals, and each night's figures for every post.
+- `--night N` prints only that night, as `run` would, on the batteries that the season left it.
+  `--format log` needs it. A night that doesn't exist is a bad option.
+- `invent --nights N` prints a season on the seed's usual coast, with no panels or swaps. Each night has
+  its own seed, birds and crashes, and lasts ten hours, or longer if its birds need.
+
+Whole doesn't mean that no bird was missed. A sentry can be down for an hour of a whole ten-hour night,
+and that may be when the birds fly.
+
 ## The code
 src/post.stet has the rules that each post follows, with src/handover.stet and src/search.stet.
 src/night.stet simulates the world around them. src/tracks.stet, src/count.stet, src/groups.stet and
-src/doubts.stet work out the results at dawn. src/register.stet, src/offer_rules.stet,
-src/record_rules.stet and src/proofs/ are only there for the proofs.
+src/doubts.stet work out the results at dawn. src/ledger.stet runs a season's nights in turn, with
+src/daytime.stet between them. src/register.stet, src/offer_rules.stet, src/record_rules.stet and
+src/proofs/ are only there for the proofs.
 
 ## What's proved
-These hold for any scenario, whatever is lost, late, repeated or crashes. They're about runs that
-finish: that the program as a whole never panics is only tested.
+These hold for any scenario, and any night of a season, whatever is lost, late, repeated or crashes.
+They're about runs that finish: that the program as a whole never panics is only tested.
 
 **Tracks**
 - In the report, each reading belongs to at most one track, no track exceeds the scenario's speed
@@ -160,18 +195,35 @@ finish: that the program as a whole never panics is only tested.
 - Each second, a post that's up pays to listen if it's a sentry or has a track to follow or help with,
   and otherwise to sleep. It hears nothing unless it has paid to listen. One that's down pays nothing.
 - Each post has paid for just the messages that it gave the radio, including those that were lost.
-- A battery never supplies more than it holds, and only goes flat when it can't supply a load. The
+- A battery never supplies more than it had at dusk, and only goes flat when it can't supply a load. The
   report has each battery's figures, and their total.
+
+**A season**
+- No post spends energy that it doesn't have, or holds more than a full battery. At every dawn, what it
+  has left is exactly a full battery, plus all that it gained, less all that it used.
+- Each dusk, a swapped battery is full, and any other has what it had left plus its panel's share of the
+  sun, rounded down, up to full.
+- A night that begins with every battery full is exactly what `run` gives for its scenario. That the
+  scenario has the season's fields and the right seed is only tested.
+- Each night's count is that of its own report, and what a post used is what its battery supplied.
+- A post misses just the seconds in which it neither listens nor sleeps, and none unless it crashes or
+  goes flat. A night is whole exactly when no post misses more than a tenth of it.
+- The totals are exactly the nights' sums, and the whole nights' totals have those nights alone. The
+  average that's printed from them is only tested.
 
 **What's printed**
 - A `run` that exits with 0 has printed the output for the scenario that it parsed, and nothing else.
   The JSON is exactly the report above, and the text begins with the count's own figures. The rest of
   the text, the log's wording, each track's owners, and the other totals are only tested.
+- The same goes for `season`, whose JSON is exactly the figures above, and whose text begins with the
+  totals. The rest of its text is only tested, and so is that `--night` prints the very night that the
+  season counted.
 
 ## What's only tested
-- On nights with generated faults, layouts, flights and costs, a plain version of the world
-  (src/plain_night.tests) agrees with the simulation each second on what's heard, how much is sent and
-  what's paid. An audit (src/offers.tests) expects each offer and each repeat, to the second.
+- On nights with generated faults, layouts, flights, costs and charges, a plain version of the world
+  (src/plain_night.tests) agrees with the simulation each second on what's heard, how much is sent,
+  what's paid and what's missed. An audit (src/offers.tests) expects each offer and each repeat, to the
+  second.
 - On those nights, two tracks are marked or linked if a reading of one was in the search for the other.
   No post carries a track on after a longer silence than `give_up_after`, even if it has been down.
 - A lone bird counts as exactly 1, and reaches the colony, under the conditions above, at a headland
@@ -185,5 +237,9 @@ finish: that the program as a whole never panics is only tested.
   don't say which bird called. On `invent`'s seeds 0 to 999, the range held the number of birds heard
   on 994 nights, and 12 of 8,610 tracks mixed two birds with no mark. The arrivals added up to 7,593 to
   7,834, where 7,778 birds had a reading inside the colony.
+- Drawn seasons, with any costs, sun, panels, swaps and crashes, agree with a plain version
+  (src/plain_season.tests) on every figure, and on each night by itself.
+- A year of `invent`'s nights takes a few seconds. Memory was measured by hand: 20 nights of 3,000 birds
+  take 166 MB, with their input, where one takes 123 MB.
 - Large nights: 1,000 posts with 20 birds, 3,000 birds with 13 posts, or a day of calls that begin 2,000
   tracks, take a few seconds.

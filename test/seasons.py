@@ -35,6 +35,12 @@ report = run_and_check(year)
 assert [night["is_whole"] for night in report["nights"]] == [True] * 4 + [False] * 362
 assert all(night["count"]["most"] == 0 for night in report["nights"][5:])
 
+# README.md quotes these lines.
+assert seabirds("season", given={**year, "nights": year["nights"][:7]}).splitlines()[:2] == [
+    "Season's flights: 36 to 44 (35 to 39 heard reaching the colony)",
+    "Whole nights: 4 of 7 (7.0 to 7.8 arrivals a night)",
+]
+
 # With panels and a visit every 30 days, every night is whole. The last is then just what run gives.
 year["panels"] = [{"post": post, "gives": 3_000_000} for post in (0, 6, 12)]
 for night in year["nights"][5::30]:
