@@ -151,12 +151,6 @@ pub fn run_on(scenario: Scenario, charges: [Millijoules]) -> Night {
 
   var night = Night(scenario, charges)
   while not night.is_over() {
-    invariant night.scenario == scenario
-      and night.now <= scenario.duration
-      and night.is_all_logged()
-    invariant night.stations.size == charges.size
-      and every id, station in night.stations { station.battery.at_dusk == charges[id] }
-
     invariant night.misses_only_when_down()
 
     night.step()

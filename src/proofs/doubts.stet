@@ -19,6 +19,8 @@ proof fn steps_add_up(x: Int, y: Int, first: Int, u: Int, v: Int, second: Int) {
 
   spec dot = x * u + y * v
   spec cross = x * v - y * u
+
+  // So the dot product is at most the product of the two lengths.
   prove dot * dot + cross * cross == (x * x + y * y) * (u * u + v * v)
   products_keep_order(x * x + y * y, first * first, u * u + v * v, second * second)
   roots_keep_order(dot, first * second)
