@@ -1,10 +1,10 @@
 # Notes
 
 ## Open questions about the spec
-1. **Should an invented season's birds be spread over the ten hours?** Today they set off as they do in
-   an invented scenario, about two minutes apart from dusk, so the usual 8 have all left within 16
-   minutes. A sentry that goes flat later that night has missed none of them, and the count only drops
-   on the night after.
+1. **Should a short track be left out even if it reached the colony?** Today it stays, in the list and
+   in the count, whatever `fewest_readings` is. The ticket leaves out every short track, but the log
+   mustn't change, and would still say that a post followed this one in. That would break rule 12, which
+   the ticket doesn't mention. To leave these out too, rule 12 has to be about the tracks that remain.
 
 ## Rules that must always hold
 1. Each reading belongs to at most one final track.
@@ -34,6 +34,12 @@
 14. Every rule of a night holds throughout a season, and a night that begins with every battery full is
     exactly what `run` gives.
 15. A season's totals are exactly its nights' sums, and only whole nights enter the average.
+16. A final track with fewer than `fewest_readings` readings is left out of the list and the count,
+    unless it reached the colony (rule 12). Marks are worked out from the tracks that remain.
+17. A track with enough readings is never left out, and its name, readings and owners don't change. So
+    with `fewest_readings` at 1, none is left out.
+18. `fewest_readings` changes nothing that the posts do: the log, the messages and the energy are the
+    same at any value.
 
 ## Other rules
 - Every post's radio reaches every other. Receiving costs no energy, and nor does being down.
@@ -88,11 +94,15 @@
 - Posts don't ignore a landed bird's calls, so one can end another bird's track.
 - A doubtful arrival still links its possible duplicates, so two sure arrivals that may each be its bird
   are one in the low end.
+- A track's readings are counted as the report would list them, so those that are cut off don't make it
+  long enough. A withdrawn track isn't among the short tracks left out.
+- The handovers of a track that's left out are still in the total, and its bird still counts as heard.
 - There's no warning for birds that are too close together to count.
 - "Listening all night" in the energy report leaves out messages and the batteries' limit.
 - A post may be swapped twice in a day, and gains nothing the second time.
 - A night of no seconds is whole, and each whole night weighs the same in the average, however long it is.
 - An invented season has `--birds` birds and `--crashes` crashes on each night, and full sun. The crashes
   come at any time of the night. A longer season from the same options begins with the same nights.
+- An invented season's birds set off from dusk, about two minutes apart, as in an invented scenario.
 - Positions are within 10,000 km of 0 on each axis, the stated speed is at most 1,000 m/s, a reading's
   error at most 1,000 m, a battery at most 10^9 J and a cost at most 1,000 J, so that arithmetic is exact.
