@@ -69,7 +69,7 @@ pub fn Report.new(night: Night) -> Report {
   claim is_energy_of(result.energy, night) and result.messages.sent == night.radio.history.size
 
   scenario = night.scenario
-  final = night.final_tracks()
+  final = night.final_tracks().without_short(scenario.assumptions.fewest_readings)
   prove every track in final.tracks {
     if night.is_all_logged() {
       track.has_reached(scenario.colony) == logs_arrival(night.events, track.id)

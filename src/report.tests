@@ -152,6 +152,15 @@ fn check_rules_on(scenario: Scenario, charges: [Millijoules]) {
   }
 
   // Only a reading begins a track, so the handovers have added none.
+  gathered = night.final_tracks().tracks
+  expect gathered.map(track => track.id) == begun.sorted_by(track => Int(track))
+
+  // The report has them all, but for the short ones that no post followed in.
+  short = gathered
+    .filter(track => track.readings.size < scenario.assumptions.fewest_readings)
+    .map(track => track.id)
+    .filter(track => not night.events.any(event => event.action == :arrived(track)))
+  begun.retain(track => not short.has(track))
   report = Report(night)
   expect report.tracks.map(track => track.id) == begun.sorted_by(track => Int(track))
   expect report.count.most == begun.size
@@ -268,7 +277,7 @@ test "the rules hold for any layout and any flights" (
     Bird { route }
   })
 
-  check_rules(Scenario {
+  scenario = Scenario {
     duration: 300,
     assumptions,
     radio: faults.conditions(),
@@ -279,6 +288,13 @@ test "the rules hold for any layout and any flights" (
       post: post % 4,
       down: Period { from, until: from + seconds },
     }),
+  }
+
+  // Most drawn values leave out most tracks, so the night is also checked with all of them.
+  check_rules(scenario)
+  check_rules(Scenario {
+    ..scenario,
+    assumptions: Assumptions { ..assumptions, fewest_readings: 1 },
   })
 }
 

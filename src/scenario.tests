@@ -28,3 +28,15 @@ test "a scenario that makes no sense is refused, with where and why" {
   expect complaint(`"until": 6`, `"until": 5`) == `"crashes[0].down": must end after it begins`
   expect complaint(`"post": 0`, `"post": 1`) == `a crash names a post that doesn't exist`
 }
+
+test "fewest_readings is 1 to 100, and 1 by default" {
+  expect parse(sample).assumptions.fewest_readings == 1
+  for value in [0, 1, 100, 101] {
+    expect complaint(`"duration"`, "\"assumptions\": \{\"fewest_readings\": {value}}, \"duration\"")
+      == if value is 1 | 100 {
+        "accepted"
+      } else {
+        `"assumptions.fewest_readings": must be 1 to 100`
+      }
+  }
+}

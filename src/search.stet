@@ -4,13 +4,15 @@ import ./geometry { Point }
 import ./readings { Reading, Speed, Time, can_fly }
 
 pub type ReadingError = Int where 0 <= it <= 1000
+pub type ReadingCount = Int where 1 <= it <= 100
 
-// What the posts take for granted about birds and microphones.
+// What the posts take for granted about birds and microphones, and what the report calls a flight.
 pub data Assumptions {
   max_speed: Speed = 25,
-  reading_error: ReadingError = 15,  // A reading is at most this many metres from the bird.
-  give_up_after: Time = 90,          // A track is lost after this many seconds without a reading.
-  same_bird_within: Time = 600,      // A bird that's heard again any later is on another flight.
+  reading_error: ReadingError = 15,   // A reading is at most this many metres from the bird.
+  give_up_after: Time = 90,           // A track is lost after this many seconds without a reading.
+  same_bird_within: Time = 600,       // A bird that's heard again any later is on another flight.
+  fewest_readings: ReadingCount = 1,  // For a track to be reported. No post reads this.
 }
 
 pub Assumptions is Json

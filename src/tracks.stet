@@ -153,6 +153,17 @@ pub proof fn no_reading_is_shared(final: FinalTracks, a: Size, b: Size) {
   }
 }
 
+// Leaves out the tracks that have too few readings to call a flight. One that reached the colony
+// stays, since the arrivals have to be those in the log.
+pub fn FinalTracks.without_short(take self, fewest_readings: Int) -> FinalTracks {
+  @tracks.retain(track => track.readings.size >= fewest_readings or track.has_reached(@colony))
+  for at, track in @tracks {
+    for reading in track.readings { @holders[reading.id] = at }
+  }
+
+  self
+}
+
 // Adds a reading to the end of a track, unless that would break a rule.
 fn FinalTracks.extend(edit self, at: Size, reading: Reading) {
   require at < @tracks.size
