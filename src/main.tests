@@ -327,3 +327,51 @@ test "a made-up season can be run, and has 1 to 366 nights" with scenarios {
     }
   })
 }
+
+test "a season adds up what remains of each night, and only a night's own text says so"
+    with scenarios {
+  brief = bird(200, seconds: 5, to: 75)
+  input = season_json(4, 1, `"assumptions":{"reading_error":0,"fewest_readings":4}`, [
+    night_json(400, [bird(10), brief]),
+    night_json(400, [brief]),
+    night_json(400, [bird(200, seconds: 15, to: 225)]),
+  ])
+
+  with_tool(() => {
+    expect run_command("season", input: input).stdout == """
+      Season's flights: 2 (1 heard reaching the colony)
+      Whole nights: 3 of 3 (0.3 arrivals a night)
+
+      Night  Flights  Arrivals    Energy  Down too long
+      1      1        1         43.309 J  -
+      2      0        0         30.794 J  -
+      3      1        0         44.546 J  -
+
+      Post      Used   Gained        Left  First flat
+      0     73.580 J  0.000 J  9926.420 J  -
+      1     16.753 J  0.000 J  9983.247 J  -
+      2     16.833 J  0.000 J  9983.167 J  -
+      3     11.483 J  0.000 J  9988.517 J  -
+
+      """
+    expect run_command("season --night 2", input: input).stdout.starts_with(
+      "Flights counted: 0 (0 heard reaching the colony)\nShort tracks left out: 1\nBirds simulated: "
+    )
+  })
+}
+
+test "invent prints fewest_readings as 1, and a value out of range is bad input" with scenarios {
+  with_tool(() => {
+    (made_by, command, kind) =
+      each(("invent", "run", "scenario"), ("invent --nights 1", "season", "season"))
+    made = run_command(made_by).stdout
+    expect made.contains("\"fewest_readings\": 1\n")
+    for value in [0, 101] {
+      input = made.replace(`"fewest_readings": 1`, "\"fewest_readings\": {value}")
+      expect run_command(command, input: input) == CommandResult {
+        exit_code: 1,
+        stderr: "seabirds: bad {kind}: \"assumptions.fewest_readings\": must be 1 to 100\n",
+      }
+    }
+  })
+}

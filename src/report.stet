@@ -30,9 +30,10 @@ pub data Report {
   messages: Traffic,
   energy: Energy,
   tracks: List<TrackReport>,
+  left_out: Int = 0,  // How many short tracks aren't listed. Only the text has this.
 }
 
-pub Report is Json
+pub Report is Json { skip left_out }
 
 pub fn Report.new(night: Night) -> Report {
   // It has the final tracks, reading for reading, and their count.
@@ -69,7 +70,9 @@ pub fn Report.new(night: Night) -> Report {
   claim is_energy_of(result.energy, night) and result.messages.sent == night.radio.history.size
 
   scenario = night.scenario
-  final = night.final_tracks().without_short(scenario.assumptions.fewest_readings)
+  all = night.final_tracks()
+  total = all.tracks.size
+  final = all.without_short(scenario.assumptions.fewest_readings)
   prove every track in final.tracks {
     if night.is_all_logged() {
       track.has_reached(scenario.colony) == logs_arrival(night.events, track.id)
@@ -97,6 +100,7 @@ pub fn Report.new(night: Night) -> Report {
       owners: owners[track.id],
       readings: track.readings,
     }),
+    left_out: total - final.tracks.size,
   }
 }
 

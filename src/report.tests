@@ -163,7 +163,7 @@ fn check_rules_on(scenario: Scenario, charges: [Millijoules]) {
   begun.retain(track => not short.has(track))
   report = Report(night)
   expect report.tracks.map(track => track.id) == begun.sorted_by(track => Int(track))
-  expect report.count.most == begun.size
+  expect report.count.most == begun.size and report.left_out == short.size
   expect min(begun.size, 1) <= report.count.fewest
     and report.count.reached_colony <= report.count.fewest
 

@@ -8,7 +8,7 @@ import ./report { Report }
 import ./samples { flight, point, straight_coast }
 import ./scenario { Scenario }
 import ./search { Assumptions, ReadingCount }
-import ./text { log_text }
+import ./text { log_text, report_text }
 
 // Four posts, with the colony at (1200, 0), and readings with no error.
 fn short_coast(fewest_readings: ReadingCount, birds: [Bird]) -> Scenario {
@@ -38,6 +38,8 @@ fn lone_sentry(fewest_readings: ReadingCount, duration: Int, birds: [Bird]) -> S
   }
 }
 
+fn printed(scenario: Scenario) -> Text { report_text(Report(run(scenario))) }
+
 fn Report.names(self) -> List<Int> { @tracks.map(track => Int(track.id)) }
 
 test "a track with exactly enough readings stays, and one with fewer doesn't" {
@@ -47,9 +49,96 @@ test "a track with exactly enough readings stays, and one with fewer doesn't" {
 
 test "a short track that reached the colony stays, so the arrivals are still the log's" {
   report = Report(run(long_and_short(each(16, 100))))
-  expect report.names() == [0]
+  expect report.names() == [0] and report.left_out == 1
   expect (report.count.most, report.count.reached_colony, report.count.reached_colony_most)
     == (1, 1, 1)
+}
+
+test "the text says how many tracks were left out" {
+  expect printed(long_and_short(4)) == """
+    Flights counted: 1 (1 heard reaching the colony)
+    Short tracks left out: 1
+    Birds simulated: 2 (2 heard)
+
+    Track  First heard     Last heard         Readings  Colony  Marks  Owners
+    T0     0:00:10 (0, 0)  0:01:20 (1050, 0)        15  yes     -      0>1>2>3
+
+    Energy used: 43.309 J (listening all night would take 96.000 J)
+    Post  Sleeping  Listening  Sending
+    0      0.000 J   24.000 J  0.800 J
+    1      0.294 J    6.360 J  0.520 J
+    2      0.294 J    6.360 J  0.540 J
+    3      0.341 J    3.540 J  0.260 J
+
+    Handovers: 3 completed, 0 retried
+    Messages: 106 sent, 0 lost, 0 delivered twice
+
+    """
+}
+
+test "it says nothing if none was" {
+  expect printed(long_and_short(2)) == """
+    Flights counted: 2 (1 heard reaching the colony)
+    Birds simulated: 2 (2 heard)
+
+    Track  First heard     Last heard         Readings  Colony  Marks  Owners
+    T0     0:00:10 (0, 0)  0:01:20 (1050, 0)        15  yes     -      0>1>2>3
+    T33    0:03:20 (0, 0)  0:03:25 (75, 0)           2  no      -      0
+
+    Energy used: 43.309 J (listening all night would take 96.000 J)
+    Post  Sleeping  Listening  Sending
+    0      0.000 J   24.000 J  0.800 J
+    1      0.294 J    6.360 J  0.520 J
+    2      0.294 J    6.360 J  0.540 J
+    3      0.341 J    3.540 J  0.260 J
+
+    Handovers: 3 completed, 0 retried
+    Messages: 106 sent, 0 lost, 0 delivered twice
+
+    """
+}
+
+test "every track may be left out" {
+  birds = [flight([(0, 0, 0), (1, 10, 0)]), flight([(700, 0, 0), (705, 50, 0)])]
+  expect printed(lone_sentry(100, 900, birds)) == """
+    Flights counted: 0 (0 heard reaching the colony)
+    Short tracks left out: 2
+    Birds simulated: 2 (2 heard)
+
+    Energy used: 54.000 J (listening all night would take 54.000 J)
+    Post  Sleeping  Listening  Sending
+    0      0.000 J   54.000 J  0.000 J
+
+    Handovers: 0 completed, 0 retried
+    Messages: 0 sent, 0 lost, 0 delivered twice
+
+    """
+}
+
+test "possible duplicates are worked out from the tracks that remain" {
+  birds = [
+    flight([(0, -400, 0), (25, -275, 0)]),
+    flight([(150, 0, 0), (155, 25, 0)]),
+    flight([(300, 200, 0), (320, 300, 0)]),
+  ]
+  expect printed(lone_sentry(3, 500, birds)) == """
+    Flights counted: 1 to 2 (0 heard reaching the colony)
+      possible duplicate: T8 may be the bird of T0
+    Short tracks left out: 1
+    Birds simulated: 3 (3 heard)
+
+    Track  First heard        Last heard         Readings  Colony  Marks       Owners
+    T0     0:00:00 (-400, 0)  0:00:25 (-275, 0)         6  no      -           0
+    T8     0:05:00 (200, 0)   0:05:20 (300, 0)          5  no      duplicate?  0
+
+    Energy used: 30.000 J (listening all night would take 30.000 J)
+    Post  Sleeping  Listening  Sending
+    0      0.000 J   30.000 J  0.000 J
+
+    Handovers: 0 completed, 0 retried
+    Messages: 0 sent, 0 lost, 0 delivered twice
+
+    """
 }
 
 test "the JSON has the tracks that remain, under their own names, and no new field" {
@@ -101,6 +190,7 @@ test "the setting only takes short tracks away, and changes nothing that the pos
   expect after.tracks
     == before.tracks.filter(track => track.readings.size >= fewest_readings or track.reached_colony)
   expect after.count.most == after.tracks.size
+  expect after.count.most + after.left_out == before.count.most
   expect after.count.reached_colony_most == before.count.reached_colony_most
   expect after.count.doubtful_arrivals == before.count.doubtful_arrivals
 

@@ -48,6 +48,7 @@ fn count_text(report: Report) -> Text {
     text.add("{clock(crossing.from)} to {clock(crossing.to)}, near {place(crossing.near)}\n")
   }
 
+  if report.left_out > 0 { text.add("Short tracks left out: {report.left_out}\n") }
   text + "Birds simulated: {report.truth.birds_flown} ({report.truth.birds_heard} heard)\n"
 }
 
