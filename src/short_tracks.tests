@@ -4,6 +4,7 @@ import ./birds { Bird }
 import ./coast { Site }
 import ./invent { Recipe, invent }
 import ./night { run }
+import ./readings { TrackId }
 import ./report { Report }
 import ./samples { flight, point, straight_coast }
 import ./scenario { Scenario }
@@ -139,6 +140,30 @@ test "possible duplicates are worked out from the tracks that remain" {
     Messages: 0 sent, 0 lost, 0 delivered twice
 
     """
+}
+
+test "a track that only crossed one that's left out has no mark" {
+  birds = [flight([(0, -300, 0), (40, 300, 0)]), flight([(10, 0, -150), (30, 0, 150)])]
+  expect Report(run(lone_sentry(4, 200, birds))).count.ambiguous_crossings.size == 1
+
+  report = Report(run(lone_sentry(5, 200, birds)))
+  expect report.names() == [0] and report.count.ambiguous_crossings.is_empty()
+}
+
+// The first bird settles just outside the colony, and the second's track ends beside it.
+test "the calls of a track that's left out can still put an arrival in doubt" {
+  birds = [
+    flight([(0, 1000, 0), (5, 1035, 0), (30, 1035, 0)]),
+    flight([(0, 400, 0), (40, 1060, 0)]),
+  ]
+  report = Report(run(Scenario {
+    ..short_coast(9, birds),
+    assumptions: Assumptions { fewest_readings: 9 },
+    posts: [Site { position: point(800, 0), sentry: true }],
+  }))
+
+  expect report.names() == [1] and report.left_out == 1
+  expect report.count.doubtful_arrivals == [TrackId(1)]
 }
 
 test "the JSON has the tracks that remain, under their own names, and no new field" {
