@@ -30,10 +30,9 @@ pub data Report {
   messages: Traffic,
   energy: Energy,
   tracks: List<TrackReport>,
-  left_out: Int = 0,  // How many short tracks aren't listed. Only the text has this.
 }
 
-pub Report is Json { skip left_out }
+pub Report is Json
 
 pub fn Report.new(night: Night) -> Report {
   // It has the final tracks, reading for reading, and their count.
@@ -70,9 +69,7 @@ pub fn Report.new(night: Night) -> Report {
   claim is_energy_of(result.energy, night) and result.messages.sent == night.radio.history.size
 
   scenario = night.scenario
-  all = night.final_tracks()
-  total = all.tracks.size
-  final = all.without_short(scenario.assumptions.fewest_readings)
+  final = night.final_tracks().without_short(scenario.assumptions.fewest_readings)
   prove every track in final.tracks {
     if night.is_all_logged() {
       track.has_reached(scenario.colony) == logs_arrival(night.events, track.id)
@@ -100,8 +97,12 @@ pub fn Report.new(night: Night) -> Report {
       owners: owners[track.id],
       readings: track.readings,
     }),
-    left_out: total - final.tracks.size,
   }
+}
+
+// How many of its night's tracks were too short to list. It isn't a field, as the JSON lacks it.
+pub fn Report.left_out(self, night: Night) -> Int {
+  night.stations.sum(station => station.post.card.begun.size) - @tracks.size
 }
 
 fn owners_by_track(night: Night) -> Map<TrackId, List<PostId>> {

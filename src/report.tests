@@ -28,7 +28,8 @@ fn check_arrivals(night: Night, report: Report) {
     if event.action is :arrived(track) { track } else { none }
   }))
 
-  figure = report_text(report).lines()[0].cut_last('(').1 else panic("the arrivals are in brackets")
+  figure =
+    report_text(report, night).lines()[0].cut_last('(').1 else panic("the arrivals are in brackets")
   expect " {figure}".ends_with(" {followed_in.size} heard reaching the colony)")
 }
 
@@ -163,7 +164,7 @@ fn check_rules_on(scenario: Scenario, charges: [Millijoules]) {
   begun.retain(track => not short.has(track))
   report = Report(night)
   expect report.tracks.map(track => track.id) == begun.sorted_by(track => Int(track))
-  expect report.count.most == begun.size and report.left_out == short.size
+  expect report.count.most == begun.size and report.left_out(night) == short.size
   expect min(begun.size, 1) <= report.count.fewest
     and report.count.reached_colony <= report.count.fewest
 

@@ -39,7 +39,10 @@ fn lone_sentry(fewest_readings: ReadingCount, duration: Int, birds: [Bird]) -> S
   }
 }
 
-fn printed(scenario: Scenario) -> Text { report_text(Report(run(scenario))) }
+fn printed(scenario: Scenario) -> Text {
+  night = run(scenario)
+  report_text(Report(night), night)
+}
 
 fn Report.names(self) -> List<Int> { @tracks.map(track => Int(track.id)) }
 
@@ -49,8 +52,9 @@ test "a track with exactly enough readings stays, and one with fewer doesn't" {
 }
 
 test "a short track that reached the colony stays, so the arrivals are still the log's" {
-  report = Report(run(long_and_short(each(16, 100))))
-  expect report.names() == [0] and report.left_out == 1
+  night = run(long_and_short(each(16, 100)))
+  report = Report(night)
+  expect report.names() == [0] and report.left_out(night) == 1
   expect (report.count.most, report.count.reached_colony, report.count.reached_colony_most)
     == (1, 1, 1)
 }
@@ -156,13 +160,14 @@ test "the calls of a track that's left out can still put an arrival in doubt" {
     flight([(0, 1000, 0), (5, 1035, 0), (30, 1035, 0)]),
     flight([(0, 400, 0), (40, 1060, 0)]),
   ]
-  report = Report(run(Scenario {
+  night = run(Scenario {
     ..short_coast(9, birds),
     assumptions: Assumptions { fewest_readings: 9 },
     posts: [Site { position: point(800, 0), sentry: true }],
-  }))
+  })
 
-  expect report.names() == [1] and report.left_out == 1
+  report = Report(night)
+  expect report.names() == [1] and report.left_out(night) == 1
   expect report.count.doubtful_arrivals == [TrackId(1)]
 }
 
@@ -215,7 +220,7 @@ test "the setting only takes short tracks away, and changes nothing that the pos
   expect after.tracks
     == before.tracks.filter(track => track.readings.size >= fewest_readings or track.reached_colony)
   expect after.count.most == after.tracks.size
-  expect after.count.most + after.left_out == before.count.most
+  expect after.count.most + after.left_out(night) == before.count.most
   expect after.count.reached_colony_most == before.count.reached_colony_most
   expect after.count.doubtful_arrivals == before.count.doubtful_arrivals
 

@@ -4,15 +4,16 @@ import ./count { Count }
 import ./events { Action, Event }
 import ./geometry { Point }
 import ./ledger { SeasonReport }
+import ./night { Night }
 import ./readings { Time, TrackId }
 import ./report { Energy, Report, TrackReport }
 import ./season { Season }
 
-pub fn report_text(report: Report) -> Text {
-  claim result.starts_with(count_text(report))
+pub fn report_text(report: Report, night: Night) -> Text {
+  claim result.starts_with(count_text(report, night))
 
   sections: List<Text> = [
-    count_text(report),
+    count_text(report, night),
     tracks_text(report),
     energy_text(report.energy),
     radio_text(report),
@@ -20,7 +21,7 @@ pub fn report_text(report: Report) -> Text {
   sections.filter(section => not section.is_empty()).join("\n")
 }
 
-fn count_text(report: Report) -> Text {
+fn count_text(report: Report, night: Night) -> Text {
   // The first line has the count's own figures.
   spec figures = report.count
   spec flights = range(figures.fewest, figures.most)
@@ -48,7 +49,8 @@ fn count_text(report: Report) -> Text {
     text.add("{clock(crossing.from)} to {clock(crossing.to)}, near {place(crossing.near)}\n")
   }
 
-  if report.left_out > 0 { text.add("Short tracks left out: {report.left_out}\n") }
+  left_out = report.left_out(night)
+  if left_out > 0 { text.add("Short tracks left out: {left_out}\n") }
   text + "Birds simulated: {report.truth.birds_flown} ({report.truth.birds_heard} heard)\n"
 }
 

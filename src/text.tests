@@ -34,12 +34,13 @@ fn expect_track(text: Str, track: TrackReport, count: Count) {
 
 test "the text has every track, every mark and every post's energy" (seed: Int, is_weak: Bool) {
   set_time_limit(120s)
-  report = Report(run(Scenario {
+  night = run(Scenario {
     ..invent(Recipe { seed, posts: 7, birds: 12, crashes: 6 }),
     power: Power { battery: if is_weak { 50_000 } else { 10_000_000 } },
-  }))
+  })
 
-  text = report_text(report)
+  report = Report(night)
+  text = report_text(report, night)
   count = report.count
   expect text.count("\nT") == report.tracks.size + min(report.tracks.size, 1)  // With the heading.
   for track in report.tracks { expect_track(text, track, count) }
