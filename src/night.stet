@@ -284,6 +284,9 @@ pub fn Night.cards(self) -> List<Card> {
   cards
 }
 
+// Without those that were withdrawn.
+pub fn Night.tracks_begun(self) -> Int { @stations.sum(station => station.post.card.begun.size) }
+
 pub fn Night.final_tracks(self) -> FinalTracks {
   claim result.max_speed == @scenario.assumptions.max_speed and result.colony == @scenario.colony
 
@@ -299,6 +302,7 @@ pub fn Night.final_tracks(self) -> FinalTracks {
   spec filed = cards.flat_map(card => card.filed)
   claim is_permutation(result.tracks.map(track => track.id), cards.flat_map(card => card.begun))
   claim has_no_repeats(result.tracks.map(track => track.id))
+  claim result.tracks.size == @tracks_begun()
   claim every track in result.tracks {
     is_gathered_from(track, filed, result.max_speed, result.colony)
   }

@@ -5,7 +5,7 @@ import ./events { logs_arrival }
 import ./night { Night, log_has_the_arrivals }
 import ./radio { Traffic }
 import ./readings { PostId, Reading, TrackId }
-import ./tracks { keeps_to_speed, stops_at_colony }
+import ./tracks { is_left_out, keeps_to_speed, stops_at_colony }
 
 pub data TrackReport {
   id: TrackId,
@@ -35,8 +35,10 @@ pub data Report {
 pub Report is Json
 
 pub fn Report.new(night: Night) -> Report {
-  // It has the final tracks, reading for reading, and their count.
-  spec gathered = night.final_tracks()
+  // It has the final tracks that remain, reading for reading, and their count.
+  spec fewest = night.scenario.assumptions.fewest_readings
+  spec every_track = night.final_tracks().tracks
+  spec gathered = night.final_tracks().without_short(fewest)
   spec heard = night.calls.map(call => call.reading)
   claim result.tracks.size == gathered.tracks.size
   claim is_count_of(result.count, gathered, heard, night.scenario.assumptions)
@@ -45,6 +47,23 @@ pub fn Report.new(night: Night) -> Report {
       and track.readings == gathered.tracks[at].readings
       and track.reached_colony == gathered.tracks[at].has_reached(night.scenario.colony)
   }
+
+  // The rest are just the short ones, so with the setting at 1 there are none.
+  claim result.left_out(night)
+    == every_track.count(track => is_left_out(track, fewest, night.scenario.colony))
+  claim if fewest == 1 { result.left_out(night) == 0 }
+
+  // No track is lost that has enough readings, or that the log follows in.
+  claim every track in every_track {
+    if track.readings.size >= fewest
+        or night.is_all_logged() and logs_arrival(night.events, track.id) {
+      any listed in result.tracks { listed.id == track.id and listed.readings == track.readings }
+    }
+  }
+
+  // The arrivals' high end is that of all the tracks, whatever is left out.
+  claim result.count.reached_colony_most
+    == every_track.count(track => track.has_reached(night.scenario.colony))
 
   // So the spec's rules hold of what's reported, at the scenario's own speed.
   claim every track in result.tracks {
@@ -70,12 +89,20 @@ pub fn Report.new(night: Night) -> Report {
 
   scenario = night.scenario
   final = night.final_tracks().without_short(scenario.assumptions.fewest_readings)
-  prove every track in final.tracks {
+  prove every track in every_track {
     if night.is_all_logged() {
       track.has_reached(scenario.colony) == logs_arrival(night.events, track.id)
     }
   } by {
     log_has_the_arrivals(night, track.id)
+  }
+
+  prove every b in 0..final.tracks.size {
+    every a in 0..b {
+      every one in final.tracks[a].readings {
+        every other in final.tracks[b].readings { one.id != other.id }
+      }
+    }
   }
 
   owners = owners_by_track(night)
@@ -101,9 +128,7 @@ pub fn Report.new(night: Night) -> Report {
 }
 
 // How many of its night's tracks were too short to list. It isn't a field, as the JSON lacks it.
-pub fn Report.left_out(self, night: Night) -> Int {
-  night.stations.sum(station => station.post.card.begun.size) - @tracks.size
-}
+pub fn Report.left_out(self, night: Night) -> Int { night.tracks_begun() - @tracks.size }
 
 fn owners_by_track(night: Night) -> Map<TrackId, List<PostId>> {
   var owners = Map<TrackId, List<PostId>>()

@@ -153,11 +153,55 @@ pub proof fn no_reading_is_shared(final: FinalTracks, a: Size, b: Size) {
   }
 }
 
+pub spec fn is_left_out(track: Track, fewest_readings: Int, colony: Colony) -> Bool {
+  track.readings.size < fewest_readings
+    and every reading in track.readings { is_outside(colony, reading.position) }
+}
+
 // Leaves out the tracks that have too few readings to call a flight. One that reached the colony
 // stays, since the arrivals have to be those in the log.
 pub fn FinalTracks.without_short(take self, fewest_readings: Int) -> FinalTracks {
+  claim result.max_speed == old @max_speed and result.colony == old @colony
+  claim result.tracks
+    == (old @tracks).filter(track => not is_left_out(track, fewest_readings, old @colony))
+  claim result.tracks.size
+      + (old @tracks).count(track => is_left_out(track, fewest_readings, old @colony))
+    == old @tracks.size
+
+  claim if has_no_repeats((old @tracks).map(track => track.id)) {
+    has_no_repeats(result.tracks.map(track => track.id))
+  }
+
+  // No arrival is lost, and no track that's long enough.
+  claim every track in old @tracks {
+    if track.readings.size >= fewest_readings or track.has_reached(result.colony) {
+      result.tracks.has(track)
+    }
+  }
+
+  claim result.tracks.count(track => track.has_reached(result.colony))
+    == (old @tracks).count(track => track.has_reached(result.colony))
+
+  proof the_rest_have_no_repeats(@tracks, fewest_readings, @colony)
+  proof filter_same(
+    @tracks,
+    track => track.readings.size >= fewest_readings or track.has_reached(@colony),
+    track => not is_left_out(track, fewest_readings, @colony),
+  )
   @tracks.retain(track => track.readings.size >= fewest_readings or track.has_reached(@colony))
+  prove every b in 0..@tracks.size {
+    every a in 0..b {
+      every one in @tracks[a].readings {
+        every other in @tracks[b].readings { one.id != other.id }
+      }
+    }
+  }
+
   for at, track in @tracks {
+    invariant every earlier in 0..at {
+      every reading in @tracks[earlier].readings { @holders.get(reading.id) == earlier }
+    }
+
     for reading in track.readings { @holders[reading.id] = at }
   }
 

@@ -94,3 +94,14 @@ pub proof fn is_never_empty(track: Track, filed: [Filing], max_speed: Int, colon
   require any filing in filed { filing.track == track.id }
   claim track.readings.size > 0
 }
+
+proof fn the_rest_have_no_repeats(tracks: [Track], fewest_readings: Int, colony: Colony) {
+  spec rest = tracks.filter(track => not is_left_out(track, fewest_readings, colony))
+  claim if has_no_repeats(tracks.map(track => track.id)) {
+    has_no_repeats(rest.map(track => track.id))
+  }
+
+  if tracks.size > 0 {
+    the_rest_have_no_repeats(tracks[..tracks.size - 1], fewest_readings, colony)
+  }
+}
