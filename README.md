@@ -25,6 +25,16 @@ ends are equal is printed as one number. The JSON has every reading of each trac
 The exit code is 1 for a bad scenario or season, 2 for a bad option or an unreadable file, and 3 if
 output was lost.
 
+## Leaving out short tracks
+At dawn, a track with fewer readings than the `assumptions`' `fewest_readings` is left out of the list
+and the count, **unless it reached the colony**, so that the arrivals are still those in the log.
+Possible duplicates and crossings are worked out from the tracks that remain, which keep their names.
+A left-out track's readings go to no other track, but can still put an arrival in doubt. The log, the
+messages and the energy are the same at any value.
+
+If any is left out, a night's text has a line such as `Short tracks left out: 2` just before
+"Birds simulated". The JSON and a season's own text don't say how many.
+
 ## When one bird counts as one
 No handover or retry ever begins a track. A bird that flies alone counts as exactly 1, with one track
 and no mark, however it turns and however many handover messages are lost or repeated, if:
@@ -100,7 +110,7 @@ The same scenario always gives the same night.
 | `birds` | Each one's `route` of timed positions, `calls_every` (5), and `silences` (none) |
 | `crashes` | A `post`, and the period for which it's `down` (none) |
 | `radio` | Percentages of `loss`, further `handover_loss` and `repeats` (0), and the `longest_delay` (2) |
-| `assumptions` | `max_speed` (25), `reading_error` (15), how long a track may go unheard, `give_up_after` (90), and how much later a new track may be its bird, `same_bird_within` (600) |
+| `assumptions` | `max_speed` (25), `reading_error` (15), how long a track may go unheard, `give_up_after` (90), how much later a new track may be its bird, `same_bird_within` (600), and the `fewest_readings` that a track needs, from 1 to 100 (1) |
 | `power` | Each `battery` (10,000,000), and the cost of a second of `sleeping` (1) or `listening` (60) and of `sending` a message (20) |
 | `seed` | For the readings' errors and the radio's faults (1) |
 
@@ -151,8 +161,12 @@ They're about runs that finish: that the program as a whole never panics is only
 - In the report, each reading belongs to at most one track, no track exceeds the scenario's speed
   from one reading to the next, and only a track's last reading can be inside the colony.
 - No track is begun twice, and no reading is filed under two. The report has just the tracks that
-  were begun and not withdrawn. Each has a reading or more, all of them heard by a post and filed
-  under that track.
+  were begun and not withdrawn or left out. Each has a reading or more, all of them heard by a post
+  and filed under that track.
+- A track is left out exactly when it has fewer readings than `fewest_readings`, and none inside the
+  colony. So none is at 1, and nor is one that the log follows in. The rest keep their names and their
+  readings. That their owners don't change, that the setting changes nothing that the posts do, and
+  the line that says how many were left out are only tested.
 - A filed reading is only left off its track if it's too late or too far to go on to the track's
   arrival, or if it can't follow, at the stated speed, a reading that was kept or that was cut off in
   that way. The arrival is the earliest reading that was filed from inside the colony. Which track a
@@ -179,8 +193,8 @@ They're about runs that finish: that the program as a whole never panics is only
 - The search's radius grows with every second that a bird goes unheard.
 
 **The count**
-- Its high end is the number of tracks. Its low end is that number once the tracks that possible
-  duplicates link are taken as one, and each possible duplicate takes off exactly one.
+- Its high end is the number of the report's tracks. Its low end is that number once the tracks that
+  possible duplicates link are taken as one, and each possible duplicate takes off exactly one.
 - An arrival is listed as doubtful exactly when the rule above says so, in the tracks' order.
 - The arrivals' high end is the number of the report's tracks that reach the colony, which are those
   that the log says were followed in. That the log never follows in a track that was withdrawn, and so
@@ -224,8 +238,11 @@ They're about runs that finish: that the program as a whole never panics is only
   (src/plain_night.tests) agrees with the simulation each second on what's heard, how much is sent,
   what's paid and what's missed. An audit (src/offers.tests) expects each offer and each repeat, to the
   second.
-- On those nights, two tracks are marked or linked if a reading of one was in the search for the other.
-  No post carries a track on after a longer silence than `give_up_after`, even if it has been down.
+- On those nights, two of the report's tracks are marked or linked if a reading of one was in the search
+  for the other. No post carries a track on after a longer silence than `give_up_after`, even if it has
+  been down.
+- On drawn nights, any `fewest_readings` gives the same log, messages, energy and doubtful arrivals as 1,
+  and the same tracks and owners but for those left out.
 - A lone bird counts as exactly 1, and reaches the colony, under the conditions above, at a headland
   and on nights with generated posts, turns, calls and handover faults. Of up to 8 birds that round the
   headland one after another, the arrivals figure has just those that arrive. Half a minute after a
