@@ -157,35 +157,47 @@ src/proofs/ are only there for the proofs.
 These hold for any scenario, and any night of a season, whatever is lost, late, repeated or crashes.
 They're about runs that finish: that the program as a whole never panics is only tested.
 
+The proofs say that the report is true to what the posts recorded, and not that the posts find the
+birds. So these are only tested:
+- reading the input, and the simulated world: which calls a listening post hears, where it places them,
+  and that each post gets its messages, and its turn every second;
+- which posts are woken ahead of a bird, and where they search;
+- when a post begins a track, gives it up, or withdraws it as a repeat of another;
+- which readings a post files (writes down for the morning), and under which track.
+
 **Tracks**
 - In the report, each reading belongs to at most one track, no track exceeds the scenario's speed
   from one reading to the next, and only a track's last reading can be inside the colony.
 - No track is begun twice, and no reading is filed under two. The report has just the tracks that
-  were begun and not withdrawn or left out. Each has a reading or more, all of them heard by a post
-  and filed under that track.
-- A track is left out exactly when it has fewer readings than `fewest_readings`, and none inside the
-  colony. So none is at 1, and nor is one that the log follows in. The rest keep their names and their
-  readings. That their owners don't change, that the setting changes nothing that the posts do, and
-  the line that says how many were left out are only tested.
-- A filed reading is only left off its track if it's too late or too far to go on to the track's
-  arrival, or if it can't follow, at the stated speed, a reading that was kept or that was cut off in
-  that way. The arrival is the earliest reading that was filed from inside the colony. Which track a
-  post chooses for a reading, and that it files the ones that it should, are only tested.
+  the posts have on record at dawn, less the short ones. Each has a reading or more, all of them heard
+  by a post and filed under that track.
+- A track is left out as short exactly when it has fewer readings than `fewest_readings` and doesn't
+  reach the colony. With the setting at 1, none is left out. The rest keep their names and readings.
+  It's only tested that they keep their owners, and that the setting changes nothing that the posts do.
+- A track's arrival is the earliest reading that was filed under it from inside the colony.
+- A filed reading is dropped from its track for just two reasons. Either it clashes with the arrival,
+  by coming no earlier or being too far off for the stated speed. Or it can't follow, at that speed, a
+  reading that was kept or that clashed in that way.
 - A track reaches the colony exactly when a post filed a reading there, and exactly when the log
   says that a post followed it in.
 
 **Handovers**
-- No two posts own a track at once. A post that's standing in isn't an owner. That a handover gets
-  finished is only tested.
-- Each offer that a post makes either repeats one that awaits an answer, or goes to the available
-  post nearest to where the bird should be in 10 seconds, by its latest four readings. An owner that's
-  free to choose makes that offer at once, unless it's the nearest itself or no post is available.
-  The radio is given each message, unless the post is down or goes flat. That the simulation gives
-  each post its messages, and its turn every second, is only tested.
-- A post counts as unavailable for 30 seconds after it declines or its third offer times out, and to
-  itself while its battery is low, and at no other time. How long an owner waits before it chooses or
-  tries again, when a battery is low, and how a tie is settled are only tested.
-- No message, however often it's repeated, and no retry or timeout begins a track.
+
+An owner offers a track to another post, and grants it once that post accepts. It's then no longer the
+owner, though it goes on following the bird until the grant is confirmed.
+- No two posts own a track at once. That a handover gets finished is only tested.
+- Each new offer goes to the available post nearest to where the bird should be in 10 seconds, by its
+  latest four readings. A repeated offer goes to the same post. How a tie is settled is only tested.
+- Once a track has four readings and its owner's wait is over, the owner makes that offer at once, unless
+  it's the nearest itself or no post is available. How long it waits, at first and between tries, is
+  only tested.
+- A post is unavailable to an owner for 30 seconds after it declines that owner's offer, or leaves it
+  unanswered three times, and to itself while its battery is low. Any other post counts as available,
+  **even one that has crashed or gone flat**. When a battery is low, and that its post then declines,
+  are only tested.
+- The radio is given each message that a post sends before dawn, unless the post is down or goes flat.
+- No message, however often it's repeated, and no retry or timeout begins a track. Lost handovers can
+  still change what's heard, and so the count. That a lone bird counts as 1 despite them is only tested.
 - An owner that has granted a track never chooses another post for it, and a post acts on each grant
   at most once, even after a crash.
 - A post that has filed a track's arrival, or been told of it, never follows that track again, even
@@ -193,15 +205,15 @@ They're about runs that finish: that the program as a whole never panics is only
 - The search's radius grows with every second that a bird goes unheard.
 
 **The count**
-- Its high end is the number of the report's tracks. Its low end is that number once the tracks that
-  possible duplicates link are taken as one, and each possible duplicate takes off exactly one.
+- Its high end is the number of the report's tracks. Its low end takes tracks that are marked as
+  possibly the same bird as one, so each possible duplicate takes off exactly one.
 - An arrival is listed as doubtful exactly when the rule above says so, in the tracks' order.
 - The arrivals' high end is the number of the report's tracks that reach the colony, which are those
   that the log says were followed in. That the log never follows in a track that was withdrawn, and so
   isn't in the report, is only tested.
-- Their low end is the number of those that aren't doubtful, with linked ones taken as one in the same
-  way. So it's never above their high end or the count's low end, it's 0 only if no arrival is sure,
-  and with no marks the two ends are equal.
+- The arrivals' low end leaves out the doubtful ones, and takes those that may be the same bird as one.
+  It's never above their high end or the count's low end. It's 0 only if every arrival is doubtful, or
+  there are none. With no marks, the two ends are equal.
 - Which tracks are marked as duplicates or crossings is only tested, and so is how near the figures are
   to the real birds.
 
@@ -228,7 +240,8 @@ They're about runs that finish: that the program as a whole never panics is only
 **What's printed**
 - A `run` that exits with 0 has printed the output for the scenario that it parsed, and nothing else.
   The JSON is exactly the report above, and the text begins with the count's own figures. The rest of
-  the text, the log's wording, each track's owners, and the other totals are only tested.
+  the text, the log's wording, each track's owners, the cost of listening all night, and the numbers of
+  birds, handovers and lost or repeated messages are only tested.
 - The same goes for `season`, whose JSON is exactly the figures above, and whose text begins with the
   totals. The rest of its text is only tested, and so is that `--night` prints the very night that the
   season counted.
