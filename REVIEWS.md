@@ -81,3 +81,70 @@ README.md or NOTES.md names each of these gaps. I tried them, and each could mis
 6. **Leaving out a short track removes the doubt that it raised.** On `invent --seed 9`, T26 is marked as
    crossing T38. With `fewest_readings` at 4, T26 has no mark, though it has the same readings. The
    ticket asks for this, but SPEC.md asks that crossing flights stay uncertain.
+
+## 2027-01-09, second review, at 259c12b
+I found two more bugs, both about birds that are at the colony already. The code is the same as above,
+so that review's bugs and gaps still stand.
+
+**What I tried**, all through the built program:
+- Birds that leave the colony or circle in it, and up to 200 that call from the ground in and around it.
+- About 30,000 lone birds that hover or call irregularly, among stacked posts and ranges of 0 to 20 km,
+  some near the map's edge. All counted as 1, and arrived where README.md says that they must.
+- 20,000 lone birds with crashes, up to 100% loss and delays of up to 30 seconds. No low end was above 1.
+- 30,000 pairs that cross at any angle, with no faults. On 25 nights a track mixed the two with no mark.
+  Each of those pairs set off within 175 m of each other, which is gap 3 above.
+- The ticket's "Must hold" 1: 1,000 nights and seasons print the same bytes as a build of 101433c.
+- Many posts and many birds together, dense grids, long seasons, no posts, and `invent`'s options at
+  their limits. Nothing panicked.
+
+### Bugs
+**1. Two birds that never move are counted as 180 sure arrivals.** One sits 50 m outside the colony, and
+the other inside it, for an hour:
+
+    {"duration": 3600, "colony": {"position": {"x": 0, "y": 0}},
+     "posts": [{"position": {"x": 0, "y": 0}, "sentry": true}],
+     "birds": [
+       {"calls_every": 20, "route": [{"time": 0, "position": {"x": 200, "y": 0}},
+         {"time": 3600, "position": {"x": 200, "y": 0}}]},
+       {"route": [{"time": 2, "position": {"x": 100, "y": 0}}, {"time": 3600, "position": {"x": 100, "y": 0}}]}]}
+
+Nothing arrived, and alone the birds count as 1 flight and 0. So the flights' low end should be 1 at
+most, and the arrivals' 0, or at least the report should show its doubt: NOTES.md's rule 6 says that the
+count marks "tracks that may be one bird". On each of seeds 1 to 100, `run` prints this, with no mark:
+
+    Flights counted: 180 (180 heard reaching the colony)
+    Birds simulated: 2 (2 heard)
+
+Each call of the outer bird gives another flight and another arrival. `fewest_readings` at 4 changes
+nothing, and `season` prints `Whole nights: 1 of 1 (180.0 arrivals a night)`.
+
+README.md does say that a passer-by can go unmarked, but not that one bird can add arrivals all night.
+The ticket at aac407b calls birds on the ground "an ordinary night", and it takes few to swamp the
+published figure. I made `invent --birds 100` ten hours long, and added 20 that sit at random within 200 m
+of the centre and call every 10 to 30 seconds. It gave 3,418 to 5,142 arrivals, where 100 birds flew in.
+
+**2. A bird that leaves the colony is counted as a flight.**
+
+    {"duration": 100, "colony": {"position": {"x": 0, "y": 0}},
+     "posts": [{"position": {"x": 0, "y": 0}, "sentry": true}],
+     "birds": [{"route": [{"time": 0, "position": {"x": 0, "y": 0}}, {"time": 30, "position": {"x": 400, "y": 0}}]}]}
+
+The count should be 0. The sentry first hears this bird at the colony's centre, and NOTES.md says "A bird
+that's first heard inside the colony … isn't counted", which the ticket at 926bbc5 confirms. Their
+exception is for a bird that arrives first, and this one never did. On each of seeds 1 to 100, `run`
+prints `Flights counted: 1 (0 heard reaching the colony)`, with no mark. So birds that go to sea before
+dawn add to the "flights to a seabird colony".
+
+It can add an arrival too. With a second bird sitting at (140, 0) from second 2 to 30, 10 of those 100
+seeds print `(1 heard reaching the colony)`, though both birds began inside it.
+
+### For the owner to decide
+1. **A busy colony makes nearly every arrival doubtful.** I added 200 birds that sit inside the colony and
+   call every 4 to 7 seconds to `invent --birds 100`. The arrivals were `2 to 104`. That follows the rule,
+   and README.md names it, but the low end is then of no use.
+2. **A bird that calls less often than every 30 seconds isn't followed in**, though `give_up_after` is 90.
+   A tentative track gets a third of that (NOTES.md). With every post a sentry and no faults, a lone bird
+   that flies in and goes on calling arrived on 195 of 200 nights at `calls_every` 30, and on none at 31.
+   With `fewest_readings` at 2, it was then no flight at all.
+3. **Many posts and many birds together are slow.** README.md only promises seconds for one or the other.
+   `invent --posts 100 --birds 3000` took 68 seconds and 1 GB to `run`, and its log took 12 seconds.
