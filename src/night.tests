@@ -1,8 +1,10 @@
 import ./battery { Power }
 import ./birds { Bird, Period }
+import ./coast { Site }
 import ./radio { Conditions }
-import ./samples { calm_night, commuter, flight }
+import ./samples { calm_night, commuter, flight, straight_coast }
 import ./scenario { Crash }
+import ./text { log_text }
 
 fn Night.owners(self) -> List<PostId> {
   @events.filter(event => event.action is :began(_) | :took_over(_, _)).map(event => event.post)
@@ -74,6 +76,29 @@ test "a post whose battery is flat does nothing more" {
     else panic("it goes flat")
   expect not night.calls.any(call => call.reading.post == 0 and call.reading.time > flat.time)
   expect not night.events.any(event => event.post == 0 and event.time > flat.time)
+}
+
+test "a post that takes a track over in its last second runs out of energy after that" {
+  coast = straight_coast(3)
+  night = run(Scenario {
+    duration: 100,
+    power: Power { battery: 1320 },
+    colony: coast.colony,
+    posts: coast.sites.map(site => Site { ..site, sentry: true }),
+    birds: [flight([(0, 0, 0), (60, 800, 0)])],
+  })
+
+  expect log_text(night.events) == """
+    0:00:00 post 0 begins T0
+    0:00:00 post 1 begins T1
+    0:00:02 post 1 withdraws T1, which repeats T0
+    0:00:15 post 0 offers T0 to post 1
+    0:00:18 post 0 runs out of energy
+    0:00:19 post 1 takes T0 over from post 0
+    0:00:19 post 1 runs out of energy
+    0:00:22 post 2 runs out of energy
+
+    """
 }
 
 // On one of these nights, an offer reaches it in the very second that it restarts.
