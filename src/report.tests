@@ -129,6 +129,15 @@ fn check_silences(night: Night) {
   }
 }
 
+// A post's last line says that it ran out of energy if it did, and no other line says so.
+fn check_last_lines(night: Night) {
+  for id, station in night.stations {
+    lines = night.events.filter(event => event.post == id)
+    expect lines.find_where(event => event.action is :went_flat)
+      == if station.battery.is_flat { some(lines.size - 1) } else { none }
+  }
+}
+
 fn check_rules(scenario: Scenario) {
   check_rules_on(scenario, List.filled(scenario.posts.size, scenario.power.battery))
 }
@@ -172,6 +181,7 @@ fn check_rules_on(scenario: Scenario, charges: [Millijoules]) {
   check_marks(report, scenario.assumptions)
   check_energy(report.energy, plain.accounts, charges)
   check_arrivals(night, report)
+  check_last_lines(night)
 
   // The posts keep readings apart by themselves, before the cards are gathered.
   filed =
@@ -256,6 +266,27 @@ test "the rules hold whatever is left in the batteries at dusk" (
   }
 
   check_rules_on(scenario, shares.map(share => 400 * share))
+}
+
+// Every battery gives out within the first minute, while tracks are being withdrawn, handed over
+// and followed in.
+test "running out of energy is a post's last line, whatever it was doing" (
+  seed: Int,
+  faults: Faults,
+  sending: Percent,
+) {
+  set_time_limit(120s)
+  for battery in 0..3600 by 60 {
+    check_last_lines(run(Scenario {
+      seed,
+      duration: 70,
+      power: Power { battery, sending },
+      radio: faults.conditions(),
+      colony: Colony { position: point(600, 0) },
+      posts: List.filled_by(4, id => Site { position: point(200 * id, 0), sentry: true }),
+      birds: [0, 10].map(start => flight([(start, 0, 20 * start), (start + 40, 600, 0)])),
+    }))
+  }
 }
 
 // Posts may share a spot, and birds may hover, turn back, break the speed limit or fly through the
