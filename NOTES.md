@@ -40,6 +40,7 @@
     with `fewest_readings` at 1, none is left out.
 18. `fewest_readings` changes nothing that the posts do: the log, the messages and the energy are the
     same at any value.
+19. Running out of energy is a post's last line in the night's log.
 
 ## Other rules
 - Every post's radio reaches every other. Receiving costs no energy, and nor does being down.

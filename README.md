@@ -253,7 +253,7 @@ owner, though it goes on following the bird until the grant is confirmed.
   second.
 - On those nights, two of the report's tracks are marked or linked if a reading of one was in the search
   for the other. No post carries a track on after a longer silence than `give_up_after`, even if it has
-  been down.
+  been down. Running out of energy is a post's last line in the log.
 - On drawn nights, any `fewest_readings` gives the same log, messages, energy and doubtful arrivals as 1,
   and the same tracks and owners but for those left out.
 - A lone bird counts as exactly 1, and reaches the colony, under the conditions above, at a headland

@@ -125,6 +125,8 @@ pub fn Post.is_listening(self, briefing: Briefing) -> Bool {
 
 pub fn Post.gauge_battery(edit self, is_low: Bool) { @is_battery_low = is_low }
 
+pub fn Post.log_going_flat(edit self, now: Time) { @log(now, :went_flat) }
+
 pub fn Post.take_outbox(edit self) -> Outbox {
   claim result == old @outbox and @outbox == Outbox {}
   claim every envelope in result.envelopes { envelope.from == @id }

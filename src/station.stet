@@ -21,11 +21,16 @@ pub fn Station.draw_power(edit self, load: Load, now: Time, edit events: List<Ev
   if not @is_up() { return false }
   is_supplied = @battery.supply(load)
   @post.gauge_battery(@battery.is_low())
-  if not is_supplied {
+  if is_supplied { return true }
+
+  // What the post has done this second may still be waiting to go in the log, and comes first.
+  if @post.outbox.events.is_empty() {
     events.push(Event { time: now, post: @post.id, action: :went_flat })
+  } else {
+    @post.log_going_flat(now)
   }
 
-  is_supplied
+  false
 }
 
 // Since `before`, it has paid for one second of listening or of sleeping, unless it's down.
