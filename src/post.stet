@@ -163,6 +163,9 @@ pub fn Post.hear(edit self, reading: Reading, briefing: Briefing) {
 
   claim @has_finished_arrivals_since(old self)
 
+  // A track that has gone unheard for too long gets no more readings.
+  claim @has_filed_in_time_since(old self, briefing.assumptions.give_up_after)
+
   // A track that it knows has arrived gets no more readings. A new one is named after its reading.
   claim every track: TrackId {
     if (old self).is_done_with(track) and Int(track) != Int(reading.id) {
@@ -233,6 +236,7 @@ fn Post.best_track(self, reading: Reading, briefing: Briefing) -> TrackId? {
 
 fn Post.file(edit self, filing: Filing, now: Time, briefing: Briefing) {
   claim @card.begun == old @card.begun and @last_choice == old @last_choice
+  claim @has_filed_in_time_since(old self, briefing.assumptions.give_up_after)
   claim if (old self).knows_its_arrivals(briefing.coast.colony) {
     @knows_its_arrivals(briefing.coast.colony)
   }
@@ -305,6 +309,7 @@ pub fn Post.receive(edit self, envelope: Envelope, now: Time, briefing: Briefing
 
   claim if envelope.message is :arrived(track) { @is_done_with(track) }
   claim @has_finished_arrivals_since(old self)
+  claim @has_filed_in_time_since(old self, briefing.assumptions.give_up_after)
 
   // A post that declines is unavailable for 30 seconds.
   claim every post: PostId {

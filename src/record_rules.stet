@@ -17,6 +17,23 @@ spec fn Post.has_finished_arrivals_since(self, before: Post) -> Bool {
   every track in @followed_in { before.followed_in.has(track) or @is_done_with(track) }
 }
 
+// It has a reading of that track from this time or later, in a trail or on its card.
+spec fn Post.knows_was_heard_since(self, track: TrackId, time: Int) -> Bool {
+  (@held.get(track) is some(held) and held.trail.last().time >= time)
+    or (@watches.get(track) is some(watch) and watch.trail.last().time >= time)
+    or any filing in @card.filed { filing.track == track and filing.reading.time >= time }
+}
+
+// Each reading that it has filed since then began a track, or came at most `give_up_after` after
+// another that it had for the track.
+spec fn Post.has_filed_in_time_since(self, before: Post, give_up_after: Int) -> Bool {
+  every filing in @card.filed {
+    before.card.filed.has(filing)
+      or Int(filing.track) == Int(filing.reading.id)
+      or before.knows_was_heard_since(filing.track, filing.reading.time - give_up_after)
+  }
+}
+
 spec fn Post.last_term(self, track: TrackId) -> Int { @terms_taken.get(track) else 0 }
 
 spec fn Post.has_deed(self, track: TrackId, custody: Custody, register: Register) -> Bool {
