@@ -1,10 +1,10 @@
 # Notes
 
 ## Open questions about the spec
-1. **Should a short track be left out even if it reached the colony?** Today it stays, in the list and
-   in the count, whatever `fewest_readings` is. The ticket leaves out every short track, but the log
-   mustn't change, and would still say that a post followed this one in. That would break rule 12, which
-   the ticket doesn't mention. To leave these out too, rule 12 has to be about the tracks that remain.
+1. **Has a track gone unheard if the reading that was heard isn't on it?** Today it hasn't. A reading that
+   only steered a new owner's search, or that's cut off at dawn, still restarts `give_up_after`, as the
+   posts did hear the bird. So two readings in the report can, rarely, be further apart than that, with
+   rule 20 kept. To rule that out, a new owner would have to file such readings, or give up sooner.
 
 ## Rules that must always hold
 1. Each reading belongs to at most one final track.
@@ -41,6 +41,8 @@
 18. `fewest_readings` changes nothing that the posts do: the log, the messages and the energy are the
     same at any value.
 19. Running out of energy is a post's last line in the night's log.
+20. A track that has gone unheard for longer than `give_up_after` gets no more readings, at any post,
+    whatever is lost or late. So it never arrives, in the report or the log. Exactly that long is allowed.
 
 ## Other rules
 - Every post's radio reaches every other. Receiving costs no energy, and nor does being down.
@@ -78,7 +80,10 @@
 - A new owner is told of the latest readings that went to the old one. They steer its search, but are
   only on the track if the old owner filed them.
 - An old owner still files a reading from inside the colony that was sent to it. The log says that it
-  followed the track in, and it tells the new owner to stop.
+  followed the track in, and it tells the new owner to stop. It goes by the latest reading that it knows
+  of, so it refuses one if it can't tell that the track was heard within `give_up_after`.
+- A helper's notice may be out of date, so it reports a reading however long the track seems to have gone
+  unheard. If that was too long, the reading is on no track.
 - A post with under a tenth of a full battery declines tracks and offers its own, from dusk if it begins
   the night that way. A flat one stays down until the next dusk.
 - A post goes flat when it can't pay for something, and not when it reaches 0. It keeps what it couldn't

@@ -67,6 +67,7 @@ Outside those conditions, an arrival can be missed when:
   lost, that post is down, or dawn comes first;
 - the bird has no track by then, or the post that hears it has no recent notice of the track;
 - the reading is too far from the track's latest ones for the stated speed;
+- the track has gone unheard for longer than `give_up_after`, as far as the post that gets the reading knows;
 - birds come in close together, and the reading goes to another's track.
 
 ## When an arrival is doubtful
@@ -174,6 +175,8 @@ birds. So these are only tested:
 - A track is left out as short exactly when it has fewer readings than `fewest_readings` and doesn't
   reach the colony. With the setting at 1, none is left out. The rest keep their names and readings.
   It's only tested that they keep their owners, and that the setting changes nothing that the posts do.
+- A post only files a reading under a track if it begins the track, or comes at most `give_up_after` after
+  another that the post has for it. That one may have come in a message, and needn't be in the report.
 - A track's arrival is the earliest reading that was filed under it from inside the colony.
 - A filed reading is dropped from its track for just two reasons. Either it clashes with the arrival,
   by coming no earlier or being too far off for the stated speed. Or it can't follow, at that speed, a
@@ -254,6 +257,8 @@ owner, though it goes on following the bird until the grant is confirmed.
 - On those nights, two of the report's tracks are marked or linked if a reading of one was in the search
   for the other. No post carries a track on after a longer silence than `give_up_after`, even if it has
   been down. Running out of energy is a post's last line in the log.
+- On 3,000 drawn nights on which a lone bird falls silent, no track spans a time of over `give_up_after` in
+  which no post heard it, or is followed in after one.
 - On drawn nights, any `fewest_readings` gives the same log, messages, energy and doubtful arrivals as 1,
   and the same tracks and owners but for those left out.
 - A lone bird counts as exactly 1, and reaches the colony, under the conditions above, at a headland

@@ -274,6 +274,7 @@ fn Post.follow_in(edit self, filing: Filing, now: Time, briefing: Briefing) {
     _ = held.trail.add(filing.reading, briefing.assumptions.max_speed)
   } else {
     watch = @watches.get(track) else return
+    if @is_too_late(filing, watch, briefing.assumptions) { return }
     if not watch.trail.can_end_with(filing.reading, briefing.assumptions) { return }
     @send(watch.owner, :arrived(track))
   }
@@ -282,6 +283,15 @@ fn Post.follow_in(edit self, filing: Filing, now: Time, briefing: Briefing) {
   @followed_in = proof_only(@followed_in + [track])
   @card.filed.push(filing)
   @log(now, :arrived(track))
+}
+
+// Only a post that holds a track gives it up, so a watch can outlast it. The new owner's notice may
+// lack the last readings that this post filed.
+fn Post.is_too_late(self, filing: Filing, watch: Watch, assumptions: Assumptions) -> Bool {
+  time = filing.reading.time
+  watch.trail.is_lost(time, assumptions) and not @card.filed.any(filed => {
+    filed.track == filing.track and time - filed.reading.time <= assumptions.give_up_after
+  })
 }
 
 // A track that went on after its arrival could take the next bird's readings, and they'd be cut off

@@ -309,6 +309,24 @@ test "it doesn't file a reading from outside the colony, or one that its bird co
   expect owner.card.filed.size == 4 and owner.take_outbox() == Outbox {}
 }
 
+test "it files an arrival after 90 seconds of silence, and no later" {
+  var (owner, _) = handed_over()
+  silence = each(90, 91)
+  owner.report_near_colony(reading(99, 15 + silence, 450))
+  expect owner.card.filed.size == if silence == 90 { 5 } else { 4 }
+  expect (owner.take_outbox() == Outbox {}) == (silence == 91)
+}
+
+test "the silence runs from the last reading that it filed, even if the new owner lacks that" {
+  var (owner, heir) = about_to_grant()
+  owner.hear(reading(18, 18, 270), briefing)
+  _ = relay(edit owner, edit heir, 19)
+  owner.deliver(1, :wake(heir.notice_of(bird)), 20)
+  silence = each(90, 91)
+  owner.report_near_colony(reading(99, 18 + silence, 450))
+  expect owner.card.filed.size == if silence == 90 { 6 } else { 5 }
+}
+
 test "a stand-in that follows a track in stops the new owner, even if that overtakes the grant" {
   var (owner, heir) = about_to_grant()
   owner.report_near_colony(reading(18, 18, 300))

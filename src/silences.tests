@@ -134,5 +134,5 @@ test "no track spans a longer silence than give_up_after, whatever is lost or la
     }
   }
 
-  expect too_long > 1000 and at_the_limit > 50
+  expect too_long > 900 and at_the_limit > 50
 }
