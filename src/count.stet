@@ -120,6 +120,7 @@ fn count_arrivals(final: FinalTracks, doubtful: [TrackId], groups: Groups) -> In
   claim result <= min(sure.size, final.tracks.size - groups.duplicates.size)
   claim result >= max(sure.size - groups.duplicates.size, min(sure.size, 1))
 
+  doubted = Set.of(doubtful)
   var leaders = Set<Size>()
   spec var seen: List<TrackId> = []
   for at, track in final.tracks {
@@ -130,7 +131,7 @@ fn count_arrivals(final: FinalTracks, doubtful: [TrackId], groups: Groups) -> In
       leaders.has(leader) == any id in seen { bird_of(id, groups.duplicates) == bird }
     }
 
-    if track.has_reached(final.colony) and not doubtful.has(track.id) {
+    if track.has_reached(final.colony) and not doubted.has(track.id) {
       leaders.add(groups.leaders[at])
       spec seen = seen + [track.id]
     }

@@ -31,8 +31,9 @@ fn count_text(report: Report, night: Night) -> Text {
   count = report.count
   var text = "Flights counted: {range(count.fewest, count.most)} "
   text.add("({range(count.reached_colony, count.reached_colony_most)} heard reaching the colony)\n")
+  doubtful = Set.of(count.doubtful_arrivals)
   for track in report.tracks {
-    if not count.doubtful_arrivals.has(track.id) { continue }
+    if not doubtful.has(track.id) { continue }
     last = track.readings[track.readings.size - 1]
     text.add("  doubtful arrival: {name(track.id)} at {clock(last.time)}, ")
     text.add("near {place(last.position)}, where another bird was calling\n")
@@ -65,6 +66,7 @@ fn tracks_text(report: Report) -> Text {
   var rows: List<List<Text>> = [
     ["Track", "First heard", "Last heard", "Readings", "Colony", "Marks", "Owners"],
   ]
+  marked = Marked(report.count)
   for track in report.tracks {
     first = track.readings[0]
     last = track.readings[track.readings.size - 1]
@@ -73,8 +75,8 @@ fn tracks_text(report: Report) -> Text {
       "{clock(first.time)} {place(first.position)}",
       "{clock(last.time)} {place(last.position)}",
       "{track.readings.size}",
-      arrival(track, report.count),
-      marks(track, report.count),
+      arrival(track, marked),
+      marks(track, marked),
       track.owners.map(post => "{post}").join(">"),
     ])
   }
@@ -82,17 +84,24 @@ fn tracks_text(report: Report) -> Text {
   unicode.format_table(rows, [:left, :left, :left, :right])
 }
 
-fn arrival(track: TrackReport, count: Count) -> Str {
-  if count.doubtful_arrivals.has(track.id) { return "yes?" }
+// The tracks that have each kind of mark.
+data Marked { doubtful: Set<TrackId>, duplicates: Set<TrackId>, crossed: Set<TrackId> }
+
+fn Marked.new(count: Count) -> Marked {
+  Marked {
+    doubtful: Set.of(count.doubtful_arrivals),
+    duplicates: Set.of(count.possible_duplicates.map(duplicate => duplicate.track)),
+    crossed: Set.of(count.ambiguous_crossings.flat_map(crossing => [crossing.one, crossing.other])),
+  }
+}
+
+fn arrival(track: TrackReport, marked: Marked) -> Str {
+  if marked.doubtful.has(track.id) { return "yes?" }
   if track.reached_colony { "yes" } else { "no" }
 }
 
-fn marks(track: TrackReport, count: Count) -> Text {
-  is_duplicate = count.possible_duplicates.any(duplicate => duplicate.track == track.id)
-  is_crossed = count.ambiguous_crossings.any(
-    crossing => crossing.one == track.id or crossing.other == track.id
-  )
-  match (is_duplicate, is_crossed) {
+fn marks(track: TrackReport, marked: Marked) -> Text {
+  match (marked.duplicates.has(track.id), marked.crossed.has(track.id)) {
     (true, true) => "duplicate? crossing?"
     (true, false) => "duplicate?"
     (false, true) => "crossing?"
