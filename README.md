@@ -149,8 +149,8 @@ and that may be when the birds fly.
 
 ## The code
 src/post.stet has the rules that each post follows, with src/handover.stet and src/search.stet.
-src/night.stet simulates the world around them. src/tracks.stet, src/count.stet, src/groups.stet and
-src/doubts.stet work out the results at dawn. src/ledger.stet runs a season's nights in turn, with
+src/night.stet simulates the world around them. src/tracks.stet, src/count.stet, src/groups.stet,
+src/shortlist.stet and src/doubts.stet work out the results at dawn. src/ledger.stet runs a season's nights in turn, with
 src/daytime.stet between them. src/register.stet, src/offer_rules.stet, src/record_rules.stet and
 src/proofs/ are only there for the proofs.
 
@@ -278,3 +278,7 @@ owner, though it goes on following the bird until the grant is confirmed.
   take 166 MB, with their input, where one takes 123 MB.
 - Large nights: 1,000 posts with 20 birds, 3,000 birds with 13 posts, or a day of calls that begin 2,000
   tracks, take a few seconds.
+- With `give_up_after` at 10, `invent --birds 3000` breaks into 104,039 tracks, and takes about 5 seconds and,
+  measured by hand, 210 MB. Duplicates and crossings follow the same rules however many tracks there are,
+  and on small nights a plain version (src/count.tests) groups the tracks that fit one bird the same way.
+  The time still grows with the number of tracks that begin within `same_bird_within` of each other.

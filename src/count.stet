@@ -10,7 +10,10 @@ import ./groups {
 }
 import ./readings { Reading, Time, TrackId, is_in_order }
 import ./search { Assumptions, Trail }
+import ./shortlist { Pair, Room, Shortlist }
 import ./tracks { FinalTracks, Track, has_no_repeats, keeps_to_speed }
+
+const pairs_at_once = 500_000  // A shortlist of this many takes under 100 MB.
 
 // Between these times, two tracks may have swapped birds.
 pub data Crossing { one: TrackId, other: TrackId, from: Time, to: Time, near: Point }
@@ -65,18 +68,23 @@ pub fn count(final: FinalTracks, heard: [Reading], assumptions: Assumptions) -> 
   flights = final.tracks.map(track => Flight(track, final.colony, assumptions))
   spec ids = final.tracks.map(track => track.id)
   prove flights.map(flight => flight.id) == ids
-  pairs = pairs_close_in_time(flights, assumptions)
-  var groups = group_duplicates(flights, pairs, assumptions)
+  var groups = group_duplicates(flights, assumptions, pairs_at_once)
+
+  // A track's search ends within `give_up_after`, so no later one can cross it.
   var crossings = List<Crossing>()
-  for (a, b) in pairs {
+  for a in 0..flights.size {
     invariant groups.tracks == ids
 
-    if groups.leaders[a] == groups.leaders[b] { continue }
-    crossings.push(crossing(flights[a], flights[b], assumptions) else continue)
-    if is_fragment(a, groups, flights) or is_fragment(b, groups, flights) { groups.join(a, b) }
+    for b in a + 1..first_too_late(flights, a, assumptions.give_up_after) {
+      invariant groups.tracks == ids
+
+      if groups.leaders[a] == groups.leaders[b] { continue }
+      crossings.push(crossing(flights[a], flights[b], assumptions) else continue)
+      if is_fragment(a, groups, flights) or is_fragment(b, groups, flights) { groups.join(a, b) }
+    }
   }
 
-  join_strays(edit groups, flights, pairs, crossings, assumptions)
+  join_strays(edit groups, flights, crossings, assumptions)
   duplicates = groups.duplicates.sorted_by(duplicate => Int(duplicate.track))
   doubtful = doubtful_arrivals(final, heard, assumptions)
   spec sure = sure_among(final.tracks, final.colony, doubtful)
@@ -142,63 +150,57 @@ fn count_arrivals(final: FinalTracks, doubtful: [TrackId], groups: Groups) -> In
   leaders.size
 }
 
-// A final track, with what its owner knew after each of its readings.
-data Flight { id: TrackId, trails: List<Trail>, has_arrived: Bool } where trails.size > 0
+// A final track, with what its owner knew after each of its readings. Most comparisons need only
+// its two ends, so those are kept to hand.
+data Flight { id: TrackId, first: Reading, last: Reading, has_arrived: Bool, trails: List<Trail> }
+  where trails.size > 0
 
 fn Flight.new(track: Track, colony: Colony, assumptions: Assumptions) -> Flight {
   proved require track.readings.size > 0 and keeps_to_speed(track.readings, assumptions.max_speed)
   claim never panics
   claim result.id == track.id
 
-  var trail = Trail(track.readings.first() else panic("a track has the reading that began it"))
+  first = track.readings.first() else panic("a track has the reading that began it")
+  var trail = Trail(first)
   var trails: List<Trail> = [trail]
   for reading in track.readings[1..] {
     if not trail.add(reading, assumptions.max_speed) { panic("a final track keeps to the speed") }
     trails.push(trail)
   }
 
-  Flight { id: track.id, trails, has_arrived: track.has_reached(colony) }
+  Flight { id: track.id, first, last: trail.last(), has_arrived: track.has_reached(colony), trails }
 }
 
-fn Flight.first(self) -> Reading { @trails[0].last() }
-fn Flight.last(self) -> Reading { @trails[@trails.size - 1].last() }
-
 fn Flight.readings_before(self, time: Time) -> Int {
+  if @last.time < time { return @trails.size }
   @trails.partition_point(trail => trail.last().time < time)
 }
 
 // The trail as it stood when that second began, or else as it began.
 fn Flight.trail_at(self, time: Time) -> read Trail { @trails[max(@readings_before(time) - 1, 0)] }
 
-// Each pair of places in `flights`, earlier first, that are close enough in time to bear on each
-// other.
-fn pairs_close_in_time(flights: [Flight], assumptions: Assumptions) -> List<(Int, Int)> {
-  var pairs = List<(Int, Int)>()
-  for a, flight in flights {
-    wait = if flight.has_arrived {
-      0
-    } else {
-      max(assumptions.same_bird_within, assumptions.give_up_after)
-    }
-
-    for b in a + 1..flights.size {
-      if flights[b].first().time > flight.last().time + wait { break }
-      pairs.push((a, b))
-    }
-  }
-
-  pairs
+// The place of the first flight that begins more than `wait` seconds after the one at `a` ends. A
+// flight that has arrived waits for none.
+fn first_too_late(flights: [Flight], a: Int, wait: Int) -> Int {
+  until = flights[a].last.time + if flights[a].has_arrived { 0 } else { wait }
+  flights.partition_point(flight => flight.first.time <= until)
 }
 
-// Whether one bird could have made every reading of both tracks. A flight ends at the colony.
+// Whether one bird could have made every reading of both tracks. Each keeps to the speed, so a
+// reading only has to fit the other track's nearest in time.
 fn could_be_one_bird(a: Flight, b: Flight, assumptions: Assumptions) -> Bool {
-  if a.has_arrived and b.first().time > a.last().time { return false }
-  if b.has_arrived and a.first().time > b.last().time { return false }
+  if a.last.time < b.first.time { return could_go_on(a, b, assumptions) }
+  if b.last.time < a.first.time { return could_go_on(b, a, assumptions) }
   b.trails.all(trail => {
     next = a.readings_before(trail.last().time)
     either_side = a.trails[max(next - 1, 0)..min(next + 1, a.trails.size)]
     either_side.all(other => assumptions.could_be_one_bird(other.last(), trail.last()))
   })
+}
+
+// A flight ends at the colony.
+fn could_go_on(earlier: Flight, later: Flight, assumptions: Assumptions) -> Bool {
+  not earlier.has_arrived and assumptions.could_be_one_bird(earlier.last, later.first)
 }
 
 // A few readings that no group accounts for. Near another track, they're too little to be sure of.
@@ -209,34 +211,68 @@ fn is_fragment(at: Int, groups: Groups, flights: [Flight]) -> Bool {
 // Joins the likeliest pairs first: those where the later track began nearest to where the earlier
 // was expected. Every two tracks in a group have to fit one bird, so a track that was lost accounts
 // for one later flight, and not for them all.
-fn group_duplicates(flights: [Flight], pairs: [(Int, Int)], assumptions: Assumptions) -> Groups {
+//
+// A night can have hundreds of millions of pairs, so they're tried `at_once` at a time. That number
+// only changes the time and the memory that it takes.
+fn group_duplicates(flights: [Flight], assumptions: Assumptions, at_once: Room) -> Groups {
   proved require has_no_repeats(flights.map(flight => flight.id))
   claim result.tracks == flights.map(flight => flight.id)
 
-  candidates = pairs.filter(((a, b)) => {
-    flights[b].first().time - flights[a].last().time <= assumptions.same_bird_within
-      and could_be_one_bird(flights[a], flights[b], assumptions)
-  })
-
   var groups = Groups(flights.map(flight => flight.id))
   var clashes = Clashes { by_leader: List.filled(flights.size, Set<Size>()) }
-  for (a, b) in candidates.sorted_by(((a, b)) => surprise(flights[a], flights[b].first())) {
-    (ours, theirs) = (groups.leaders[a], groups.leaders[b])
-    if ours == theirs or clashes.by_leader[ours].has(theirs) { continue }
-    all_fit = groups.members_with(a).all(one => {
-      groups.members_with(b)
-        .all(other => could_be_one_bird(flights[one], flights[other], assumptions))
-    })
+  loop {
+    pairs = likeliest_pairs(flights, groups, clashes, assumptions, at_once)
+    for Pair { a, b, .. } in pairs {
+      (ours, theirs) = (groups.leaders[a], groups.leaders[b])
+      if ours == theirs or clashes.by_leader[ours].has(theirs) { continue }
+      all_fit = groups.members_with(a).all(one => {
+        groups.members_with(b)
+          .all(other => could_be_one_bird(flights[one], flights[other], assumptions))
+      })
 
-    if all_fit {
-      groups.join(a, b)
-      clashes.pass_on(theirs, groups.leaders[a])
-    } else {
-      clashes.add(ours, theirs)
+      if all_fit {
+        groups.join(a, b)
+        clashes.pass_on(theirs, groups.leaders[a])
+      } else {
+        clashes.add(ours, theirs)
+      }
     }
+
+    if pairs.size < at_once { return groups }
+  }
+}
+
+// The next pairs to try, in order. Trying one settles whether its two groups join, so there's none
+// for groups that are settled, and only the likeliest from one group to another.
+fn likeliest_pairs(
+  flights: [Flight],
+  groups: Groups,
+  clashes: Clashes,
+  assumptions: Assumptions,
+  room: Room,
+) -> List<Pair> {
+  var shortlist = Shortlist(room, flights.size)
+  for ours, leader in groups.leaders {
+    if ours != leader { continue }
+    shortlist.rule_out(ours)
+    for theirs in clashes.by_leader[ours] { shortlist.rule_out(theirs) }
+    for a in groups.members_with(ours) {
+      flight = flights[a]
+      for b in a + 1..first_too_late(flights, a, assumptions.same_bird_within) {
+        (start, theirs) = (flights[b].first, groups.leaders[b])
+        trail = flight.trail_at(start.time)
+        expected = trail.predict(start.time)
+        if not shortlist.may_want(theirs, expected.squared_distance(start.position)) { continue }
+        if not could_be_one_bird(flight, flights[b], assumptions) { continue }
+        unheard = start.time - trail.last().time
+        shortlist.offer(theirs, Pair { metres: expected.distance(start.position), unheard, a, b })
+      }
+    }
+
+    shortlist.end_group()
   }
 
-  groups
+  shortlist.into_pairs()
 }
 
 // The groups that were found not to fit one bird. Groups only grow, so they never will, and no two
@@ -258,13 +294,12 @@ fn Clashes.pass_on(edit self, former: Size, leader: Size) {
 fn join_strays(
   edit groups: Groups,
   flights: [Flight],
-  pairs: [(Int, Int)],
   crossings: [Crossing],
   assumptions: Assumptions,
 ) {
   claim groups.tracks == old groups.tracks
 
-  ends = Map.of(flights, flight => (flight.id, flight.last().time))
+  ends = Map.of(flights, flight => (flight.id, flight.last.time))
   var crossings_of = Map<TrackId, List<Crossing>>()
   for found in crossings {
     // If both tracks fly on long after they part, each has a bird of its own.
@@ -274,34 +309,29 @@ fn join_strays(
 
   // A track can leave only one bird behind. Without that limit, a busy night would be one group.
   var marked = Set.of(groups.duplicates.map(duplicate => duplicate.track)), spent = Set<TrackId>()
-  for (a, b) in pairs {
-    earlier = flights[a]
-    later = flights[b]
-    if spent.has(earlier.id) or marked.has(later.id) { continue }
+  for a, earlier in flights {
+    crossed = crossings_of.get(earlier.id) else continue
+    for b in a + 1..first_too_late(flights, a, assumptions.give_up_after) {
+      later = flights[b]
+      if spent.has(earlier.id) or marked.has(later.id) { continue }
 
-    start = later.first()
-    was_crossing = (crossings_of.get(earlier.id) else continue).any(found => {
-      found.one != later.id
-        and found.other != later.id
-        and found.from <= start.time <= found.to + assumptions.give_up_after
-    })
+      start = later.first
+      was_crossing = crossed.any(found => {
+        found.one != later.id
+          and found.other != later.id
+          and found.from <= start.time <= found.to + assumptions.give_up_after
+      })
 
-    trail = earlier.trail_at(start.time)
-    if was_crossing
-        and not trail.is_lost(start.time, assumptions)
-        and trail.could_lead_to(start, assumptions) {
-      groups.join(a, b)
-      marked.add(later.id)
-      spent.extend([earlier.id, later.id])
+      trail = earlier.trail_at(start.time)
+      if was_crossing
+          and not trail.is_lost(start.time, assumptions)
+          and trail.could_lead_to(start, assumptions) {
+        groups.join(a, b)
+        marked.add(later.id)
+        spent.extend([earlier.id, later.id])
+      }
     }
   }
-}
-
-// How many metres a reading is from where the track was expected to be, and then, to settle a tie,
-// how long the track had gone unheard.
-fn surprise(flight: Flight, reading: Reading) -> (Int, Int) {
-  trail = flight.trail_at(reading.time)
-  (trail.predict(reading.time).distance(reading.position), reading.time - trail.last().time)
 }
 
 // The readings of `flight` that were also inside the search for `rival`.
@@ -309,12 +339,12 @@ fn contested(flight: Flight, rival: Flight, assumptions: Assumptions) -> List<Re
   flight.trails.map(trail => trail.last()).filter(reading => {
     search = rival.trail_at(reading.time)
     is_over = if rival.has_arrived {
-      reading.time > rival.last().time
+      reading.time > rival.last.time
     } else {
       search.is_lost(reading.time, assumptions)
     }
 
-    reading.time >= rival.first().time and not is_over and search.covers(reading, assumptions)
+    reading.time >= rival.first.time and not is_over and search.covers(reading, assumptions)
   })
 }
 
@@ -335,7 +365,7 @@ fn may_have_left(one: Flight, start: Reading, assumptions: Assumptions) -> Bool 
 // `one` is the track that began first.
 fn crossing(one: Flight, other: Flight, assumptions: Assumptions) -> Crossing? {
   var readings = contested(one, other, assumptions) + contested(other, one, assumptions)
-  if may_have_left(one, other.first(), assumptions) { readings.push(other.first()) }
+  if may_have_left(one, other.first, assumptions) { readings.push(other.first) }
   readings.sort_by(reading => reading.time)
   Crossing {
     one: one.id,
