@@ -1,0 +1,140 @@
+// Tracks that may be of birds that live at the colony, on whole nights.
+import json
+import ./birds { Bird }
+import ./coast { Colony, Site }
+import ./ledger { SeasonReport }
+import ./night { run }
+import ./report { Report }
+import ./samples { flight, point }
+import ./scenario { Scenario }
+import ./search { Assumptions }
+import ./season { Plan, Season }
+import ./text { report_text, season_text }
+
+// One sentry, at the colony's centre.
+fn at_the_colony(birds: [Bird]) -> Scenario {
+  Scenario {
+    duration: 100,
+    colony: Colony { position: point(0, 0) },
+    posts: [Site { position: point(0, 0), sentry: true }],
+    birds: copy birds,
+  }
+}
+
+fn printed(scenario: Scenario) -> Text {
+  night = run(scenario)
+  report_text(Report(night), night)
+}
+
+fn sitter(x: Int, y: Int, from: Int, to: Int) -> Bird { flight([(from, x, y), (to, x, y)]) }
+
+// One is 50 m outside the colony, and the other is inside it.
+fn two_sitters() -> List<Bird> {
+  [Bird { ..sitter(200, 0, 0, 100), calls_every: 20 }, sitter(100, 0, 2, 100)]
+}
+
+fn leaver() -> Bird { flight([(0, 0, 0), (30, 400, 0)]) }
+
+const quiet_sentry = """
+
+  Energy used: 6.000 J (listening all night would take 6.000 J)
+  Post  Sleeping  Listening  Sending
+  0      0.000 J    6.000 J  0.000 J
+
+  Handovers: 0 completed, 0 retried
+  Messages: 0 sent, 0 lost, 0 delivered twice
+
+  """
+
+test "two birds that never move add one to the low ends, and not one for each call" {
+  expect printed(at_the_colony(two_sitters()))
+    == """
+      Flights counted: 1 to 5 (1 to 5 heard reaching the colony)
+        possible resident: T5
+        possible resident: T10
+        possible resident: T15
+        possible resident: T20
+      Birds simulated: 2 (2 heard)
+
+      Track  First heard        Last heard        Readings  Colony  Marks      Owners
+      T0     0:00:00 (193, 10)  0:00:07 (92, -7)         2  yes     -          0
+      T5     0:00:20 (212, -7)  0:00:27 (89, -1)         2  yes     resident?  0
+      T10    0:00:40 (213, -5)  0:00:47 (96, 12)         2  yes     resident?  0
+      T15    0:01:00 (194, -1)  0:01:07 (88, 3)          2  yes     resident?  0
+      T20    0:01:20 (190, -2)  0:01:27 (102, 9)         2  yes     resident?  0
+
+      """
+      + quiet_sentry
+}
+
+test "a bird that leaves the colony isn't a sure flight" {
+  expect printed(at_the_colony([leaver()]))
+    == """
+      Flights counted: 0 to 1 (0 heard reaching the colony)
+        possible resident: T3
+      Birds simulated: 1 (1 heard)
+
+      Track  First heard       Last heard        Readings  Colony  Marks      Owners
+      T3     0:00:15 (202, 8)  0:00:30 (391, 1)         4  no      resident?  0
+
+      """
+      + quiet_sentry
+}
+
+test "a possible resident keeps its other marks, which come first" {
+  expect printed(Scenario { ..at_the_colony([leaver(), sitter(140, 0, 2, 30)]), seed: 22 })
+    == """
+      Flights counted: 0 to 2 (0 to 1 heard reaching the colony)
+        possible duplicate: T8 may be the bird of T6
+        ambiguous crossing: T6 and T8, 0:00:20 to 0:00:20, near (262, 3)
+        possible resident: T6
+        possible resident: T8
+      Birds simulated: 2 (2 heard)
+
+      Track  First heard       Last heard          Readings  Colony  Marks                           Owners
+      T6     0:00:15 (195, 8)  0:00:27 (142, -13)         4  yes     crossing? resident?             0
+      T8     0:00:20 (262, 3)  0:00:30 (387, 4)           3  no      duplicate? crossing? resident?  0
+
+      """
+      + quiet_sentry
+}
+
+// After a call from the colony's edge, T1 begins a metre too far out, and T3 a second too late.
+test "the JSON's count ends with the possible residents, and each limit includes its edge" {
+  calls = [(0, 150, 0), (300, 0, 351), (600, 350, 0), (601, -350, 0)]
+  scenario = Scenario {
+    ..at_the_colony(calls.map(((time, x, y)) => sitter(x, y, time, time + 1))),
+    duration: 700,
+    assumptions: Assumptions { reading_error: 0 },
+  }
+
+  expect json.encode(Report(run(scenario)).count)
+    == `{"fewest":2,"most":3,"reached_colony":0,"reached_colony_most":0,"doubtful_arrivals":[],`
+      + `"possible_duplicates":[{"track":2,"earlier":1}],"ambiguous_crossings":[],`
+      + `"possible_residents":[2]}`
+}
+
+test "possible residents add to neither of a season's low ends" {
+  coast = at_the_colony([])
+  season = Season {
+    colony: coast.colony,
+    posts: coast.posts,
+    nights: [
+      Plan { duration: 100, birds: two_sitters() },
+      Plan { duration: 100, seed: 1, birds: [leaver()] },
+    ],
+  }
+
+  expect season_text(SeasonReport(season), season) == """
+    Season's flights: 1 to 6 (1 to 5 heard reaching the colony)
+    Whole nights: 2 of 2 (0.5 to 2.5 arrivals a night)
+
+    Night  Flights  Arrivals   Energy  Down too long
+    1      1 to 5   1 to 5    6.000 J  -
+    2      0 to 1   0         6.000 J  -
+
+    Post      Used   Gained        Left  First flat
+    0     12.000 J  0.000 J  9988.000 J  -
+
+    """
+}
