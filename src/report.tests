@@ -6,6 +6,7 @@ import ./invent { Recipe, invent }
 import ./night { run }
 import ./plain_doubts { plain_doubts }
 import ./plain_night { Account, PlainNight }
+import ./plain_residents { plain_residents }
 import ./radio { Conditions, Percent }
 import ./samples { flight, point, straight_coast }
 import ./scenario { Crash, Scenario }
@@ -47,13 +48,15 @@ fn number_birds(report: Report) -> Map<TrackId, Int> {
 }
 
 // The low ends and the most arrivals, worked out again from the tracks and the marks.
-fn check_figures(report: Report) {
+fn check_figures(report: Report, residents: [TrackId]) {
   birds = number_birds(report)
-  arrived = report.tracks.filter(track => track.reached_colony)
-  expect report.count.fewest == Set.of(birds.values()).size
-  sure = arrived.filter(track => not report.count.doubtful_arrivals.has(track.id))
+  flights = report.tracks.filter(track => not residents.has(track.id))
+  expect report.count.fewest == Set.of(flights.map(track => birds[track.id])).size
+  sure = flights.filter(
+    track => track.reached_colony and not report.count.doubtful_arrivals.has(track.id)
+  )
   expect report.count.reached_colony == Set.of(sure.map(track => birds[track.id])).size
-  expect report.count.reached_colony_most == arrived.size
+  expect report.count.reached_colony_most == report.tracks.count(track => track.reached_colony)
 }
 
 // Whether a reading was inside the search for a track, while that was still being followed.
@@ -174,10 +177,11 @@ fn check_rules_on(scenario: Scenario, charges: [Millijoules]) {
   report = Report(night)
   expect report.tracks.map(track => track.id) == begun.sorted_by(track => Int(track))
   expect report.count.most == begun.size and report.left_out(night) == short.size
-  expect min(begun.size, 1) <= report.count.fewest
+  residents = plain_residents(report.tracks, night)
+  expect min(begun.size - residents.size, 1) <= report.count.fewest
     and report.count.reached_colony <= report.count.fewest
 
-  check_figures(report)
+  check_figures(report, residents)
   check_marks(report, scenario.assumptions)
   check_energy(report.energy, plain.accounts, charges)
   check_arrivals(night, report)

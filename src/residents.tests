@@ -1,9 +1,12 @@
 // Tracks that may be of birds that live at the colony, on whole nights.
 import json
+import random
 import ./birds { Bird }
 import ./coast { Colony, Site }
 import ./ledger { SeasonReport }
 import ./night { run }
+import ./plain_residents { plain_residents }
+import ./radio { Conditions }
 import ./report { Report }
 import ./samples { flight, point }
 import ./scenario { Scenario }
@@ -137,4 +140,91 @@ test "possible residents add to neither of a season's low ends" {
     0     12.000 J  0.000 J  9988.000 J  -
 
     """
+}
+
+// Both ends are included.
+fn between(low: Int, high: Int, edit rng: random.Rng) -> Int { low + rng.below(high - low + 1) }
+
+// From one spot to another, with neither over `reach` from the centre on either axis.
+fn draw_wanderer(reach: Int, edit rng: random.Rng) -> Bird {
+  from = between(1, 400, edit rng)
+  route = [from, from + between(1, 400, edit rng)].map(time => {
+    (time, between(-reach, reach, edit rng), between(-reach, reach, edit rng))
+  })
+
+  Bird { ..flight(route), calls_every: between(1, 60, edit rng) }
+}
+
+// Up to three more posts stand around the sentry, and the radio may lose messages.
+fn draw_night(birds: [Bird], edit rng: random.Rng) -> Scenario {
+  scenario = at_the_colony(birds)
+  others = List.filled_by(rng.below(4), _ => Site {
+    position: point(between(-400, 400, edit rng), between(-400, 400, edit rng)),
+    sentry: rng.below(2) == 0,
+  })
+
+  Scenario {
+    ..scenario,
+    seed: rng.below(1_000_000),
+    duration: 800,
+    radio: Conditions { loss: 20 * rng.below(3), handover_loss: 40 * rng.below(3) },
+    posts: scenario.posts + others,
+  }
+}
+
+// These two go by what the birds really did, and not by the rule.
+test "birds that stay around a colony where one is calling are no sure flight or arrival" (
+  seed: Int,
+) {
+  set_time_limit(120s)
+  var rng = random.new(seed)
+  for _ in 0..5 {
+    inside = Bird {
+      ..sitter(between(-150, 150, edit rng), 0, 0, 800),
+      calls_every: between(1, 300, edit rng),
+    }
+
+    around = List.filled_by(between(1, 6, edit rng), _ => draw_wanderer(230, edit rng))
+    count = Report(run(draw_night([inside] + around[..], edit rng))).count
+    expect (count.fewest, count.reached_colony) == (0, 0)
+  }
+}
+
+test "nor is a bird that's steadily heard as it flies out to sea" (seed: Int) {
+  set_time_limit(120s)
+  var rng = random.new(seed)
+  for _ in 0..5 {
+    sets_off = between(1, 100, edit rng)
+    out = (sets_off + between(25, 80, edit rng), between(-100, 100, edit rng), 400)
+    bird = Bird {
+      ..flight([(0, 0, 0), (sets_off, 0, 0), out]),
+      calls_every: between(1, 8, edit rng),
+    }
+
+    count = Report(run(Scenario { ..draw_night([bird], edit rng), radio: Conditions {} })).count
+    expect (count.fewest, count.most, count.reached_colony) == (0, 1, 0)
+  }
+}
+
+test "the report marks just the tracks that the rule calls possible residents" (seed: Int) {
+  set_time_limit(120s)
+  var rng = random.new(seed)
+  for _ in 0..5 {
+    birds = List.filled_by(between(1, 6, edit rng), _ => draw_wanderer(450, edit rng))
+    night = run(Scenario {
+      ..draw_night(birds, edit rng),
+      colony: Colony { position: point(20, -30), radius: 50 * rng.below(5) },
+      assumptions: Assumptions {
+        reading_error: 10 * rng.below(4),
+        same_bird_within: rng.below(100),
+        fewest_readings: between(1, 3, edit rng),
+      },
+    })
+
+    report = Report(night)
+    marked = report_text(report, night)
+      .lines()
+      .filter_map(line => (try line.strip_prefix("  possible resident: T")).to_int())
+    expect marked == plain_residents(report.tracks, night).map(track => Int(track))
+  }
 }
