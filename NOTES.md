@@ -17,7 +17,8 @@
    a lone bird that's steadily heard counts once, whatever happens to its handovers. README.md has the
    conditions.
 5. No two posts own the same track at once, whatever is lost or crashes.
-6. The count marks its doubts: flights that may have been mixed up, and tracks that may be one bird.
+6. The count marks its doubts: flights that may have been mixed up, tracks that may be one bird, and
+   tracks that may be of a bird that lives at the colony.
 7. No post spends energy that it doesn't have, or holds more than a full battery. At every dawn of a
    season, what it has left is exactly a full battery, plus all that it gained, less all that it used.
 8. A flight ends with its first reading inside the colony. What's cut off belongs to no track, and
@@ -43,6 +44,8 @@
 19. Running out of energy is a post's last line in the night's log.
 20. A track that has gone unheard for longer than `give_up_after` gets no more readings, at any post,
     whatever is lost or late. So it never arrives, in the report or the log. Exactly that long is allowed.
+21. A track is a possible resident exactly when README.md's rule says so, and never adds to either low
+    end, of a night or a season.
 
 ## Other rules
 - Every post's radio reaches every other. Receiving costs no energy, and nor does being down.
@@ -53,9 +56,8 @@
   follow one of the three before.
 - If a track's last readings share a second with its arrival, or are too far from it for the stated
   speed, the arrival is kept and they're on no track.
-- A bird that's first heard inside the colony, or within twice the reading error of its edge, isn't counted.
-  One that arrives and flies back out, to where a reading can be further off than that, may get a
-  second track, since its flight has ended.
+- A reading inside the colony, or within twice the reading error of its edge, begins no track. A bird that
+  flies out from there gets one once it's read further off, even if it has arrived before.
 - A post that takes a track over just as it arrives is still among its owners, and the log shows
   each post that followed it into the colony, once. A post that already knows of the arrival confirms
   the grant, but doesn't take the track over.
@@ -98,8 +100,8 @@
 - A track is a possible duplicate if one bird could have made both it and an earlier track, if it
   begins at a crossing that may have left a bird behind, or if one of two crossing tracks stayed tentative.
 - Posts don't ignore a landed bird's calls, so one can end another bird's track.
-- A doubtful arrival still links its possible duplicates, so two sure arrivals that may each be its bird
-  are one in the low end.
+- A doubtful arrival or a possible resident still links its possible duplicates, so two sure tracks that
+  may each be its bird are one in a low end. One sure track that may be its bird still counts.
 - A track's readings are counted as the report would list them, so those that are cut off don't make it
   long enough. A withdrawn track isn't among the short tracks left out.
 - The handovers of a track that's left out are still in the total, and its bird still counts as heard.

@@ -3,7 +3,7 @@
 Simulates battery-powered listening posts that hand seabirds' tracks along a coast. One post owns
 each track, wakes the posts ahead of the bird, and passes the track on, over a radio that loses
 messages and among posts that crash. At dawn it prints the tracks, the energy used, and a count that
-marks ambiguous crossings and possible duplicates.
+marks ambiguous crossings, possible duplicates and possible residents.
 
     stet build                                       # writes tmp/main
     tmp/main run examples/crossing.json              # two birds cross, and an owner crashes
@@ -18,10 +18,10 @@ The first report begins like this, and examples/crossing.txt has the rest:
       ambiguous crossing: T0 and T1, 0:00:40 to 0:00:45, near (491, 9)
     Birds simulated: 3 (3 heard)
 
-The high end of the count is the number of tracks, and the low end takes off one for each possible
-duplicate. Arrivals are a range too. Its high end is the number of tracks that reach the colony, and
-its low end leaves out the doubtful ones, and takes tracks that may be one bird as one. A range whose
-ends are equal is printed as one number. The JSON has every reading of each track.
+The high end of the count is the number of tracks. The low end leaves out the possible residents, and
+takes tracks that may be one bird as one. Arrivals are a range too, of the tracks that reach the colony,
+and its low end also leaves out the doubtful ones. A range whose ends are equal is printed as one
+number. The JSON has every reading of each track.
 The exit code is 1 for a bad scenario or season, 2 for a bad option or an unreadable file, and 3 if
 output was lost.
 
@@ -29,8 +29,8 @@ output was lost.
 At dawn, a track with fewer readings than the `assumptions`' `fewest_readings` is left out of the list
 and the count, **unless it reached the colony**, so that the arrivals are still those in the log.
 Possible duplicates and crossings are worked out from the tracks that remain, which keep their names.
-A left-out track's readings go to no other track, but can still put an arrival in doubt. The log, the
-messages and the energy are the same at any value.
+A left-out track's readings go to no other track, but can still put an arrival in doubt, or make
+a track a possible resident. The log, the messages and the energy are the same at any value.
 
 If any is left out, a night's text has a line such as `Short tracks left out: 2` just before
 "Birds simulated". The JSON and a season's own text don't say how many.
@@ -88,14 +88,30 @@ column says `yes?`, and the report begins like this:
 In the JSON, the count's `reached_colony` is the low end, `reached_colony_most` is the high end, and
 `doubtful_arrivals` lists the tracks. A doubtful track's own `reached_colony` is true.
 
+## When a track is a possible resident
+A bird that lives at the colony can sit beside it or fly out of it, and readings don't say which bird
+called. So a track in the report is marked as a possible resident when:
+- its first reading is within the colony's radius plus 200 m of the centre; and
+- 1 to `same_bird_within` seconds before that reading, a post heard a call that was read within the
+  radius plus twice the reading error of the centre.
+
+Each limit includes its edge. Every reading that a post heard counts, whether or not it's on a track.
+The track stays in the list and in both high ends, but adds to neither low end, in a season too. It keeps
+its other marks and its Colony column, and its Marks column ends with `resident?`. It has a line after
+the crossings:
+
+    Flights counted: 0 to 1 (0 heard reaching the colony)
+      possible resident: T3
+
+In a night's JSON, the count's `possible_residents` lists the tracks.
+
 ## The limits of the figures
-- A track that ends on the call of a bird that's still flying in may go unmarked (`invent --seed 896`),
-  and a bird that really lands beside a calling one is marked.
-- A passer-by can go unmarked too, if the landed bird seldom calls or was only just heard, or if the
-  track is too short to rule out the earlier calls. That's common among sentries, which begin a second
-  track for the passer-by once its first has ended.
+- A track that ends on the call of a bird that's still flying in may be a sure arrival (T197 of
+  `invent --seed 10`), and a bird that really lands beside a calling one is doubtful.
+- A passer-by can be a sure arrival too, if the landed bird seldom calls or was only just heard, or if the
+  track is too short to rule out the earlier calls and begins too far out to be a possible resident.
 - Neither end of the arrivals' range is a guarantee. On `invent`'s seeds 0 to 999, it holds the number
-  of birds with a reading in the colony on 912 nights. It's too high on 52, and too low on 36.
+  of birds with a reading in the colony on 919 nights. It's too high on 45, and too low on 36.
 - Crowds are undercounted, with no warning. With `invent`'s 13 posts and seeds 0 to 3, the flights' range
   holds 4,000 birds, but is too low for 6,000.
 
@@ -150,7 +166,7 @@ and that may be when the birds fly.
 ## The code
 src/post.stet has the rules that each post follows, with src/handover.stet and src/search.stet.
 src/night.stet simulates the world around them. src/tracks.stet, src/count.stet, src/groups.stet,
-src/shortlist.stet and src/doubts.stet work out the results at dawn. src/ledger.stet runs a season's nights in turn, with
+src/shortlist.stet, src/doubts.stet and src/residents.stet work out the results at dawn. src/ledger.stet runs a season's nights in turn, with
 src/daytime.stet between them. src/register.stet, src/offer_rules.stet, src/record_rules.stet and
 src/proofs/ are only there for the proofs.
 
@@ -208,15 +224,17 @@ owner, though it goes on following the bird until the grant is confirmed.
 - The search's radius grows with every second that a bird goes unheard.
 
 **The count**
-- Its high end is the number of the report's tracks. Its low end takes tracks that are marked as
-  possibly the same bird as one, so each possible duplicate takes off exactly one.
-- An arrival is listed as doubtful exactly when the rule above says so, in the tracks' order.
+- Its high end is the number of the report's tracks. Its low end leaves out the possible residents, and
+  takes tracks that are marked as possibly the same bird as one. Each mark takes off one at most, and on a
+  night with no possible resident, each possible duplicate takes off exactly one.
+- An arrival is listed as doubtful, and a track as a possible resident, exactly when its rule above says
+  so, in the tracks' order.
 - The arrivals' high end is the number of the report's tracks that reach the colony, which are those
   that the log says were followed in. That the log never follows in a track that was withdrawn, and so
   isn't in the report, is only tested.
-- The arrivals' low end leaves out the doubtful ones, and takes those that may be the same bird as one.
-  It's never above their high end or the count's low end. It's 0 only if every arrival is doubtful, or
-  there are none. With no marks, the two ends are equal.
+- The arrivals' low end leaves out the doubtful ones and the possible residents, and takes those that may
+  be the same bird as one. It's never above their high end or the count's low end. It's 0 only if that
+  leaves no arrival. With no marks, the two ends are equal.
 - Which tracks are marked as duplicates or crossings is only tested, and so is how near the figures are
   to the real birds.
 
@@ -265,12 +283,14 @@ owner, though it goes on following the bird until the grant is confirmed.
   and on nights with generated posts, turns, calls and handover faults. Of up to 8 birds that round the
   headland one after another, the arrivals figure has just those that arrive. Half a minute after a
   lone bird arrives, no post follows its track, and the next bird gets one of its own. That a lone
-  bird's arrival is never doubtful is tested on the same nights.
+  bird is never a doubtful arrival or a possible resident is tested on the same nights.
 - On 1,000 drawn nights with no faults, and a landed bird that calls at least every 5 seconds, the track
   that follows a passer-by up the coast is never a sure arrival.
+- On drawn nights, birds that stay within 330 m of the centre, after one has begun calling inside the
+  colony, add nothing to either low end. Nor does a bird that's steadily heard as it flies out.
 - The marks, and whether the count's figures hold the truth. Neither is guaranteed, since readings
   don't say which bird called. On `invent`'s seeds 0 to 999, the range held the number of birds heard
-  on 994 nights, and 12 of 8,610 tracks mixed two birds with no mark. The arrivals added up to 7,593 to
+  on 998 nights, and 12 of 8,610 tracks mixed two birds with no mark. The arrivals added up to 7,567 to
   7,834, where 7,778 birds had a reading inside the colony.
 - Drawn seasons, with any costs, sun, panels, swaps and crashes, agree with a plain version
   (src/plain_season.tests) on every figure, and on each night by itself.

@@ -21,7 +21,7 @@ fn printed(scenario: Scenario) -> Text {
 test "a busy night's arrivals go up to the number of tracks that arrive" {
   set_time_limit(120s)
   expect printed(invent(Recipe { seed: 1, posts: 13, birds: 1000, crashes: 3 })).lines()[0]
-    == "Flights counted: 790 to 1056 (763 to 1017 heard reaching the colony)"
+    == "Flights counted: 787 to 1056 (760 to 1017 heard reaching the colony)"
 }
 
 test "tracks that may be one bird are one arrival at the low end, and two at the high end" {
@@ -200,8 +200,8 @@ test "it isn't if the calls began too early, or were too close together" {
 test "the JSON has both ends and the doubtful arrivals, whose tracks still reach the colony" {
   expect json.encode(Report(run(landing_after_calls(90, 100))))
     == `{"count":{"fewest":1,"most":1,"reached_colony":0,"reached_colony_most":1,`
-      + `"doubtful_arrivals":[0],"possible_duplicates":[],"ambiguous_crossings":[]},`
-      + `"truth":{"birds_flown":2,"birds_heard":2},"handovers":{"completed":4,"retries":0},`
+      + `"doubtful_arrivals":[0],"possible_duplicates":[],"ambiguous_crossings":[],`
+      + `"possible_residents":[]},"truth":{"birds_flown":2,"birds_heard":2},"handovers":{"completed":4,"retries":0},`
       + `"messages":{"sent":122,"lost":0,"repeated":0},`
       + `"energy":{"total":49654,"if_always_listening":192000,"posts":[`
       + `{"post":0,"sleeping":0,"listening":24000,"sending":300,"is_flat":false},`
@@ -301,17 +301,29 @@ test "a track that follows a bird past a landed one that often calls is never a 
   expect taken_in > 100
 }
 
-// README.md gives these two as limits of the rule, so change it with them.
-test "a track that ends on the call of a bird that's still flying in can go unmarked" {
-  expect printed(invent(Recipe { seed: 896, posts: 13, birds: 8, crashes: 3 }))
-    .starts_with("Flights counted: 9 (9 heard reaching the colony)\n")
+// README.md gives this as a limit of the rule, so change it with it.
+test "a track that ends on the call of a bird that's still flying in can be a sure arrival" {
+  scenario = invent(Recipe { seed: 10, posts: 13, birds: 8, crashes: 3 })
+  expect printed(scenario).starts_with("Flights counted: 8 (8 heard reaching the colony)\n")
+
+  night = run(scenario)
+  track = Report(night).tracks[3]
+  birds = track.readings.map(reading => night.calls[Int(reading.id)].bird)
+  expect Int(track.id) == 197 and track.reached_colony
+  expect birds.count(bird => bird == birds.last()) == 1
 }
 
-test "so can a second track that a sentry begins for a passer-by" {
+test "if such a track begins close in, it's a possible resident" {
+  text = printed(invent(Recipe { seed: 896, posts: 13, birds: 8, crashes: 3 }))
+  expect text.starts_with("Flights counted: 8 to 9 (8 to 9 heard reaching the colony)\n")
+  expect text.contains("  possible resident: T314\n")
+}
+
+test "so is a second track that a sentry begins for a passer-by" {
   scenario = colony_night([passer_by(), sitter(1600, 100, 0, 400)])
   posts = scenario.posts.map(site => Site { ..site, sentry: true })
   counts =
     List.filled_by(100, at => Report(run(Scenario { ..scenario, posts, seed: 1 + at })).count)
-  expect counts.all(count => count.doubtful_arrivals.size == 1)
-  expect counts.count(count => count.reached_colony > 0) == 48
+  expect counts.all(count => count.doubtful_arrivals.size == 1 and count.reached_colony == 0)
+  expect counts.count(count => count.reached_colony_most > 1) == 48
 }

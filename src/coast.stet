@@ -2,7 +2,7 @@
 import json { Json }
 import ./geometry { Place, Point }
 import ./readings { PostId }
-import ./search { Area }
+import ./search { Area, ReadingError }
 
 pub type Metres = Int where 0 <= it <= 10_000_000
 
@@ -19,6 +19,11 @@ pub Site is Json
 pub Colony is Json
 
 pub fn Colony.contains(self, position: Point) -> Bool { @position.is_within(@radius, position) }
+
+// A bird that has arrived goes on calling, and its readings may be off far enough to fall outside.
+pub fn Colony.may_hold(self, read_at: Point, error: ReadingError) -> Bool {
+  @position.is_within(@radius + 2 * error, read_at)
+}
 
 // The posts that could hear a bird somewhere in one of these areas.
 pub fn Coast.posts_in_earshot(self, areas: [Area]) -> List<PostId> {

@@ -1,14 +1,14 @@
 // Counts the flights, and marks where the count is in doubt. It works from the final tracks and not
 // from what the posts noticed, so a lost message can't hide a doubt.
+part proofs/count
+
 import json { Json }
 import ./coast { Colony }
 import ./doubts { doubtful_arrivals, doubts_among, is_doubtful }
 import ./geometry { Point }
-import ./groups {
-  Duplicate, Groups, a_mark_takes_off_one_at_most, bird_of, count_birds, marks_can_be_sorted,
-  some_are_no_more_than_all,
-}
+import ./groups { Duplicate, Groups, count_birds, marks_can_be_sorted, some_are_no_more_than_all }
 import ./readings { Reading, Time, TrackId, is_in_order }
+import ./residents { is_resident, possible_residents, residents_among }
 import ./search { Assumptions, Trail }
 import ./shortlist { Pair, Room, Shortlist }
 import ./tracks { FinalTracks, Track, has_no_repeats, keeps_to_speed }
@@ -19,35 +19,52 @@ const pairs_at_once = 500_000  // A shortlist of this many takes under 100 MB.
 pub data Crossing { one: TrackId, other: TrackId, from: Time, to: Time, near: Point }
 
 pub data Count {
-  fewest: Int,               // If every possible duplicate is one.
+  fewest: Int,               // If every possible duplicate and possible resident is one.
   most: Int,                 // If none is.
   reached_colony: Int,       // Of the fewest, and without the doubtful ones.
   reached_colony_most: Int,  // Of the most.
   doubtful_arrivals: List<TrackId>,
   possible_duplicates: List<Duplicate>,
   ambiguous_crossings: List<Crossing>,
+  possible_residents: List<TrackId>,
 }
 
 pub Count is Json
 
-// Tracks that are linked by possible duplicates count once in the low ends.
+// Tracks that are linked by possible duplicates count once in the low ends, and possible residents
+// don't count there.
 pub spec fn is_count_of(
   count: Count,
   final: FinalTracks,
   heard: [Reading],
   assumptions: Assumptions,
 ) -> Bool {
-  sure = sure_among(final.tracks, final.colony, count.doubtful_arrivals)
+  incoming = incoming_among(final.tracks, count.possible_residents)
+  sure = sure_among(final.tracks, final.colony, count.doubtful_arrivals, count.possible_residents)
   count.most == final.tracks.size
-    and count.fewest == count_birds(final.tracks.map(track => track.id), count.possible_duplicates)
+    and count.fewest == count_birds(incoming, count.possible_duplicates)
     and count.reached_colony == count_birds(sure, count.possible_duplicates)
     and count.reached_colony_most == final.tracks.count(track => track.has_reached(final.colony))
     and count.doubtful_arrivals == doubts_among(final.tracks, final.colony, heard, assumptions)
+    and count.possible_residents == residents_among(final.tracks, final.colony, heard, assumptions)
 }
 
-spec fn sure_among(tracks: [Track], colony: Colony, doubtful: [TrackId]) -> [TrackId] {
+spec fn incoming_among(tracks: [Track], residents: [TrackId]) -> [TrackId] {
+  tracks.filter(track => not residents.has(track.id)).map(track => track.id)
+}
+
+spec fn sure_among(
+  tracks: [Track],
+  colony: Colony,
+  doubtful: [TrackId],
+  residents: [TrackId],
+) -> [TrackId] {
   tracks
-    .filter(track => track.has_reached(colony) and not doubtful.has(track.id))
+    .filter(
+      track => track.has_reached(colony)
+        and not doubtful.has(track.id)
+        and not residents.has(track.id)
+    )
     .map(track => track.id)
 }
 
@@ -58,12 +75,20 @@ pub fn count(final: FinalTracks, heard: [Reading], assumptions: Assumptions) -> 
   proved require has_no_repeats(final.tracks.map(track => track.id))
   claim is_count_of(result, final, heard, assumptions)
   claim result.most == final.tracks.size
-  claim result.fewest == result.most - result.possible_duplicates.size
+
+  // No possible resident is in a low end, and each mark takes off one at most.
+  spec marks = result.possible_duplicates.size
+  spec others = result.most - result.possible_residents.size
+  claim max(others - marks, min(others, 1)) <= result.fewest <= min(others, result.most - marks)
 
   // No arrival is made up, and none is left out of the low end without a mark to say so.
+  spec unmarked =
+    sure_among(final.tracks, final.colony, result.doubtful_arrivals, result.possible_residents).size
   spec undoubted = result.reached_colony_most - result.doubtful_arrivals.size
-  claim result.reached_colony <= min(undoubted, result.fewest)
-  claim result.reached_colony >= max(undoubted - result.possible_duplicates.size, min(undoubted, 1))
+  claim undoubted - result.possible_residents.size <= unmarked <= undoubted
+  claim max(unmarked - marks, min(unmarked, 1))
+    <= result.reached_colony
+    <= min(unmarked, result.fewest)
 
   flights = final.tracks.map(track => Flight(track, final.colony, assumptions))
   spec ids = final.tracks.map(track => track.id)
@@ -87,67 +112,55 @@ pub fn count(final: FinalTracks, heard: [Reading], assumptions: Assumptions) -> 
   join_strays(edit groups, flights, crossings, assumptions)
   duplicates = groups.duplicates.sorted_by(duplicate => Int(duplicate.track))
   doubtful = doubtful_arrivals(final, heard, assumptions)
-  spec sure = sure_among(final.tracks, final.colony, doubtful)
-  proof marks_can_be_sorted(ids, groups.duplicates, duplicates)
+  residents = possible_residents(final, heard, assumptions)
+  incoming = incoming_tracks(final.tracks, residents)
+  sure = sure_arrivals(final.tracks, final.colony, doubtful, residents)
+  proof marks_can_be_sorted(incoming, groups.duplicates, duplicates)
   proof marks_can_be_sorted(sure, groups.duplicates, duplicates)
-  proof arrivals_add_up(final.tracks, final.colony, heard, assumptions)
+  proof marks_add_up(final.tracks, final.colony, heard, assumptions)
+  proof low_ends_have_no_repeats(final.tracks, final.colony, doubtful, residents)
+  proof some_are_no_more_than_all(sure, incoming, groups.duplicates)
   Count {
-    fewest: flights.size - duplicates.size,
+    fewest: groups.birds_among(incoming),
     most: flights.size,
-    reached_colony: count_arrivals(final, doubtful, groups),
+    reached_colony: groups.birds_among(sure),
     reached_colony_most: final.tracks.count(track => track.has_reached(final.colony)),
     doubtful_arrivals: doubtful,
     possible_duplicates: duplicates,
     ambiguous_crossings: crossings,
+    possible_residents: residents,
   }
 }
 
-// Each track that arrives is either sure or doubtful.
-proof fn arrivals_add_up(
+fn incoming_tracks(tracks: [Track], residents: [TrackId]) -> List<TrackId> {
+  claim result == incoming_among(tracks, residents)
+
+  resident = Set.of(residents)
+  var incoming = List<TrackId>()
+  for track in tracks {
+    if not resident.has(track.id) { incoming.push(track.id) }
+  }
+
+  incoming
+}
+
+fn sure_arrivals(
   tracks: [Track],
   colony: Colony,
-  heard: [Reading],
-  assumptions: Assumptions,
-) {
-  require has_no_repeats(tracks.map(track => track.id))
+  doubtful: [TrackId],
+  residents: [TrackId],
+) -> List<TrackId> {
+  claim result == sure_among(tracks, colony, doubtful, residents)
 
-  spec doubtful = doubts_among(tracks, colony, heard, assumptions)
-  claim sure_among(tracks, colony, doubtful).size + doubtful.size
-    == tracks.count(track => track.has_reached(colony))
-
-  prove every track in tracks {
-    doubtful.has(track.id)
-      == (track.has_reached(colony) and is_doubtful(track.readings, heard, assumptions))
-  }
-}
-
-fn count_arrivals(final: FinalTracks, doubtful: [TrackId], groups: Groups) -> Int {
-  proved require groups.tracks == final.tracks.map(track => track.id)
-  spec sure = sure_among(final.tracks, final.colony, doubtful)
-  claim result == count_birds(sure, groups.duplicates)
-  claim result <= min(sure.size, final.tracks.size - groups.duplicates.size)
-  claim result >= max(sure.size - groups.duplicates.size, min(sure.size, 1))
-
-  doubted = Set.of(doubtful)
-  var leaders = Set<Size>()
-  spec var seen: List<TrackId> = []
-  for at, track in final.tracks {
-    invariant seen == sure_among(final.tracks[..at], final.colony, doubtful)
-    invariant leaders.size == count_birds(seen, groups.duplicates)
-    invariant has_no_repeats(seen) and every id in seen { groups.tracks[..at].has(id) }
-    invariant every leader, bird in groups.tracks {
-      leaders.has(leader) == any id in seen { bird_of(id, groups.duplicates) == bird }
-    }
-
-    if track.has_reached(final.colony) and not doubted.has(track.id) {
-      leaders.add(groups.leaders[at])
-      spec seen = seen + [track.id]
+  (doubted, resident) = (Set.of(doubtful), Set.of(residents))
+  var sure = List<TrackId>()
+  for track in tracks {
+    if track.has_reached(colony) and not doubted.has(track.id) and not resident.has(track.id) {
+      sure.push(track.id)
     }
   }
 
-  proof a_mark_takes_off_one_at_most(seen, groups.duplicates)
-  proof some_are_no_more_than_all(seen, groups.tracks, groups.duplicates)
-  leaders.size
+  sure
 }
 
 // A final track, with what its owner knew after each of its readings. Most comparisons need only

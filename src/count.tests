@@ -100,6 +100,28 @@ test "a doubtful arrival adds nothing to the low end, and takes no sure one off 
   }
 }
 
+// The middle track begins close in, 30 seconds after a call from the colony.
+test "a possible resident adds nothing to the low ends, and still links its possible duplicates" {
+  result = count_legs(
+    [
+      Leg { from: 0, to: 200 },
+      Leg { from: 220, to: 225, x: 3300, east: 0, north: 15 },
+      Leg { from: 250, to: 290, x: 3000, y: 75 },
+    ],
+    [reading(1000, 190, 3600)],
+  )
+  expect result.possible_residents == [TrackId(1)]
+  expect result.possible_duplicates == [duplicate(1, 0), duplicate(2, 1)]
+  expect result.numbers() == (1, 3, 1)
+}
+
+test "the call may be read twice the error outside the colony, and must come a second before" {
+  (time, x, residents) = each((99, 3780, 1), (99, 3781, 0), (100, 3780, 0))
+  result = count_legs([Leg { from: 100, to: 115, x: 3250 }], [reading(1000, time, x)])
+  expect result.possible_residents.size == residents
+  expect result.numbers() == (1 - residents, 1, 1 - residents)
+}
+
 test "flights that cross are two, and are marked where they may have swapped" {
   result = count_legs([
     Leg { from: 0, to: 100, y: -500, north: 10 },

@@ -62,6 +62,37 @@ pub fn Groups.new(take tracks: List<TrackId>) -> Groups {
 
 pub fn Groups.members_with(self, at: Int) -> [Size] { @members[@leaders[at]] }
 
+// How many birds these tracks are. The others still link them.
+pub fn Groups.birds_among(self, part: [TrackId]) -> Int {
+  proved require has_no_repeats(part) and every track in part { @tracks.has(track) }
+  claim result == count_birds(part, @duplicates)
+  claim part.size - @duplicates.size <= result <= @tracks.size - @duplicates.size
+
+  var leader_of = Map<TrackId, Size>()
+  for at, track in @tracks {
+    invariant every earlier in @tracks[..at] { leader_of.has(earlier) }
+    invariant every known, leader in leader_of {
+      @tracks.get(leader) == bird_of(known, @duplicates)
+    }
+
+    leader_of[track] = @leaders[at]
+  }
+
+  var leaders = Set<Size>()
+  for at, track in part {
+    invariant leaders.size == count_birds(part[..at], @duplicates)
+    invariant every leader, bird in @tracks {
+      leaders.has(leader) == has_bird(part[..at], bird, @duplicates)
+    }
+
+    leaders.add(leader_of[track])
+  }
+
+  proof a_mark_takes_off_one_at_most(part, @duplicates)
+  proof some_are_no_more_than_all(part, @tracks, @duplicates)
+  leaders.size
+}
+
 pub fn Groups.join(edit self, earlier: Int, later: Int) {
   claim @tracks == old @tracks
 

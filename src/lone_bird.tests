@@ -14,6 +14,7 @@ fn expect_one_bird(report: Report) {
   count = report.count
   expect (count.fewest, count.most, report.tracks.size) == (1, 1, 1)
   expect count.possible_duplicates.is_empty() and count.ambiguous_crossings.is_empty()
+  expect count.possible_residents.is_empty()
 }
 
 fn expect_one_arrival(report: Report) {
@@ -322,7 +323,14 @@ test "so the next bird gets a track of its own, wherever it's first heard" (seed
   var rng = random.new(seed)
   for _ in 0..50 {
     alone = draw_arriving_night(edit rng) else continue
-    count = Report(run(add_latecomer(alone, edit rng) else continue)).count
-    expect (count.fewest, count.most, count.reached_colony) == (2, 2, 1)
+    report = Report(run(add_latecomer(alone, edit rng) else continue))
+    count = report.count
+    expect (count.most, count.reached_colony) == (2, 1) and count.possible_duplicates.is_empty()
+
+    // It comes after calls from the colony, so it's a possible resident if it's heard close in.
+    next = report.tracks[1]
+    is_close_in = alone.colony.position.is_within(350, next.readings[0].position)
+    expect count.possible_residents == if is_close_in { [next.id] } else { [] }
+    expect count.fewest == if is_close_in { 1 } else { 2 }
   }
 }

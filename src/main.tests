@@ -23,8 +23,8 @@ test "the JSON has the count, the energy and every reading of each track" with s
   with_tool(() => {
     expect run_command("run - --format json", input: tiny).stdout
       == `{"count":{"fewest":1,"most":1,"reached_colony":1,"reached_colony_most":1,`
-        + `"doubtful_arrivals":[],"possible_duplicates":[],"ambiguous_crossings":[]},`
-        + `"truth":{"birds_flown":1,"birds_heard":1},`
+        + `"doubtful_arrivals":[],"possible_duplicates":[],"ambiguous_crossings":[],`
+        + `"possible_residents":[]},"truth":{"birds_flown":1,"birds_heard":1},`
         + `"handovers":{"completed":0,"retries":0},"messages":{"sent":0,"lost":0,"repeated":0},`
         + `"energy":{"total":600,"if_always_listening":600,"posts":[`
         + `{"post":0,"sleeping":0,"listening":600,"sending":0,"is_flat":false}]},`

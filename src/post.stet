@@ -195,22 +195,15 @@ pub fn Post.hear(edit self, reading: Reading, briefing: Briefing) {
       @last_heard[track] = Heard { reading, term: @held[track].custody.term }
       @file(filing, now, briefing)
     }
-  } else if not is_at_colony(reading, briefing) {
+  } else if not briefing.coast.colony.may_hold(
+    reading.position, briefing.assumptions.reading_error,
+  ) {
     track = TrackId(Int(reading.id))
     @card.begun.push(track)
     @card.filed.push(Filing { track, reading })
     @held[track] = Held { trail: Trail(reading), custody: Custody(0, now) }
     @log(now, :began(track))
   }
-}
-
-// A bird that has arrived goes on calling, and its readings may be off far enough to fall outside.
-fn is_at_colony(reading: Reading, briefing: Briefing) -> Bool {
-  colony = briefing.coast.colony
-  colony.position.is_within(
-    colony.radius + 2 * briefing.assumptions.reading_error,
-    reading.position,
-  )
 }
 
 // A track is only given up at a tick, and a post that has been down has had none. By then any bird

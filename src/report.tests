@@ -23,6 +23,7 @@ fn check_arrivals(night: Night, report: Report) {
   }
 
   expect report.count.doubtful_arrivals == plain_doubts(report.tracks, night)
+  expect report.count.possible_residents == plain_residents(report.tracks, night)
 
   // The printed figure goes up to every track that the log follows in, even one that was withdrawn.
   followed_in = Set.of(night.events.filter_map(event => {
@@ -443,7 +444,7 @@ test "on 1,000 made-up nights, tracks stop at the colony, and the range nearly a
   }
 
   // README.md quotes these, so change it with them.
-  expect (held, mixes) == (994, 12)
-  expect (low_ends, high_ends, heard_inside) == (7593, 7834, 7778)
-  expect (nights_over, nights_under) == (52, 36)
+  expect (held, mixes) == (998, 12)
+  expect (low_ends, high_ends, heard_inside) == (7567, 7834, 7778)
+  expect (nights_over, nights_under) == (45, 36)
 }

@@ -175,8 +175,8 @@ test "the JSON has the tracks that remain, under their own names, and no new fie
   birds = [flight([(0, 0, 0), (10, 100, 0)]), flight([(700, 0, 0), (715, 150, 0)])]
   expect json.encode(Report(run(lone_sentry(4, 900, birds))))
     == `{"count":{"fewest":1,"most":1,"reached_colony":0,"reached_colony_most":0,`
-      + `"doubtful_arrivals":[],"possible_duplicates":[],"ambiguous_crossings":[]},`
-      + `"truth":{"birds_flown":2,"birds_heard":2},"handovers":{"completed":0,"retries":0},`
+      + `"doubtful_arrivals":[],"possible_duplicates":[],"ambiguous_crossings":[],`
+      + `"possible_residents":[]},"truth":{"birds_flown":2,"birds_heard":2},"handovers":{"completed":0,"retries":0},`
       + `"messages":{"sent":0,"lost":0,"repeated":0},`
       + `"energy":{"total":54000,"if_always_listening":54000,"posts":[`
       + `{"post":0,"sleeping":0,"listening":54000,"sending":0,"is_flat":false}]},`

@@ -50,6 +50,8 @@ fn count_text(report: Report, night: Night) -> Text {
     text.add("{clock(crossing.from)} to {clock(crossing.to)}, near {place(crossing.near)}\n")
   }
 
+  for track in count.possible_residents { text.add("  possible resident: {name(track)}\n") }
+
   left_out = report.left_out(night)
   if left_out > 0 { text.add("Short tracks left out: {left_out}\n") }
   text + "Birds simulated: {report.truth.birds_flown} ({report.truth.birds_heard} heard)\n"
@@ -85,13 +87,19 @@ fn tracks_text(report: Report) -> Text {
 }
 
 // The tracks that have each kind of mark.
-data Marked { doubtful: Set<TrackId>, duplicates: Set<TrackId>, crossed: Set<TrackId> }
+data Marked {
+  doubtful: Set<TrackId>,
+  duplicates: Set<TrackId>,
+  crossed: Set<TrackId>,
+  residents: Set<TrackId>,
+}
 
 fn Marked.new(count: Count) -> Marked {
   Marked {
     doubtful: Set.of(count.doubtful_arrivals),
     duplicates: Set.of(count.possible_duplicates.map(duplicate => duplicate.track)),
     crossed: Set.of(count.ambiguous_crossings.flat_map(crossing => [crossing.one, crossing.other])),
+    residents: Set.of(count.possible_residents),
   }
 }
 
@@ -101,12 +109,11 @@ fn arrival(track: TrackReport, marked: Marked) -> Str {
 }
 
 fn marks(track: TrackReport, marked: Marked) -> Text {
-  match (marked.duplicates.has(track.id), marked.crossed.has(track.id)) {
-    (true, true) => "duplicate? crossing?"
-    (true, false) => "duplicate?"
-    (false, true) => "crossing?"
-    (false, false) => "-"
-  }
+  var words = List<Text>()
+  if marked.duplicates.has(track.id) { words.push("duplicate?") }
+  if marked.crossed.has(track.id) { words.push("crossing?") }
+  if marked.residents.has(track.id) { words.push("resident?") }
+  if words.is_empty() { "-" } else { words.join(" ") }
 }
 
 fn energy_text(energy: Energy) -> Text {

@@ -27,6 +27,7 @@ fn expect_track(text: Str, track: TrackReport, count: Count) {
     cells.push("crossing?")
   }
 
+  if count.possible_residents.has(track.id) { cells.push("resident?") }
   if cells.size == 5 { cells.push("-") }
   cells.push(track.owners.map(post => "{post}").join(">"))
   expect row(text, id) == cells.join(" ")

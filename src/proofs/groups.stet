@@ -36,7 +36,7 @@ proof fn unmarked_tracks_all_count(tracks: [TrackId]) {
   if tracks.size > 0 { unmarked_tracks_all_count(tracks[..tracks.size - 1]) }
 }
 
-pub proof fn a_mark_takes_off_one_at_most(tracks: [TrackId], marks: [Duplicate]) {
+proof fn a_mark_takes_off_one_at_most(tracks: [TrackId], marks: [Duplicate]) {
   require has_no_repeats(tracks)
   claim count_birds(tracks, marks) >= tracks.size - marks.size
 
