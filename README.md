@@ -110,6 +110,15 @@ In a night's JSON, the count's `possible_residents` lists the tracks.
   `invent --seed 10`), and a bird that really lands beside a calling one is doubtful.
 - A passer-by can be a sure arrival too, if the landed bird seldom calls or was only just heard, or if the
   track is too short to rule out the earlier calls and begins too far out to be a possible resident.
+- A resident's first track can go unmarked, if no call from the colony was heard before it. A bird that
+  sits 200 m from the centre for an hour, and calls every 20 seconds just before one inside does, gives 1 to
+  180 flights and as many arrivals.
+- So can any track that begins further out. With that bird at 400 m, there are 180 sure flights, though all
+  but one of their arrivals are doubtful.
+- A real arrival that's first heard close in can be marked, as any call from the colony counts. If the only
+  post is at the centre and hears 300 m, ten birds that land 5 minutes apart are 1 to 10 arrivals.
+- Residents still swell the high ends. Twenty that sit within 200 m of the centre for ten hours make
+  `invent --birds 100` into 98 to 5,452 flights, and 84 to 5,449 arrivals.
 - Neither end of the arrivals' range is a guarantee. On `invent`'s seeds 0 to 999, it holds the number
   of birds with a reading in the colony on 919 nights. It's too high on 45, and too low on 36.
 - Crowds are undercounted, with no warning. With `invent`'s 13 posts and seeds 0 to 3, the flights' range
@@ -290,7 +299,8 @@ owner, though it goes on following the bird until the grant is confirmed.
   colony, add nothing to either low end. Nor does a bird that's steadily heard as it flies out.
 - The marks, and whether the count's figures hold the truth. Neither is guaranteed, since readings
   don't say which bird called. On `invent`'s seeds 0 to 999, the range held the number of birds heard
-  on 998 nights, and 12 of 8,610 tracks mixed two birds with no mark. The arrivals added up to 7,567 to
+  on 998 nights, and 12 of 8,610 tracks mixed two birds with no mark. No bird lives at those
+  colonies, but 32 tracks were possible residents. The arrivals added up to 7,567 to
   7,834, where 7,778 birds had a reading inside the colony.
 - Drawn seasons, with any costs, sun, panels, swaps and crashes, agree with a plain version
   (src/plain_season.tests) on every figure, and on each night by itself.

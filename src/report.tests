@@ -421,7 +421,7 @@ test "a flight that a new owner follows in has arrived, and no later one is take
 test "on 1,000 made-up nights, tracks stop at the colony, and the range nearly always holds" {
   set_time_limit(120s)
   var held = 0, mixes = 0, low_ends = 0, high_ends = 0, heard_inside = 0
-  var nights_over = 0, nights_under = 0
+  var nights_over = 0, nights_under = 0, residents = 0
   for seed in 0..1000 {
     scenario = invent(Recipe { seed, posts: 13, birds: 8, crashes: 3 })
     night = run(scenario)
@@ -429,6 +429,7 @@ test "on 1,000 made-up nights, tracks stop at the colony, and the range nearly a
     check_arrivals(night, report)
     if report.count.fewest <= report.truth.birds_heard <= report.count.most { held += 1 }
     mixes += unmarked_mixes(night, report)
+    residents += report.count.possible_residents.size
 
     inside = night.calls.filter(call => scenario.colony.contains(call.reading.position))
     birds_inside = Set.of(inside.map(call => call.bird)).size
@@ -444,7 +445,7 @@ test "on 1,000 made-up nights, tracks stop at the colony, and the range nearly a
   }
 
   // README.md quotes these, so change it with them.
-  expect (held, mixes) == (998, 12)
+  expect (held, mixes, residents) == (998, 12, 32)
   expect (low_ends, high_ends, heard_inside) == (7567, 7834, 7778)
   expect (nights_over, nights_under) == (45, 36)
 }

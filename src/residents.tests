@@ -3,6 +3,7 @@ import json
 import random
 import ./birds { Bird }
 import ./coast { Colony, Site }
+import ./invent { Recipe, invent }
 import ./ledger { SeasonReport }
 import ./night { run }
 import ./plain_residents { plain_residents }
@@ -227,4 +228,34 @@ test "the report marks just the tracks that the rule calls possible residents" (
       .filter_map(line => (try line.strip_prefix("  possible resident: T")).to_int())
     expect marked == plain_residents(report.tracks, night).map(track => Int(track))
   }
+}
+
+// README.md gives the figures of these three as limits of the rule, so change it with them.
+test "a resident's first track can go unmarked, and so can all of those that begin further out" {
+  (x, figures) = each((200, "1 to 180 (1 to 180"), (400, "180 (1 to 180"))
+  birds = [Bird { ..sitter(x, 0, 0, 3600), calls_every: 20 }, sitter(100, 0, 2, 3600)]
+  expect printed(Scenario { ..at_the_colony(birds), duration: 3600 })
+    .starts_with("Flights counted: {figures} heard")
+}
+
+test "a real arrival that's first heard close in is marked, if it comes soon after another" {
+  birds = List.filled_by(10, at => flight([(300 * at, 900, 0), (300 * at + 60, 0, 0)]))
+  posts = [Site { position: point(0, 0), range: 300, sentry: true }]
+  expect printed(Scenario { ..at_the_colony(birds), posts, duration: 3000 })
+    .starts_with("Flights counted: 1 to 10 (1 to 10 heard")
+}
+
+test "twenty birds that sit around the colony all night still swell the high ends" {
+  set_time_limit(120s)
+  made = invent(Recipe { seed: 1, posts: 13, birds: 100, crashes: 3 })
+  centre = made.colony.position
+  var rng = random.new(1), birds = copy made.birds
+  while birds.size < 120 {
+    spot = point(centre.x + between(-200, 200, edit rng), centre.y + between(-200, 200, edit rng))
+    if not centre.is_within(200, spot) { continue }
+    birds.push(Bird { ..sitter(spot.x, spot.y, 0, 36_000), calls_every: between(10, 30, edit rng) })
+  }
+
+  expect printed(Scenario { ..made, birds, duration: 36_000 }).lines()[0]
+    == "Flights counted: 98 to 5452 (84 to 5449 heard reaching the colony)"
 }
