@@ -67,7 +67,8 @@ Outside those conditions, an arrival can be missed when:
   lost, that post is down, or dawn comes first;
 - the bird has no track by then, or the post that hears it has no recent notice of the track;
 - the reading is too far from the track's latest ones for the stated speed;
-- the track has gone unheard for longer than `give_up_after`, as far as the post that gets the reading knows;
+- the track has gone unheard for longer than `give_up_after`, as far as the post that gets the reading
+  knows;
 - birds come in close together, and the reading goes to another's track.
 
 ## When an arrival is doubtful
@@ -121,6 +122,8 @@ In a night's JSON, the count's `possible_residents` lists the tracks.
   `invent --birds 100` into 98 to 5,452 flights, and 84 to 5,449 arrivals.
 - Neither end of the arrivals' range is a guarantee. On `invent`'s seeds 0 to 999, it holds the number
   of birds with a reading in the colony on 919 nights. It's too high on 45, and too low on 36.
+- Two of a track's readings can, rarely, be more than `give_up_after` apart, if the posts heard one between
+  them that isn't on it.
 - Crowds are undercounted, with no warning. With `invent`'s 13 posts and seeds 0 to 3, the flights' range
   holds 4,000 birds, but is too low for 6,000.
 
@@ -175,9 +178,9 @@ and that may be when the birds fly.
 ## The code
 src/post.stet has the rules that each post follows, with src/handover.stet and src/search.stet.
 src/night.stet simulates the world around them. src/tracks.stet, src/count.stet, src/groups.stet,
-src/shortlist.stet, src/doubts.stet and src/residents.stet work out the results at dawn. src/ledger.stet runs a season's nights in turn, with
-src/daytime.stet between them. src/register.stet, src/offer_rules.stet, src/record_rules.stet and
-src/proofs/ are only there for the proofs.
+src/shortlist.stet, src/doubts.stet and src/residents.stet work out the results at dawn. src/ledger.stet runs
+a season's nights in turn, with src/daytime.stet between them. src/register.stet, src/offer_rules.stet,
+src/record_rules.stet and src/proofs/ are only there for the proofs.
 
 ## What's proved
 These hold for any scenario, and any night of a season, whatever is lost, late, repeated or crashes.
@@ -300,12 +303,12 @@ owner, though it goes on following the bird until the grant is confirmed.
 - The marks, and whether the count's figures hold the truth. Neither is guaranteed, since readings
   don't say which bird called. On `invent`'s seeds 0 to 999, the range held the number of birds heard
   on 998 nights, and 12 of 8,610 tracks mixed two birds with no mark. No bird lives at those
-  colonies, but 32 tracks were possible residents. The arrivals added up to 7,567 to
-  7,834, where 7,778 birds had a reading inside the colony.
+  colonies, but 32 tracks were possible residents. The arrivals added up to 7,567 to 7,834, where 7,778
+  birds had a reading inside the colony.
 - Drawn seasons, with any costs, sun, panels, swaps and crashes, agree with a plain version
   (src/plain_season.tests) on every figure, and on each night by itself.
 - A year of `invent`'s nights takes a few seconds. Memory was measured by hand: 20 nights of 3,000 birds
-  take 166 MB, with their input, where one takes 123 MB.
+  take 157 MB, with their input, where one takes 122 MB.
 - Large nights: 1,000 posts with 20 birds, 3,000 birds with 13 posts, or a day of calls that begin 2,000
   tracks, take a few seconds.
 - With `give_up_after` at 10, `invent --birds 3000` breaks into 104,039 tracks, and takes about 5 seconds and,
