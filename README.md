@@ -122,8 +122,8 @@ In a night's JSON, the count's `possible_residents` lists the tracks.
   `invent --birds 100` into 98 to 5,452 flights, and 84 to 5,449 arrivals.
 - Neither end of the arrivals' range is a guarantee. On `invent`'s seeds 0 to 999, it holds the number
   of birds with a reading in the colony on 919 nights. It's too high on 45, and too low on 36.
-- Two of a track's readings can, rarely, be more than `give_up_after` apart, if the posts heard one between
-  them that isn't on it.
+- A reading that the posts heard restarts `give_up_after`, even if it isn't on the final track. So two of a
+  track's readings can, rarely, be further apart than that.
 - Crowds are undercounted, with no warning. With `invent`'s 13 posts and seeds 0 to 3, the flights' range
   holds 4,000 birds, but is too low for 6,000.
 

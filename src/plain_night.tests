@@ -1,6 +1,6 @@
-// A slow, plain version of the world around the posts, written from NOTES.md. It runs posts of its
-// own beside a night's, so it sees every message, even those that the radio loses. It keeps its own
-// accounts, and mustn't share any code with night.stet or battery.stet.
+// A slow, plain version of the world around the posts, written from README.md and NOTES.md. It runs
+// posts of its own beside a night's, so it sees every message, even those that the radio loses. It
+// keeps its own accounts, and mustn't share any code with night.stet or battery.stet.
 import random
 import ./battery { Millijoules }
 import ./coast { Coast }
