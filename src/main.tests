@@ -1,5 +1,5 @@
 // These tests run the real main on a simulated machine.
-import server/scenarios { CommandResult, run_command }
+import server/scenarios { CommandResult, run_command, write_file }
 
 const crossing: [u8] = embed "../examples/crossing.json"
 const crossing_report: [u8] = embed "../examples/crossing.txt"
@@ -42,6 +42,144 @@ test "the log says what each post did" with scenarios {
   })
 }
 
+test "a scenario is read from a file, and its log shows a crashed post being passed over"
+    with scenarios {
+  input = `{"duration":120,"assumptions":{"reading_error":0},"radio":{"longest_delay":1},`
+    + `"colony":{"position":{"x":1200,"y":0}},"posts":[{"position":{"x":0,"y":0},"sentry":true},`
+    + `{"position":{"x":400,"y":0},"sentry":false},{"position":{"x":800,"y":0},"sentry":false},`
+    + `{"position":{"x":1200,"y":0},"sentry":false}],"birds":[{"route":[{"time":0,`
+    + `"position":{"x":0,"y":0}},{"time":80,"position":{"x":1200,"y":0}}]}],"crashes":[{"post":1,`
+    + `"down":{"from":10,"until":100}}]}`
+  with_tool(() => {
+    write_file("night.json", input)
+    expect run_command("run night.json --format log").stdout == """
+      0:00:00 post 0 begins T0
+      0:00:10 post 1 crashes
+      0:00:15 post 0 offers T0 to post 1
+      0:00:18 post 0 retries handing T0 to post 1
+      0:00:21 post 0 retries handing T0 to post 1
+      0:00:24 post 0 offers T0 to post 2
+      0:00:27 post 2 takes T0 over from post 0
+      0:00:57 post 2 offers T0 to post 3
+      0:01:00 post 3 takes T0 over from post 2
+      0:01:10 post 3 follows T0 into the colony
+      0:01:40 post 1 restarts
+
+      """
+  })
+}
+
+test "the JSON has an ambiguous crossing, and each track's own readings" with scenarios {
+  input = `{"duration":30,"assumptions":{"reading_error":0},"colony":{"position":{"x":5000,"y":0}},`
+    + `"posts":[{"position":{"x":0,"y":0},"sentry":true}],"birds":[{"route":[{"time":0,`
+    + `"position":{"x":-300,"y":0}},{"time":25,"position":{"x":75,"y":0}}]},{"route":[{"time":0,`
+    + `"position":{"x":0,"y":-300}},{"time":25,"position":{"x":0,"y":75}}]}]}`
+  with_tool(() => {
+    expect run_command("run --format json", input: input).stdout
+      == `{"count":{"fewest":2,"most":2,"reached_colony":0,"reached_colony_most":0,`
+        + `"doubtful_arrivals":[],"possible_duplicates":[],"ambiguous_crossings":[{"one":0,"other":1,`
+        + `"from":20,"to":20,"near":{"x":0,"y":0}}],"possible_residents":[]},`
+        + `"truth":{"birds_flown":2,"birds_heard":2},"handovers":{"completed":0,"retries":0},`
+        + `"messages":{"sent":0,"lost":0,"repeated":0},"energy":{"total":1800,`
+        + `"if_always_listening":1800,"posts":[{"post":0,"sleeping":0,"listening":1800,"sending":0,`
+        + `"is_flat":false}]},"tracks":[{"id":0,"reached_colony":false,"owners":[0],`
+        + `"readings":[{"id":0,"post":0,"time":0,"position":{"x":-300,"y":0}},{"id":2,"post":0,`
+        + `"time":5,"position":{"x":-225,"y":0}},{"id":4,"post":0,"time":10,"position":{"x":-150,`
+        + `"y":0}},{"id":6,"post":0,"time":15,"position":{"x":-75,"y":0}},{"id":8,"post":0,"time":20,`
+        + `"position":{"x":0,"y":0}},{"id":10,"post":0,"time":25,"position":{"x":75,"y":0}}]},`
+        + `{"id":1,"reached_colony":false,"owners":[0],"readings":[{"id":1,"post":0,"time":0,`
+        + `"position":{"x":0,"y":-300}},{"id":3,"post":0,"time":5,"position":{"x":0,"y":-225}},`
+        + `{"id":5,"post":0,"time":10,"position":{"x":0,"y":-150}},{"id":7,"post":0,"time":15,`
+        + `"position":{"x":0,"y":-75}},{"id":11,"post":0,"time":25,"position":{"x":0,"y":75}}]}]}`
+        + "\n"
+  })
+}
+
+test "the energy table says which post went flat" with scenarios {
+  input = `{"duration":100,"power":{"battery":3030},"colony":{"position":{"x":400,"y":0}},`
+    + `"posts":[{"position":{"x":0,"y":0},"sentry":true},{"position":{"x":400,"y":0},`
+    + `"sentry":false}],"birds":[]}`
+  with_tool(() => {
+    expect run_command("run", input: input).stdout == """
+      Flights counted: 0 (0 heard reaching the colony)
+      Birds simulated: 0 (0 heard)
+
+      Energy used: 3.100 J (listening all night would take 12.000 J)
+      Post  Sleeping  Listening  Sending
+      0      0.000 J    3.000 J  0.000 J  flat
+      1      0.100 J    0.000 J  0.000 J
+
+      Handovers: 0 completed, 0 retried
+      Messages: 0 sent, 0 lost, 0 delivered twice
+
+      """
+  })
+}
+
+test "of posts that run out together, one that has just done something is logged last"
+    with scenarios {
+  input = `{"duration":100,"power":{"battery":1080,"sending":0},"colony":{"position":{"x":800,`
+    + `"y":0}},"posts":[{"position":{"x":0,"y":0},"sentry":true},{"position":{"x":400,"y":0},`
+    + `"sentry":true},{"position":{"x":800,"y":0},"sentry":true}],"birds":[{"route":[{"time":0,`
+    + `"position":{"x":0,"y":0}},{"time":60,"position":{"x":800,"y":0}}]}],`
+    + `"assumptions":{"reading_error":0},"radio":{"longest_delay":1}}`
+  with_tool(() => {
+    expect run_command("run --format log", input: input).stdout == """
+      0:00:00 post 0 begins T0
+      0:00:00 post 1 begins T1
+      0:00:01 post 1 withdraws T1, which repeats T0
+      0:00:15 post 0 offers T0 to post 1
+      0:00:18 post 0 runs out of energy
+      0:00:18 post 2 runs out of energy
+      0:00:18 post 1 takes T0 over from post 0
+      0:00:18 post 1 runs out of energy
+
+      """
+  })
+}
+
+test "a tentative track takes a reading after 30 seconds, and not after 31" with scenarios {
+  input =
+    `{"duration":100,"assumptions":{"reading_error":0},"colony":{"position":{"x":5000,"y":0}},`
+      + `"posts":[{"position":{"x":0,"y":0},"sentry":true}],"birds":[{"route":[{"time":0,`
+      + `"position":{"x":0,"y":0}},{"time":61,"position":{"x":0,"y":0}}],"calls_every":1,`
+      + `"silences":[{"from":1,"until":30},{"from":31,"until":61}]}]}`
+  with_tool(() => {
+    expect run_command("run", input: input).stdout == """
+      Flights counted: 1 to 2 (0 heard reaching the colony)
+        possible duplicate: T2 may be the bird of T0
+      Birds simulated: 1 (1 heard)
+
+      Track  First heard     Last heard      Readings  Colony  Marks       Owners
+      T0     0:00:00 (0, 0)  0:00:30 (0, 0)         2  no      -           0
+      T2     0:01:01 (0, 0)  0:01:01 (0, 0)         1  no      duplicate?  0
+
+      Energy used: 6.000 J (listening all night would take 6.000 J)
+      Post  Sleeping  Listening  Sending
+      0      0.000 J    6.000 J  0.000 J
+
+      Handovers: 0 completed, 0 retried
+      Messages: 0 sent, 0 lost, 0 delivered twice
+
+      """
+  })
+}
+
+test "invent prints every field of its scenario" with scenarios {
+  made = `{"seed":3,"duration":175,"assumptions":{"max_speed":25,"reading_error":15,`
+    + `"give_up_after":90,"same_bird_within":600,"fewest_readings":1},`
+    + `"power":{"battery":10000000,"sleeping":1,"listening":60,"sending":20},"radio":{"loss":10,`
+    + `"handover_loss":20,"repeats":5,"longest_delay":2},"colony":{"position":{"x":400,"y":38},`
+    + `"radius":150},"posts":[{"position":{"x":0,"y":0},"range":450,"sentry":true},`
+    + `{"position":{"x":400,"y":38},"range":450,"sentry":false}],"birds":[{"route":[{"time":26,`
+    + `"position":{"x":0,"y":-23}},{"time":55,"position":{"x":400,"y":38}}],"calls_every":4,`
+    + `"silences":[]}],"crashes":[{"post":1,"down":{"from":125,"until":207}}]}`
+  with_tool(() => {
+    expect run_command("invent --seed 3 --posts 2 --birds 1 --crashes 1").stdout
+      == json.pretty(made) + "\n"
+  })
+}
+
 test "a made-up scenario can be run, with birds or without" with scenarios {
   with_tool(() => {
     for birds in [0, 1] {
@@ -58,6 +196,9 @@ test "each kind of mistake has its message and its exit code" with scenarios {
       exit_code: 1,
       stderr: "seabirds: bad scenario: must be JSON, but ends too soon\n",
     }
+
+    misspelt = run_command("run", input: tiny.replace("sentry", "sentri"))
+    expect (misspelt.exit_code, misspelt.stdout) == (1, "") and misspelt.stderr.contains("sentri")
 
     expect run_command("run x")
       == CommandResult { exit_code: 2, stderr: "seabirds: \"x\": no such file or folder\n" }
