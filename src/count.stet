@@ -5,6 +5,7 @@ part proofs/count
 import json { Json }
 import ./coast { Colony }
 import ./doubts { doubtful_arrivals, doubts_among, is_doubtful }
+import ./flights { Flight, Flights, first_too_late, flights_of }
 import ./geometry { Point }
 import ./groups { Duplicate, Groups, count_birds, marks_can_be_sorted, some_are_no_more_than_all }
 import ./readings { Reading, Time, TrackId, is_in_order }
@@ -90,9 +91,8 @@ pub fn count(final: FinalTracks, heard: [Reading], assumptions: Assumptions) -> 
     <= result.reached_colony
     <= min(unmarked, result.fewest)
 
-  flights = final.tracks.map(track => Flight(track, final.colony, assumptions))
+  flights = flights_of(final, assumptions)
   spec ids = final.tracks.map(track => track.id)
-  prove flights.map(flight => flight.id) == ids
   var groups = group_duplicates(flights, assumptions, pairs_at_once)
 
   // A track's search ends within `give_up_after`, so no later one can cross it.
@@ -163,42 +163,6 @@ fn sure_arrivals(
   sure
 }
 
-// A final track, with what its owner knew after each of its readings. Most comparisons need only
-// its two ends, so those are kept to hand.
-data Flight { id: TrackId, first: Reading, last: Reading, has_arrived: Bool, trails: List<Trail> }
-  where trails.size > 0
-
-fn Flight.new(track: Track, colony: Colony, assumptions: Assumptions) -> Flight {
-  proved require track.readings.size > 0 and keeps_to_speed(track.readings, assumptions.max_speed)
-  claim never panics
-  claim result.id == track.id
-
-  first = track.readings.first() else panic("a track has the reading that began it")
-  var trail = Trail(first)
-  var trails: List<Trail> = [trail]
-  for reading in track.readings[1..] {
-    if not trail.add(reading, assumptions.max_speed) { panic("a final track keeps to the speed") }
-    trails.push(trail)
-  }
-
-  Flight { id: track.id, first, last: trail.last(), has_arrived: track.has_reached(colony), trails }
-}
-
-fn Flight.readings_before(self, time: Time) -> Int {
-  if @last.time < time { return @trails.size }
-  @trails.partition_point(trail => trail.last().time < time)
-}
-
-// The trail as it stood when that second began, or else as it began.
-fn Flight.trail_at(self, time: Time) -> read Trail { @trails[max(@readings_before(time) - 1, 0)] }
-
-// The place of the first flight that begins more than `wait` seconds after the one at `a` ends. A
-// flight that has arrived waits for none.
-fn first_too_late(flights: [Flight], a: Int, wait: Int) -> Int {
-  until = flights[a].last.time + if flights[a].has_arrived { 0 } else { wait }
-  flights.partition_point(flight => flight.first.time <= until)
-}
-
 // Whether one bird could have made every reading of both tracks. Each keeps to the speed, so a
 // reading only has to fit the other track's nearest in time.
 fn could_be_one_bird(a: Flight, b: Flight, assumptions: Assumptions) -> Bool {
@@ -217,7 +181,7 @@ fn could_go_on(earlier: Flight, later: Flight, assumptions: Assumptions) -> Bool
 }
 
 // A few readings that no group accounts for. Near another track, they're too little to be sure of.
-fn is_fragment(at: Int, groups: Groups, flights: [Flight]) -> Bool {
+fn is_fragment(at: Int, groups: Groups, flights: Flights) -> Bool {
   groups.members_with(at).size == 1 and not flights[at].trails.any(trail => trail.is_established())
 }
 
@@ -227,7 +191,7 @@ fn is_fragment(at: Int, groups: Groups, flights: [Flight]) -> Bool {
 //
 // A night can have hundreds of millions of pairs, so they're tried `at_once` at a time. That number
 // only changes the time and the memory that it takes.
-fn group_duplicates(flights: [Flight], assumptions: Assumptions, at_once: Room) -> Groups {
+fn group_duplicates(flights: Flights, assumptions: Assumptions, at_once: Room) -> Groups {
   proved require has_no_repeats(flights.map(flight => flight.id))
   claim result.tracks == flights.map(flight => flight.id)
 
@@ -258,7 +222,7 @@ fn group_duplicates(flights: [Flight], assumptions: Assumptions, at_once: Room) 
 // The next pairs to try, in order. Trying one settles whether its two groups join, so there's none
 // for groups that are settled, and only the likeliest from one group to another.
 fn likeliest_pairs(
-  flights: [Flight],
+  flights: Flights,
   groups: Groups,
   clashes: Clashes,
   assumptions: Assumptions,
@@ -306,7 +270,7 @@ fn Clashes.pass_on(edit self, former: Size, leader: Size) {
 // well.
 fn join_strays(
   edit groups: Groups,
-  flights: [Flight],
+  flights: Flights,
   crossings: [Crossing],
   assumptions: Assumptions,
 ) {

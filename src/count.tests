@@ -249,9 +249,9 @@ test "the duplicates are the same however few pairs are tried at once" (
   }
 
   scenario = Scenario { ..made, assumptions, birds: made.birds + hovering[..] }
-  tracks = run(scenario).final_tracks().tracks
-  flights = tracks.map(track => Flight(track, scenario.colony, assumptions))
-  expected = plain_duplicates(tracks, scenario)
+  final = run(scenario).final_tracks()
+  flights = flights_of(final, assumptions)
+  expected = plain_duplicates(final.tracks, scenario)
   expect group_duplicates(flights, assumptions, at_once).duplicates == expected
   expect group_duplicates(flights, assumptions, pairs_at_once).duplicates == expected
 }
