@@ -5,16 +5,14 @@ part proofs/count
 import json { Json }
 import ./coast { Colony }
 import ./doubts { doubtful_arrivals, doubts_among, is_doubtful }
+import ./duplicates { group_duplicates }
 import ./flights { Flight, Flights, first_too_late, flights_of }
 import ./geometry { Point }
 import ./groups { Duplicate, Groups, count_birds, marks_can_be_sorted, some_are_no_more_than_all }
 import ./readings { Reading, Time, TrackId, is_in_order }
 import ./residents { is_resident, possible_residents, residents_among }
 import ./search { Assumptions, Trail }
-import ./shortlist { Pair, Room, Shortlist }
-import ./tracks { FinalTracks, Track, has_no_repeats, keeps_to_speed }
-
-const pairs_at_once = 500_000  // A shortlist of this many takes under 100 MB.
+import ./tracks { FinalTracks, Track, has_no_repeats }
 
 // Between these times, two tracks may have swapped birds.
 pub data Crossing { one: TrackId, other: TrackId, from: Time, to: Time, near: Point }
@@ -93,7 +91,7 @@ pub fn count(final: FinalTracks, heard: [Reading], assumptions: Assumptions) -> 
 
   flights = flights_of(final, assumptions)
   spec ids = final.tracks.map(track => track.id)
-  var groups = group_duplicates(flights, assumptions, pairs_at_once)
+  var groups = group_duplicates(flights, assumptions)
 
   // A track's search ends within `give_up_after`, so no later one can cross it.
   var crossings = List<Crossing>()
@@ -163,106 +161,9 @@ fn sure_arrivals(
   sure
 }
 
-// Whether one bird could have made every reading of both tracks. Each keeps to the speed, so a
-// reading only has to fit the other track's nearest in time.
-fn could_be_one_bird(a: Flight, b: Flight, assumptions: Assumptions) -> Bool {
-  if a.last.time < b.first.time { return could_go_on(a, b, assumptions) }
-  if b.last.time < a.first.time { return could_go_on(b, a, assumptions) }
-  b.trails.all(trail => {
-    next = a.readings_before(trail.last().time)
-    either_side = a.trails[max(next - 1, 0)..min(next + 1, a.trails.size)]
-    either_side.all(other => assumptions.could_be_one_bird(other.last(), trail.last()))
-  })
-}
-
-// A flight ends at the colony.
-fn could_go_on(earlier: Flight, later: Flight, assumptions: Assumptions) -> Bool {
-  not earlier.has_arrived and assumptions.could_be_one_bird(earlier.last, later.first)
-}
-
 // A few readings that no group accounts for. Near another track, they're too little to be sure of.
 fn is_fragment(at: Int, groups: Groups, flights: Flights) -> Bool {
   groups.members_with(at).size == 1 and not flights[at].trails.any(trail => trail.is_established())
-}
-
-// Joins the likeliest pairs first: those where the later track began nearest to where the earlier
-// was expected. Every two tracks in a group have to fit one bird, so a track that was lost accounts
-// for one later flight, and not for them all.
-//
-// A night can have hundreds of millions of pairs, so they're tried `at_once` at a time. That number
-// only changes the time and the memory that it takes.
-fn group_duplicates(flights: Flights, assumptions: Assumptions, at_once: Room) -> Groups {
-  proved require has_no_repeats(flights.map(flight => flight.id))
-  claim result.tracks == flights.map(flight => flight.id)
-
-  var groups = Groups(flights.map(flight => flight.id))
-  var clashes = Clashes { by_leader: List.filled(flights.size, Set<Size>()) }
-  loop {
-    pairs = likeliest_pairs(flights, groups, clashes, assumptions, at_once)
-    for Pair { a, b, .. } in pairs {
-      (ours, theirs) = (groups.leaders[a], groups.leaders[b])
-      if ours == theirs or clashes.by_leader[ours].has(theirs) { continue }
-      all_fit = groups.members_with(a).all(one => {
-        groups.members_with(b)
-          .all(other => could_be_one_bird(flights[one], flights[other], assumptions))
-      })
-
-      if all_fit {
-        groups.join(a, b)
-        clashes.pass_on(theirs, groups.leaders[a])
-      } else {
-        clashes.add(ours, theirs)
-      }
-    }
-
-    if pairs.size < at_once { return groups }
-  }
-}
-
-// The next pairs to try, in order. Trying one settles whether its two groups join, so there's none
-// for groups that are settled, and only the likeliest from one group to another.
-fn likeliest_pairs(
-  flights: Flights,
-  groups: Groups,
-  clashes: Clashes,
-  assumptions: Assumptions,
-  room: Room,
-) -> List<Pair> {
-  var shortlist = Shortlist(room, flights.size)
-  for ours, leader in groups.leaders {
-    if ours != leader { continue }
-    shortlist.rule_out(ours)
-    for theirs in clashes.by_leader[ours] { shortlist.rule_out(theirs) }
-    for a in groups.members_with(ours) {
-      flight = flights[a]
-      for b in a + 1..first_too_late(flights, a, assumptions.same_bird_within) {
-        (start, theirs) = (flights[b].first, groups.leaders[b])
-        trail = flight.trail_at(start.time)
-        expected = trail.predict(start.time)
-        if not shortlist.may_want(theirs, expected.squared_distance(start.position)) { continue }
-        if not could_be_one_bird(flight, flights[b], assumptions) { continue }
-        unheard = start.time - trail.last().time
-        shortlist.offer(theirs, Pair { metres: expected.distance(start.position), unheard, a, b })
-      }
-    }
-
-    shortlist.end_group()
-  }
-
-  shortlist.into_pairs()
-}
-
-// The groups that were found not to fit one bird. Groups only grow, so they never will, and no two
-// of their tracks have to be compared again.
-data Clashes { by_leader: List<Set<Size>> }
-
-fn Clashes.add(edit self, one: Size, other: Size) {
-  @by_leader[one].add(other)
-  @by_leader[other].add(one)
-}
-
-fn Clashes.pass_on(edit self, former: Size, leader: Size) {
-  for other in replace(edit @by_leader[former], Set()) { @add(leader, other) }
 }
 
 // At a crossing, both tracks may go after the same bird, and the other bird gets a third track. No

@@ -1,7 +1,4 @@
-import ./invent { Recipe, invent }
-import ./night { run }
-import ./samples { flight, point, reading }
-import ./scenario { Scenario }
+import ./samples { point, reading }
 import ./tracks { Card, Filing, gather }
 
 // A straight track with a reading every five seconds, and its speed east and north.
@@ -184,74 +181,4 @@ test "a few readings that cross another track are a possible duplicate, even if 
   result =
     count_legs([Leg { from: 0, to: 235 }, Leg { from: 50, to: 60, x: 750, y: 40, north: 15 }])
   expect result.numbers() == (1, 2, 1) and result.ambiguous_crossings.size == 1
-}
-
-// Every reading of one is held against every reading of the other.
-fn plainly_fit(one: Track, other: Track, scenario: Scenario) -> Bool {
-  one.readings.all(ours => other.readings.all(theirs => {
-    scenario.assumptions.could_be_one_bird(ours, theirs)
-      and not (scenario.colony.contains(ours.position) and ours.time < other.readings[0].time)
-      and not (scenario.colony.contains(theirs.position) and theirs.time < one.readings[0].time)
-  }))
-}
-
-// A slow, plain version of `group_duplicates`, which lists every pair and tries them all in turn.
-fn plain_duplicates(tracks: [Track], scenario: Scenario) -> List<Duplicate> {
-  var pairs = List<(Int, Int, Int, Int)>()
-  for a, earlier in tracks {
-    for b in a + 1..tracks.size {
-      start = tracks[b].readings[0]
-      end = earlier.readings[earlier.readings.size - 1]
-      if start.time - end.time > scenario.assumptions.same_bird_within { continue }
-      var trail = Trail(earlier.readings[0])
-      for next in earlier.readings[1..] {
-        if next.time < start.time { expect trail.add(next, scenario.assumptions.max_speed) }
-      }
-
-      metres = trail.predict(start.time).distance(start.position)
-      pairs.push((metres, start.time - trail.last().time, a, b))
-    }
-  }
-
-  var birds = List.filled_by(tracks.size, at => at), marks = List<Duplicate>()
-  for (_, _, a, b) in pairs.sorted() {
-    if birds[a] == birds[b] { continue }
-    places = List.filled_by(tracks.size, at => at)
-    [ours, theirs] = [a, b].map(end => places.filter(at => birds[at] == birds[end]))
-      else panic("a pair has two ends")
-    if ours.all(one => theirs.all(other => plainly_fit(tracks[one], tracks[other], scenario))) {
-      for at in theirs { birds[at] = birds[a] }
-      marks.push(Duplicate { track: tracks[b].id, earlier: tracks[a].id })
-    }
-  }
-
-  marks
-}
-
-type Seconds = Int where 0 <= it <= 40
-type FewPairs = Int where 1 <= it <= 50
-
-// Birds that hover give ties, if the readings are exact.
-test "the duplicates are the same however few pairs are tried at once" (
-  seed: Int,
-  give_up_after: Seconds,
-  wait: Seconds,
-  is_exact: Bool,
-  at_once: FewPairs,
-) {
-  set_time_limit(120s)
-  made = invent(Recipe { seed, posts: 4, birds: 4, crashes: 3 })
-  hovering = [0, 1].map(at => flight([(at, 300 * at, 0), (60, 300 * at, 0)]))
-  assumptions = Assumptions {
-    give_up_after,
-    same_bird_within: 10 * wait,
-    reading_error: if is_exact { 0 } else { 15 },
-  }
-
-  scenario = Scenario { ..made, assumptions, birds: made.birds + hovering[..] }
-  final = run(scenario).final_tracks()
-  flights = flights_of(final, assumptions)
-  expected = plain_duplicates(final.tracks, scenario)
-  expect group_duplicates(flights, assumptions, at_once).duplicates == expected
-  expect group_duplicates(flights, assumptions, pairs_at_once).duplicates == expected
 }
