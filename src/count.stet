@@ -1,21 +1,18 @@
-// Counts the flights, and marks where the count is in doubt. It works from the final tracks and not
-// from what the posts noticed, so a lost message can't hide a doubt.
+// A night's figures, and the marks that say where they're in doubt. They're worked out from the
+// final tracks and not from what the posts noticed, so a lost message can't hide a doubt.
 part proofs/count
 
 import json { Json }
 import ./coast { Colony }
+import ./crossings { Crossing, find_crossings_and_join_fragments, join_strays }
 import ./doubts { doubtful_arrivals, doubts_among, is_doubtful }
 import ./duplicates { group_duplicates }
-import ./flights { Flight, Flights, first_too_late, flights_of }
-import ./geometry { Point }
-import ./groups { Duplicate, Groups, count_birds, marks_can_be_sorted, some_are_no_more_than_all }
-import ./readings { Reading, Time, TrackId, is_in_order }
+import ./flights { flights_of }
+import ./groups { Duplicate, count_birds, marks_can_be_sorted, some_are_no_more_than_all }
+import ./readings { Reading, TrackId, is_in_order }
 import ./residents { is_resident, possible_residents, residents_among }
-import ./search { Assumptions, Trail }
+import ./search { Assumptions }
 import ./tracks { FinalTracks, Track, has_no_repeats }
-
-// Between these times, two tracks may have swapped birds.
-pub data Crossing { one: TrackId, other: TrackId, from: Time, to: Time, near: Point }
 
 pub data Count {
   fewest: Int,               // If every possible duplicate and possible resident is one.
@@ -90,24 +87,12 @@ pub fn count(final: FinalTracks, heard: [Reading], assumptions: Assumptions) -> 
     <= min(unmarked, result.fewest)
 
   flights = flights_of(final, assumptions)
-  spec ids = final.tracks.map(track => track.id)
+
+  // The order matters, as each of these goes by the groups that the one before has left.
   var groups = group_duplicates(flights, assumptions)
-
-  // A track's search ends within `give_up_after`, so no later one can cross it.
-  var crossings = List<Crossing>()
-  for a in 0..flights.size {
-    invariant groups.tracks == ids
-
-    for b in a + 1..first_too_late(flights, a, assumptions.give_up_after) {
-      invariant groups.tracks == ids
-
-      if groups.leaders[a] == groups.leaders[b] { continue }
-      crossings.push(crossing(flights[a], flights[b], assumptions) else continue)
-      if is_fragment(a, groups, flights) or is_fragment(b, groups, flights) { groups.join(a, b) }
-    }
-  }
-
+  crossings = find_crossings_and_join_fragments(edit groups, flights, assumptions)
   join_strays(edit groups, flights, crossings, assumptions)
+
   duplicates = groups.duplicates.sorted_by(duplicate => Int(duplicate.track))
   doubtful = doubtful_arrivals(final, heard, assumptions)
   residents = possible_residents(final, heard, assumptions)
@@ -159,97 +144,4 @@ fn sure_arrivals(
   }
 
   sure
-}
-
-// A few readings that no group accounts for. Near another track, they're too little to be sure of.
-fn is_fragment(at: Int, groups: Groups, flights: Flights) -> Bool {
-  groups.members_with(at).size == 1 and not flights[at].trails.any(trail => trail.is_established())
-}
-
-// At a crossing, both tracks may go after the same bird, and the other bird gets a third track. No
-// two of those fit one bird from end to end, so a track that begins at a crossing is marked as
-// well.
-fn join_strays(
-  edit groups: Groups,
-  flights: Flights,
-  crossings: [Crossing],
-  assumptions: Assumptions,
-) {
-  claim groups.tracks == old groups.tracks
-
-  ends = Map.of(flights, flight => (flight.id, flight.last.time))
-  var crossings_of = Map<TrackId, List<Crossing>>()
-  for found in crossings {
-    // If both tracks fly on long after they part, each has a bird of its own.
-    if min(ends[found.one], ends[found.other]) > found.to + assumptions.give_up_after { continue }
-    for track in [found.one, found.other] { crossings_of.get_or_insert(track, []).push(found) }
-  }
-
-  // A track can leave only one bird behind. Without that limit, a busy night would be one group.
-  var marked = Set.of(groups.duplicates.map(duplicate => duplicate.track)), spent = Set<TrackId>()
-  for a, earlier in flights {
-    crossed = crossings_of.get(earlier.id) else continue
-    for b in a + 1..first_too_late(flights, a, assumptions.give_up_after) {
-      later = flights[b]
-      if spent.has(earlier.id) or marked.has(later.id) { continue }
-
-      start = later.first
-      was_crossing = crossed.any(found => {
-        found.one != later.id
-          and found.other != later.id
-          and found.from <= start.time <= found.to + assumptions.give_up_after
-      })
-
-      trail = earlier.trail_at(start.time)
-      if was_crossing
-          and not trail.is_lost(start.time, assumptions)
-          and trail.could_lead_to(start, assumptions) {
-        groups.join(a, b)
-        marked.add(later.id)
-        spent.extend([earlier.id, later.id])
-      }
-    }
-  }
-}
-
-// The readings of `flight` that were also inside the search for `rival`.
-fn contested(flight: Flight, rival: Flight, assumptions: Assumptions) -> List<Reading> {
-  flight.trails.map(trail => trail.last()).filter(reading => {
-    search = rival.trail_at(reading.time)
-    is_over = if rival.has_arrived {
-      reading.time > rival.last.time
-    } else {
-      search.is_lost(reading.time, assumptions)
-    }
-
-    reading.time >= rival.first.time and not is_over and search.covers(reading, assumptions)
-  })
-}
-
-// Before a track has a heading, or at what it takes for a sharp turn, it can jump to a second bird
-// and leave its first to a later track.
-fn may_have_left(one: Flight, start: Reading, assumptions: Assumptions) -> Bool {
-  for at, trail in one.trails {
-    if trail.last().time > start.time { break }
-    if trail.is_lost(start.time, assumptions) or not trail.covers(start, assumptions) { continue }
-    if not trail.is_established() { return true }
-    next = (one.trails.get(at + 1) else break).last()
-    if next.time <= start.time and not trail.covers(next, assumptions) { return true }
-  }
-
-  false
-}
-
-// `one` is the track that began first.
-fn crossing(one: Flight, other: Flight, assumptions: Assumptions) -> Crossing? {
-  var readings = contested(one, other, assumptions) + contested(other, one, assumptions)
-  if may_have_left(one, other.first, assumptions) { readings.push(other.first) }
-  readings.sort_by(reading => reading.time)
-  Crossing {
-    one: one.id,
-    other: other.id,
-    from: (try readings.first()).time,
-    to: (try readings.last()).time,
-    near: readings[readings.size / 2].position,
-  }
 }

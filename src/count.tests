@@ -182,3 +182,14 @@ test "a few readings that cross another track are a possible duplicate, even if 
     count_legs([Leg { from: 0, to: 235 }, Leg { from: 50, to: 60, x: 750, y: 40, north: 15 }])
   expect result.numbers() == (1, 2, 1) and result.ambiguous_crossings.size == 1
 }
+
+test "a few readings that cross two tracks are a possible duplicate of just the earlier one" {
+  result = count_legs([
+    Leg { from: 0, to: 100, y: -500, north: 10 },
+    Leg { from: 0, to: 100, y: 500, north: -10 },
+    Leg { from: 50, to: 60, x: 750, y: 40, east: -15 },
+  ])
+  expect result.ambiguous_crossings.map(mark => (Int(mark.one), Int(mark.other)))
+    == [(0, 1), (0, 2), (1, 2)]
+  expect result.possible_duplicates == [duplicate(2, 0)]
+}
