@@ -2,7 +2,7 @@
 import ./flights { Flight, Flights, first_too_late }
 import ./groups { Groups }
 import ./search { Assumptions }
-import ./shortlist { Pair, Room, Shortlist }
+import ./shortlist { Pair, Room, Shortlist, Sieve, passes_all, passes_none }
 import ./tracks { has_no_repeats }
 
 const pairs_at_once = 500_000  // A shortlist of this many takes under 100 MB.
@@ -54,28 +54,58 @@ fn likeliest_pairs(
   assumptions: Assumptions,
   room: Room,
 ) -> List<Pair> {
-  var shortlist = Shortlist(room, flights.size)
+  var shortlist = Shortlist(room), sieves = List.filled(flights.size, passes_all)
   for ours, leader in groups.leaders {
     if ours != leader { continue }
-    shortlist.rule_out(ours)
-    for theirs in clashes.by_leader[ours] { shortlist.rule_out(theirs) }
-    for a in groups.members_with(ours) {
-      flight = flights[a]
-      for b in a + 1..first_too_late(flights, a, assumptions.same_bird_within) {
-        (start, theirs) = (flights[b].first, groups.leaders[b])
-        trail = flight.trail_at(start.time)
-        expected = trail.predict(start.time)
-        if not shortlist.may_want(theirs, expected.squared_distance(start.position)) { continue }
-        if not could_be_one_bird(flight, flights[b], assumptions) { continue }
-        unheard = start.time - trail.last().time
-        shortlist.offer(theirs, Pair { metres: expected.distance(start.position), unheard, a, b })
-      }
-    }
-
-    shortlist.end_group()
+    settled = clashes.by_leader[ours]
+    likeliest =
+      likeliest_from(ours, settled, shortlist.sieve, edit sieves, flights, groups, assumptions)
+    for _, pair in likeliest { shortlist.add(pair) }
   }
 
   shortlist.into_pairs()
+}
+
+// The likeliest pair from the group that `ours` leads to each other group, by that group's leader.
+// It leaves out the `settled` groups, and the pairs that fail the `wanted` sieve.
+//
+// `sieves` is only working space, with one for each leader. It's too long to make anew for every
+// group, so each is `passes_all` before the call, and again after it.
+fn likeliest_from(
+  ours: Size,
+  settled: Set<Size>,
+  wanted: Sieve,
+  edit sieves: List<Sieve>,
+  flights: Flights,
+  groups: Groups,
+  assumptions: Assumptions,
+) -> Map<Size, Pair> {
+  sieves[ours] = passes_none
+  for theirs in settled { sieves[theirs] = passes_none }
+
+  var likeliest = Map<Size, Pair>()
+  for a in groups.members_with(ours) {
+    flight = flights[a]
+    for b in a + 1..first_too_late(flights, a, assumptions.same_bird_within) {
+      (start, theirs) = (flights[b].first, groups.leaders[b])
+      trail = flight.trail_at(start.time)
+      expected = trail.predict(start.time)
+      squared_metres = expected.squared_distance(start.position)
+      if not wanted.passes(squared_metres) or not sieves[theirs].passes(squared_metres) { continue }
+      if not could_be_one_bird(flight, flights[b], assumptions) { continue }
+
+      unheard = start.time - trail.last().time
+      pair = Pair { metres: expected.distance(start.position), unheard, a, b }
+      if likeliest.get(theirs) is some(rival) and rival < pair { continue }
+      likeliest[theirs] = pair
+      sieves[theirs] = Sieve.for_beating(pair)
+    }
+  }
+
+  sieves[ours] = passes_all
+  for theirs in settled { sieves[theirs] = passes_all }
+  for theirs, _ in likeliest { sieves[theirs] = passes_all }
+  likeliest
 }
 
 // The groups that were found not to fit one bird. Groups only grow, so they never will, and no two

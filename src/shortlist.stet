@@ -1,57 +1,41 @@
-// Picks the likeliest pairs of tracks out of more than would fit in memory. They're offered for one
-// group of earlier tracks at a time, and each comes with the leader of its later track's group.
+// Keeps the likeliest pairs of tracks, out of more than would fit in memory.
 
 // The track at `b` began this far from where the one at `a` was expected, when that had gone
 // unheard for this long. The lower of two pairs is the likelier to be one bird.
 pub data Pair { metres: Int, unheard: Int, a: Size, b: Size }
 pub Pair is Ordered
 
+// A quick test of a pair by its squared distance alone, which saves working out the rest. Nearly
+// every pair of a crowded night fails one.
+pub data Sieve { below: Int }
+
+pub const passes_all = Sieve { below: Int.max_value() }
+pub const passes_none = Sieve { below: 0 }
+
+// Passes every pair that could be likelier than this one. Distances are rounded down, so that
+// includes any that may tie with it.
+pub fn Sieve.for_beating(pair: Pair) -> Sieve {
+  Sieve { below: (pair.metres + 1) * (pair.metres + 1) }
+}
+
+pub fn Sieve.passes(self, squared_metres: Int) -> Bool { squared_metres < @below }
+
 pub type Room = Size where it >= 1
 
 pub type Shortlist {
   room: Room,
   pairs: List<Pair> = [],
-  cutoff: Int = Int.max_value(),  // The squared distance from which no pair can get on the list.
-
-  // These are by leader, for the group in hand.
-  likeliest: Map<Size, Pair?> = Map(),
-  cutoffs: List<Int>,
+  pub readonly sieve: Sieve = passes_all,  // A pair that fails this needn't be added.
 }
 
-pub fn Shortlist.new(room: Room, tracks: Size) -> Shortlist {
-  Shortlist { room, cutoffs: List.filled(tracks, Int.max_value()) }
-}
+pub fn Shortlist.new(room: Room) -> Shortlist { Shortlist { room } }
 
-// Distances are rounded down, so any shorter one may tie with this pair's.
-fn Pair.cutoff(self) -> Int { (@metres + 1) * (@metres + 1) }
-
-// No pair with that leader is wanted for the group in hand.
-pub fn Shortlist.rule_out(edit self, leader: Size) {
-  @likeliest[leader] = none
-  @cutoffs[leader] = 0
-}
-
-// A quick test, which nearly every pair of a crowded night fails.
-pub fn Shortlist.may_want(self, leader: Size, squared_metres: Int) -> Bool {
-  squared_metres < min(@cutoff, @cutoffs[leader])
-}
-
-pub fn Shortlist.offer(edit self, leader: Size, pair: Pair) {
-  if @likeliest.get(leader) is some(some(rival)) and rival < pair { return }
-  @likeliest[leader] = pair
-  @cutoffs[leader] = pair.cutoff()
-}
-
-pub fn Shortlist.end_group(edit self) {
-  for leader, likeliest in replace(edit @likeliest, Map()) {
-    @cutoffs[leader] = Int.max_value()
-    if likeliest is some(pair) { @pairs.push(pair) }
-  }
-
-  if @pairs.size >= 2 * @room {
-    @trim()
-    @cutoff = @pairs[@room - 1].cutoff()
-  }
+// The list may grow to twice its room, so that it's seldom sorted.
+pub fn Shortlist.add(edit self, pair: Pair) {
+  @pairs.push(pair)
+  if @pairs.size < 2 * @room { return }
+  @trim()
+  @sieve = Sieve.for_beating(@pairs[@room - 1])
 }
 
 fn Shortlist.trim(edit self) {
