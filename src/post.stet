@@ -206,16 +206,24 @@ pub fn Post.hear(edit self, reading: Reading, briefing: Briefing) {
   }
 }
 
-// A track is only given up at a tick, and a post that has been down has had none. By then any bird
-// could be taken for the track's own.
-fn Post.has_lost(self, track: TrackId, time: Time, briefing: Briefing) -> Bool {
-  @held.get(track) is some(held) and held.trail.is_lost(time, briefing.assumptions)
+// Whether the track has gone unheard for too long by that time, as far as this post knows. Having
+// the track doesn't settle that, and by then any bird could be taken for its own.
+fn Post.is_too_late(self, track: TrackId, time: Time, assumptions: Assumptions) -> Bool {
+  // A track is only given up at a tick, and a post that has been down has had none.
+  if @held.get(track) is some(held) { return held.trail.is_lost(time, assumptions) }
+
+  // Only a post that holds a track gives it up, so a watch can outlast it. The new owner's notice
+  // may lack the last readings that this post filed.
+  watch = @watches.get(track) else return false
+  watch.trail.is_lost(time, assumptions) and not @card.filed.any(filed => {
+    filed.track == track and time - filed.reading.time <= assumptions.give_up_after
+  })
 }
 
 fn Post.best_track(self, reading: Reading, briefing: Briefing) -> TrackId? {
   var fits = List<(Rank, TrackId)>()
   for track, held in @held {
-    if @has_lost(track, reading.time, briefing) { continue }
+    if @is_too_late(track, reading.time, briefing.assumptions) { continue }
     if held.trail.rank(reading, briefing.assumptions) is some(rank) { fits.push((rank, track)) }
   }
 
@@ -238,7 +246,7 @@ fn Post.file(edit self, filing: Filing, now: Time, briefing: Briefing) {
     if (old self).keeps_to(register) and register.has_filing(filing) { @keeps_to(register) }
   }
 
-  if @has_lost(filing.track, filing.reading.time, briefing) { return }
+  if @is_too_late(filing.track, filing.reading.time, briefing.assumptions) { return }
   if briefing.coast.colony.contains(filing.reading.position) {
     @follow_in(filing, now, briefing)
   } else if edit @held.get(filing.track) is some(held)
@@ -267,7 +275,6 @@ fn Post.follow_in(edit self, filing: Filing, now: Time, briefing: Briefing) {
     _ = held.trail.add(filing.reading, briefing.assumptions.max_speed)
   } else {
     watch = @watches.get(track) else return
-    if @is_too_late(filing, watch, briefing.assumptions) { return }
     if not watch.trail.can_end_with(filing.reading, briefing.assumptions) { return }
     @send(watch.owner, :arrived(track))
   }
@@ -276,15 +283,6 @@ fn Post.follow_in(edit self, filing: Filing, now: Time, briefing: Briefing) {
   @followed_in = proof_only(@followed_in + [track])
   @card.filed.push(filing)
   @log(now, :arrived(track))
-}
-
-// Only a post that holds a track gives it up, so a watch can outlast it. The new owner's notice may
-// lack the last readings that this post filed.
-fn Post.is_too_late(self, filing: Filing, watch: Watch, assumptions: Assumptions) -> Bool {
-  time = filing.reading.time
-  watch.trail.is_lost(time, assumptions) and not @card.filed.any(filed => {
-    filed.track == filing.track and time - filed.reading.time <= assumptions.give_up_after
-  })
 }
 
 // A track that went on after its arrival could take the next bird's readings, and they'd be cut off
@@ -402,7 +400,7 @@ fn Post.missed_by(self, notice: Notice) -> Filing? {
 
 // The reading only moves the search on. It isn't filed, since the old owner may have done that.
 fn Post.catch_up(edit self, filing: Filing, briefing: Briefing) {
-  if @has_lost(filing.track, filing.reading.time, briefing) { return }
+  if @is_too_late(filing.track, filing.reading.time, briefing.assumptions) { return }
   edit held = @held.get(filing.track) else return
   _ = held.trail.add(filing.reading, briefing.assumptions.max_speed)
 }
@@ -434,7 +432,7 @@ fn Post.wake(edit self, owner: PostId, notice: Notice, now: Time, briefing: Brie
   if @missed_by(notice) is some(filing) { @send(owner, :missed(filing)) }
   @watches[notice.track] = Watch { owner, term: notice.term, trail: notice.trail, woken_at: now }
   for track in @held_tracks() {
-    if @has_lost(track, now, briefing) { continue }
+    if @is_too_late(track, now, briefing.assumptions) { continue }
     if gives_way(track, @held[track].trail, notice, briefing.assumptions) {
       @card.begun.retain(begun => begun != track)
       @log(now, :withdrew(track, notice.track))
