@@ -324,7 +324,7 @@ pub fn Post.receive(edit self, envelope: Envelope, now: Time, briefing: Briefing
 
   from = envelope.from
   match envelope.message {
-    :wake(notice) => @wake(from, notice, now, briefing)
+    :wake(notice) => @read_notice(from, notice, now, briefing)
     :heard(filing) => @file(filing, now, briefing)
     :missed(filing) => @catch_up(filing, briefing)
     :arrived(track) => @finish(track, now, briefing)
@@ -345,11 +345,7 @@ pub fn Post.receive(edit self, envelope: Envelope, now: Time, briefing: Briefing
       @take_over(from, notice, now)
       if @missed_by(notice) is some(filing) { @catch_up(filing, briefing) }
     }
-    :confirm(track, term) => {
-      if @held.get(track) is some(held) and held.custody.term < term {
-        @wake(from, Notice { track, term, trail: held.trail }, now, briefing)
-      }
-    }
+    :confirm(track, term) => @stand_down(from, track, term, now, briefing)
   }
 }
 
@@ -411,26 +407,49 @@ fn Post.forget(edit self, track: TrackId, term: Term) {
   if @held.get(track) is some(held) and held.custody.term < term { _ = @held.swap_remove(track) }
 }
 
-fn Post.wake(edit self, owner: PostId, notice: Notice, now: Time, briefing: Briefing) {
+fn Post.read_notice(edit self, sender: PostId, notice: Notice, now: Time, briefing: Briefing) {
   claim @card.begun.size <= old @card.begun.size
-
-  if @finished.has(notice.track) {
-    @send(owner, :arrived(notice.track))
-    return
-  }
 
   // Word from a later term ends a stand-in's job, even if the confirmation was lost.
   @forget(notice.track, notice.term)
-  if @held.has(notice.track) {
+  if @finished.has(notice.track) {
+    @send(sender, :arrived(notice.track))
+  } else if @held.has(notice.track) {
     // The sender is a stand-in that's out of earshot by now, and so hasn't had that word.
-    @send(owner, :wake(@notice_of(notice.track)))
-    return
+    @send(sender, :wake(@notice_of(notice.track)))
+  } else if not @watches.has(notice.track) {
+    @start_watch(sender, notice, now)
+    @withdraw_repeats(notice, now, briefing)
   }
+}
 
-  if @watches.has(notice.track) { return }
+// A stand-in whose grant is confirmed becomes the new owner's helper. If it waited for a notice, it
+// could take the bird for a new one meanwhile, so its own trail serves as the first.
+fn Post.stand_down(
+  edit self,
+  heir: PostId,
+  track: TrackId,
+  term: Term,
+  now: Time,
+  briefing: Briefing,
+) {
+  held = @held.get(track) else return
+  if term <= held.custody.term { return }
+  notice = Notice { track, term, trail: held.trail }
+  @forget(track, term)
+  @start_watch(heir, notice, now)
+  @withdraw_repeats(notice, now, briefing)
+}
 
+fn Post.start_watch(edit self, owner: PostId, notice: Notice, now: Time) {
   if @missed_by(notice) is some(filing) { @send(owner, :missed(filing)) }
   @watches[notice.track] = Watch { owner, term: notice.term, trail: notice.trail, woken_at: now }
+}
+
+// Withdraws each of this post's tracks that only repeats the one in the notice.
+fn Post.withdraw_repeats(edit self, notice: Notice, now: Time, briefing: Briefing) {
+  claim @card.begun.size <= old @card.begun.size
+
   for track in @held_tracks() {
     if @is_too_late(track, now, briefing.assumptions) { continue }
     if gives_way(track, @held[track].trail, notice, briefing.assumptions) {
