@@ -51,7 +51,7 @@ pub type Post {
   pub readonly card: Card = Card {},
   held: Map<TrackId, Held> = Map(),
   terms_taken: Map<TrackId, Term> = Map(),  // The last grant of each track that it has acted on.
-  finished: Set<TrackId> = Set(),           // The tracks that it knows have arrived.
+  arrived: Set<TrackId> = Set(),            // The tracks that it knows have arrived.
   unavailable: Unavailable = Map(),
 
   // These are lost in a crash.
@@ -161,7 +161,7 @@ fn Post.log(edit self, now: Time, take action: Action) {
 pub fn Post.hear(edit self, reading: Reading, briefing: Briefing) {
   claim @card.begun.size <= old @card.begun.size + 1
 
-  claim @has_finished_arrivals_since(old self)
+  claim @is_done_with_arrivals_since(old self)
 
   // A track that has gone unheard for too long gets no more readings.
   claim @has_filed_in_time_since(old self, briefing.assumptions.give_up_after)
@@ -271,7 +271,7 @@ fn Post.follow_in(edit self, filing: Filing, now: Time, briefing: Briefing) {
   if edit @held.get(track) is some(held) {
     if not held.trail.can_end_with(filing.reading, briefing.assumptions) { return }
 
-    // `end` tells the posts around the trail's latest reading. The arrival is filed either way.
+    // The posts around the trail's latest reading get the news. The arrival is filed either way.
     _ = held.trail.add(filing.reading, briefing.assumptions.max_speed)
   } else {
     watch = @watches.get(track) else return
@@ -279,18 +279,18 @@ fn Post.follow_in(edit self, filing: Filing, now: Time, briefing: Briefing) {
     @send(watch.owner, :arrived(track))
   }
 
-  @finish(track, now, briefing)
+  @note_arrival(track, now, briefing)
   @followed_in = proof_only(@followed_in + [track])
   @card.filed.push(filing)
   @log(now, :arrived(track))
 }
 
 // A track that went on after its arrival could take the next bird's readings, and they'd be cut off
-// at dawn. So a post remembers each arrival, and tells any post that's still searching.
-fn Post.finish(edit self, track: TrackId, now: Time, briefing: Briefing) {
-  @finished.add(track)
+// at dawn. So a post remembers each arrival for good, and tells any post that's still searching.
+fn Post.note_arrival(edit self, track: TrackId, now: Time, briefing: Briefing) {
+  @arrived.add(track)
   _ = @watches.swap_remove(track)
-  if @held.has(track) { @end(track, now, briefing) }
+  if @held.has(track) { @stop_following(track, now, briefing) }
 }
 
 pub fn Post.receive(edit self, envelope: Envelope, now: Time, briefing: Briefing) {
@@ -309,7 +309,7 @@ pub fn Post.receive(edit self, envelope: Envelope, now: Time, briefing: Briefing
   }
 
   claim if envelope.message is :arrived(track) { @is_done_with(track) }
-  claim @has_finished_arrivals_since(old self)
+  claim @is_done_with_arrivals_since(old self)
   claim @has_filed_in_time_since(old self, briefing.assumptions.give_up_after)
 
   // A post that declines is unavailable for 30 seconds.
@@ -327,8 +327,8 @@ pub fn Post.receive(edit self, envelope: Envelope, now: Time, briefing: Briefing
     :wake(notice) => @read_notice(from, notice, now, briefing)
     :heard(filing) => @file(filing, now, briefing)
     :missed(filing) => @catch_up(filing, briefing)
-    :arrived(track) => @finish(track, now, briefing)
-    :ended(track, term) => @forget(track, term)
+    :arrived(track) => @note_arrival(track, now, briefing)
+    :ended(track, term) => @drop_outdated(track, term)
     :offer(track, term) =>
       @send(from, if @is_battery_low { :decline(track, term) } else { :accept(track, term) })
     :accept(track, term) => {
@@ -362,7 +362,7 @@ fn Post.send_grant(edit self, track: TrackId, heir: PostId) {
 fn Post.take_over(edit self, from: PostId, notice: Notice, now: Time) {
   // A grant is acted on once, even if it comes again after the track has been passed on or ended.
   claim if notice.term > ((old @terms_taken).get(notice.track) else 0) {
-    (@owns(notice.track) or @finished.has(notice.track))
+    (@owns(notice.track) or @arrived.has(notice.track))
       and @terms_taken.get(notice.track) == notice.term
   } else {
     @held == old @held and @terms_taken == old @terms_taken
@@ -380,7 +380,7 @@ fn Post.take_over(edit self, from: PostId, notice: Notice, now: Time) {
   @send(from, :confirm(notice.track, notice.term))
   if notice.term <= (@terms_taken.get(notice.track) else 0) { return }
   @terms_taken[notice.track] = notice.term
-  if @finished.has(notice.track) { return }
+  if @arrived.has(notice.track) { return }
   @held[notice.track] = Held { trail: notice.trail, custody: Custody(notice.term, now) }
   _ = @watches.swap_remove(notice.track)
   @log(now, :took_over(notice.track, from))
@@ -401,8 +401,9 @@ fn Post.catch_up(edit self, filing: Filing, briefing: Briefing) {
   _ = held.trail.add(filing.reading, briefing.assumptions.max_speed)
 }
 
-// Drops what this post knows of a track, unless it's from a later term.
-fn Post.forget(edit self, track: TrackId, term: Term) {
+// Drops what this post has of a track if word from that term overtakes it. It tells no other post,
+// and may help with the track again.
+fn Post.drop_outdated(edit self, track: TrackId, term: Term) {
   if @watches.get(track) is some(watch) and watch.term <= term { _ = @watches.swap_remove(track) }
   if @held.get(track) is some(held) and held.custody.term < term { _ = @held.swap_remove(track) }
 }
@@ -411,8 +412,8 @@ fn Post.read_notice(edit self, sender: PostId, notice: Notice, now: Time, briefi
   claim @card.begun.size <= old @card.begun.size
 
   // Word from a later term ends a stand-in's job, even if the confirmation was lost.
-  @forget(notice.track, notice.term)
-  if @finished.has(notice.track) {
+  @drop_outdated(notice.track, notice.term)
+  if @arrived.has(notice.track) {
     @send(sender, :arrived(notice.track))
   } else if @held.has(notice.track) {
     // The sender is a stand-in that's out of earshot by now, and so hasn't had that word.
@@ -436,7 +437,7 @@ fn Post.stand_down(
   held = @held.get(track) else return
   if term <= held.custody.term { return }
   notice = Notice { track, term, trail: held.trail }
-  @forget(track, term)
+  @drop_outdated(track, term)
   @start_watch(heir, notice, now)
   @withdraw_repeats(notice, now, briefing)
 }
@@ -455,7 +456,7 @@ fn Post.withdraw_repeats(edit self, notice: Notice, now: Time, briefing: Briefin
     if gives_way(track, @held[track].trail, notice, briefing.assumptions) {
       @card.begun.retain(begun => begun != track)
       @log(now, :withdrew(track, notice.track))
-      @end(track, now, briefing)
+      @stop_following(track, now, briefing)
     }
   }
 }
@@ -557,7 +558,7 @@ fn Post.tend(edit self, track: TrackId, now: Time, briefing: Briefing) {
 
   if @held[track].trail.is_lost(now, briefing.assumptions) {
     @log(now, :lost(track))
-    @end(track, now, briefing)
+    @stop_following(track, now, briefing)
   } else {
     @wake_helpers(track, now, briefing)
     @hand_over(track, now, briefing)
@@ -616,16 +617,17 @@ fn Post.wake_helpers(edit self, track: TrackId, now: Time, briefing: Briefing) {
   @held[track].last_woken = helpers
 }
 
-fn Post.end(edit self, track: TrackId, now: Time, briefing: Briefing) {
+// Lets go of a track that was lost, was withdrawn or has arrived, and tells its helpers to stop.
+fn Post.stop_following(edit self, track: TrackId, now: Time, briefing: Briefing) {
   claim leaves_the_rest(track, old self, self) and not @held.has(track)
 
-  held = @held.swap_remove(track) else panic("only a track that's held is ended")
+  held = @held.swap_remove(track) else panic("only a track that's held is followed")
 
   // A helper that wasn't told would go on giving the bird's readings to a track that was withdrawn.
   var helpers = Set.of(@helpers(held.trail, now, briefing))
   helpers.extend(held.last_woken)
   if held.custody.role is :standing_in(heir) { helpers.add(heir) }
-  news: Message = if @finished.has(track) {
+  news: Message = if @arrived.has(track) {
     :arrived(track)
   } else {
     :ended(track, held.custody.term)

@@ -9,11 +9,11 @@ pub spec fn Post.knows_its_arrivals(self, colony: Colony) -> Bool {
 }
 
 spec fn Post.is_done_with(self, track: TrackId) -> Bool {
-  @finished.has(track) and not @held.has(track) and not @watches.has(track)
+  @arrived.has(track) and not @held.has(track) and not @watches.has(track)
 }
 
 // It's done with each track whose arrival it has filed since then.
-spec fn Post.has_finished_arrivals_since(self, before: Post) -> Bool {
+spec fn Post.is_done_with_arrivals_since(self, before: Post) -> Bool {
   every track in @followed_in { before.followed_in.has(track) or @is_done_with(track) }
 }
 
