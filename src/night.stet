@@ -9,7 +9,7 @@ import ./geometry { Point }
 import ./messages { Envelope }
 import ./post { Briefing }
 import ./radio { Radio }
-import ./readings { PostId, Reading, ReadingId, Time, TrackId, is_in_order }
+import ./readings { PostId, Reading, ReadingId, Time, TrackId, first_reading_of, is_in_order }
 import ./register { Register }
 import ./scenario { Scenario }
 import ./station { Station }
@@ -37,7 +37,7 @@ pub type Night {
     station.post.id == id and station.post.keeps_to(@register)
   }
   claim every envelope in @radio.history { @register.bears_out(envelope) }
-  claim every track, _ in @register.current { Int(track) < @calls.size }
+  claim every track, _ in @register.current { Int(first_reading_of(track)) < @calls.size }
   claim every id, filing in @register.filings {
     @calls.get(Int(id)) is some(call) and call.reading == filing.reading
   }

@@ -7,7 +7,7 @@ import ./events { Action, Event, logs_arrival }
 import ./geometry { Point }
 import ./handover { Custody, Outlook, Term, Unavailable, pass_over }
 import ./messages { Envelope, Message, Notice }
-import ./readings { PostId, Reading, Time, TrackId }
+import ./readings { PostId, Reading, Time, TrackId, track_named_after }
 import ./register { Deed, Register }
 import ./search { Assumptions, Rank, Trail }
 import ./tracks { Card, Filing, has_arrival }
@@ -168,7 +168,7 @@ pub fn Post.hear(edit self, reading: Reading, briefing: Briefing) {
 
   // A track that it knows has arrived gets no more readings. A new one is named after its reading.
   claim every track: TrackId {
-    if (old self).is_done_with(track) and Int(track) != Int(reading.id) {
+    if (old self).is_done_with(track) and track != track_named_after(reading.id) {
       @is_done_with(track) and @last_choice != track
     }
   }
@@ -198,7 +198,7 @@ pub fn Post.hear(edit self, reading: Reading, briefing: Briefing) {
   } else if not briefing.coast.colony.may_hold(
     reading.position, briefing.assumptions.reading_error,
   ) {
-    track = TrackId(Int(reading.id))
+    track = reading.new_track()
     @card.begun.push(track)
     @card.filed.push(Filing { track, reading })
     @held[track] = Held { trail: Trail(reading), custody: Custody(0, now) }
@@ -232,7 +232,8 @@ fn Post.best_track(self, reading: Reading, briefing: Briefing) -> TrackId? {
     if watch.trail.rank(reading, briefing.assumptions) is some(rank) { fits.push((rank, track)) }
   }
 
-  (try fits.min_by(((rank, track)) => (rank, Int(track)))).1
+  // A tie goes to the older track.
+  (try fits.min()).1
 }
 
 fn Post.file(edit self, filing: Filing, now: Time, briefing: Briefing) {
@@ -466,7 +467,7 @@ fn Post.withdraw_repeats(edit self, notice: Notice, now: Time, briefing: Briefin
 // tentative ones, the older stays.
 fn gives_way(track: TrackId, trail: Trail, notice: Notice, assumptions: Assumptions) -> Bool {
   not trail.is_established()
-    and (notice.trail.is_established() or Int(notice.track) < Int(track))
+    and (notice.trail.is_established() or notice.track.is_older_than(track))
     and notice.trail.covers(trail.last(), assumptions)
     and notice.trail.could_share_a_bird(trail, assumptions)
 }

@@ -24,6 +24,20 @@ pub ReadingId is Json
 pub TrackId is Json
 pub Reading is Json
 
+// The name of the track that this reading would begin.
+pub fn Reading.new_track(self) -> TrackId {
+  claim result == track_named_after(@id)
+
+  TrackId(Int(@id))
+}
+
+// Tracks' names are in the order of their first readings.
+pub fn TrackId.is_older_than(self, other: TrackId) -> Bool { self < other }
+
+// The rule for a track's name, each way round, as the claims use it.
+pub spec fn track_named_after(first: ReadingId) -> TrackId { TrackId(Int(first)) }
+pub spec fn first_reading_of(track: TrackId) -> ReadingId { ReadingId(Int(track)) }
+
 // Whether a track may go straight from one reading on to the other.
 pub fn can_fly(from: Reading, to: Reading, max_speed: Speed) -> Bool {
   from.time < to.time and from.position.is_within(max_speed * (to.time - from.time), to.position)

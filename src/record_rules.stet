@@ -29,7 +29,7 @@ spec fn Post.knows_was_heard_since(self, track: TrackId, time: Int) -> Bool {
 spec fn Post.has_filed_in_time_since(self, before: Post, give_up_after: Int) -> Bool {
   every filing in @card.filed {
     before.card.filed.has(filing)
-      or Int(filing.track) == Int(filing.reading.id)
+      or filing.track == track_named_after(filing.reading.id)
       or before.knows_was_heard_since(filing.track, filing.reading.time - give_up_after)
   }
 }

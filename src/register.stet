@@ -1,7 +1,7 @@
 // What an onlooker who saw every post could write down. It's only there for the proofs: no post
 // reads it, and it isn't in the built program.
 import ./messages { Envelope }
-import ./readings { PostId, Reading, ReadingId, TrackId }
+import ./readings { PostId, Reading, ReadingId, TrackId, first_reading_of, track_named_after }
 import ./tracks { Card, Filing, has_no_repeats }
 
 // A post's right to own a track for one term.
@@ -30,7 +30,7 @@ pub spec fn Register.bears_out_card(self, card: Card, post: PostId) -> Bool {
   has_no_repeats(card.begun)
     and (every filing in card.filed { @has_filing(filing) })
     and every track in card.begun {
-      @filings.get(ReadingId(Int(track))) is some(first)
+      @filings.get(first_reading_of(track)) is some(first)
         and first.track == track
         and first.reading.post == post
         and card.filed.has(first)
@@ -49,7 +49,7 @@ pub spec fn Register.bears_out(self, envelope: Envelope) -> Bool {
 
 // Any reading may begin a track, so the post that hears it gets the first deed.
 pub spec fn Register.after_reading(self, reading: Reading, chosen: TrackId?) -> Register {
-  track = TrackId(Int(reading.id))
+  track = track_named_after(reading.id)
   Register {
     ..self,
     current: @current.with_entry(track, Deed { track, term: 0, post: reading.post }),
@@ -58,7 +58,7 @@ pub spec fn Register.after_reading(self, reading: Reading, chosen: TrackId?) -> 
 }
 
 pub spec fn Register.is_new(self, reading: Reading) -> Bool {
-  not @filings.has(reading.id) and not @current.has(TrackId(Int(reading.id)))
+  not @filings.has(reading.id) and not @current.has(track_named_after(reading.id))
 }
 
 pub spec fn Register.after_grant(self, given_up: Deed, next: Deed) -> Register {
