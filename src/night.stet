@@ -338,6 +338,18 @@ fn Night.log(edit self, post: PostId, take action: Action) {
   @events.push(Event { time: @now, post, action })
 }
 
+// Running out of energy is a post's last line, so it's logged as soon as the post is flat and has
+// no other line waiting. That's usually at once. But what a post does with this second's messages
+// only reaches the log at its turn to transmit, so if it then can't pay to listen or sleep, the
+// line waits for that turn. It then follows those of posts that went flat with nothing waiting.
+fn Night.log_if_flat(edit self, id: PostId) {
+  edit station = @stations[id]
+  if not station.battery.is_flat or station.is_logged_as_flat { return }
+  if not station.post.outbox.events.is_empty() { return }
+  station.is_logged_as_flat = true
+  @log(id, :went_flat)
+}
+
 fn Night.crash_and_restart(edit self) {
   claim every id, station in @stations {
     station.battery == (old @stations)[id].battery
@@ -376,7 +388,7 @@ fn Night.power_microphones(edit self) -> List<PostId> {
     edit station = @stations[id]
     is_listening = station.post.is_listening(@briefing)
     load: Load = if is_listening { :listening } else { :sleeping }
-    if station.draw_power(load, @now, edit @events) and is_listening { listeners.push(id) }
+    if not station.draw_power(load) { @log_if_flat(id) } else if is_listening { listeners.push(id) }
   }
 
   listeners
@@ -424,6 +436,9 @@ fn Night.transmit(edit self, id: PostId) {
     station.post.outbox.events == if at == id { [] } else { (old @stations)[at].post.outbox.events }
   }
 
+  // Most posts have nothing to say in most seconds.
+  if @stations[id].post.outbox.is_empty() { return }
+
   outbox = @stations[id].post.take_outbox()
   @events.extend(outbox.events)
   for done, envelope in outbox.envelopes {
@@ -431,7 +446,9 @@ fn Night.transmit(edit self, id: PostId) {
     invariant @stations.size == old @stations.size
       and every at, station in @stations { station.has_only_sent((old @stations)[at]) }
 
-    if not @stations[id].draw_power(:sending, @now, edit @events) { break }
+    if not @stations[id].draw_power(:sending) { break }
     @radio.send(envelope, @now)
   }
+
+  @log_if_flat(id)
 }

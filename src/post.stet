@@ -36,6 +36,8 @@ data Heard { reading: Reading, term: Term }
 
 pub data Outbox { envelopes: List<Envelope> = [], events: List<Event> = [] }
 
+pub fn Outbox.is_empty(self) -> Bool { @envelopes.is_empty() and @events.is_empty() }
+
 pub type Post {
   pub readonly id: PostId,
   pub readonly outbox: Outbox = Outbox {},
@@ -124,8 +126,6 @@ pub fn Post.is_listening(self, briefing: Briefing) -> Bool {
 }
 
 pub fn Post.gauge_battery(edit self, is_low: Bool) { @is_battery_low = is_low }
-
-pub fn Post.log_going_flat(edit self, now: Time) { @log(now, :went_flat) }
 
 pub fn Post.take_outbox(edit self) -> Outbox {
   claim result == old @outbox and @outbox == Outbox {}

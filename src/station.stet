@@ -1,10 +1,14 @@
 // A post with its battery, as the simulation sees it.
 import ./battery { Battery, Load }
-import ./events { Event }
 import ./post { Post }
-import ./readings { PostId, Time }
+import ./readings { PostId }
 
-pub data Station { post: Post, battery: Battery, is_crashed: Bool = false }
+pub data Station {
+  post: Post,
+  battery: Battery,
+  is_crashed: Bool = false,
+  is_logged_as_flat: Bool = false,
+}
 
 // A post that's down at dusk can be offered a track as it restarts, before it has drawn any power.
 // So it has to know from the start whether its battery is low.
@@ -17,20 +21,11 @@ pub fn Station.new(id: PostId, battery: Battery) -> Station {
 pub fn Station.is_up(self) -> Bool { not @is_crashed and not @battery.is_flat }
 
 // Returns false if the post is down, or goes flat trying.
-pub fn Station.draw_power(edit self, load: Load, now: Time, edit events: List<Event>) -> Bool {
+pub fn Station.draw_power(edit self, load: Load) -> Bool {
   if not @is_up() { return false }
   is_supplied = @battery.supply(load)
   @post.gauge_battery(@battery.is_low())
-  if is_supplied { return true }
-
-  // What the post has done this second may still be waiting to go in the log, and comes first.
-  if @post.outbox.events.is_empty() {
-    events.push(Event { time: now, post: @post.id, action: :went_flat })
-  } else {
-    @post.log_going_flat(now)
-  }
-
-  false
+  is_supplied
 }
 
 // Since `before`, it has paid for one second of listening or of sleeping, unless it's down.
