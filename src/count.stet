@@ -14,11 +14,22 @@ import ./residents { is_resident, possible_residents, residents_among }
 import ./search { Assumptions }
 import ./tracks { FinalTracks, Track, has_no_repeats }
 
-pub data Count {
+// The ranges of flights and of arrivals, for a night or for several.
+pub data Figures {
   fewest: Int,               // If every possible duplicate and possible resident is one.
   most: Int,                 // If none is.
   reached_colony: Int,       // Of the fewest, and without the doubtful ones.
   reached_colony_most: Int,  // Of the most.
+}
+
+// A night's figures and marks, side by side as its JSON has them. A `format.Flat<Figures>` would
+// print the same, but main's claim that the JSON spells the report can't be made of a Flat. So the
+// figures are listed here too, and the rest of the program gets them from `figures`.
+pub data Count {
+  fewest: Int,
+  most: Int,
+  reached_colony: Int,
+  reached_colony_most: Int,
   doubtful_arrivals: List<TrackId>,
   possible_duplicates: List<Duplicate>,
   ambiguous_crossings: List<Crossing>,
@@ -26,6 +37,15 @@ pub data Count {
 }
 
 pub Count is Json
+
+pub fn Count.figures(self) -> Figures {
+  claim (result.fewest, result.most) == (@fewest, @most)
+  claim (result.reached_colony, result.reached_colony_most)
+    == (@reached_colony, @reached_colony_most)
+
+  Count { fewest, most, reached_colony, reached_colony_most, .. } = self
+  Figures { fewest, most, reached_colony, reached_colony_most }
+}
 
 // Tracks that are linked by possible duplicates count once in the low ends, and possible residents
 // don't count there.

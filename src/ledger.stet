@@ -2,14 +2,12 @@
 // report is as the JSON output has it.
 import json { Json }
 import ./battery { Millijoules }
+import ./count { Figures }
 import ./daytime { recharge }
 import ./night { Night, are_charges, run, run_on }
 import ./readings { PostId }
 import ./report { Report }
 import ./season { NightNumber, Season }
-
-// A count without its marks.
-pub data Figures { fewest: Int, most: Int, reached_colony: Int, reached_colony_most: Int }
 
 pub data PostSummary {
   post: PostId,
@@ -138,10 +136,7 @@ fn summarize(night: Night, before: [Millijoules]) -> Summary {
   proved require before.size == night.stations.size
 
   // The figures are those of the night's own report, and of its batteries.
-  spec reported = Report(night).count
-  claim (result.count.fewest, result.count.most) == (reported.fewest, reported.most)
-    and result.count.reached_colony == reported.reached_colony
-    and result.count.reached_colony_most == reported.reached_colony_most
+  claim result.count == Report(night).count.figures()
   claim result.posts.size == night.stations.size and every id, post in result.posts {
     battery = night.stations[id].battery
     (post.post, post.is_flat) == (id, battery.is_flat)
@@ -154,7 +149,6 @@ fn summarize(night: Night, before: [Millijoules]) -> Summary {
   claim result.is_whole
     == every post in result.posts { post.missed <= night.scenario.duration / 10 }
 
-  count = Report(night).count
   posts = List.filled_by(night.stations.size, id => {
     battery = night.stations[id].battery
     PostSummary {
@@ -168,12 +162,7 @@ fn summarize(night: Night, before: [Millijoules]) -> Summary {
   })
 
   Summary {
-    count: Figures {
-      fewest: count.fewest,
-      most: count.most,
-      reached_colony: count.reached_colony,
-      reached_colony_most: count.reached_colony_most,
-    },
+    count: Report(night).count.figures(),
     is_whole: not posts.any(post => post.is_down_too_long(night.scenario.duration)),
     posts,
   }

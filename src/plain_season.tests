@@ -1,7 +1,8 @@
 // A slow, plain version of a season, written from README.md. Its energy and its missed seconds are
 // the plain night's, and it mustn't share any code with ledger.stet or daytime.stet.
 import ./battery { Millijoules }
-import ./ledger { Figures, PostSummary, SeasonReport, Summary, run_night }
+import ./count { Figures }
+import ./ledger { PostSummary, SeasonReport, Summary, run_night }
 import ./night { Night, run }
 import ./plain_night { PlainNight }
 import ./report { Report }

@@ -1,6 +1,6 @@
 // Writes the reports and the log for people to read.
 import unicode
-import ./count { Count }
+import ./count { Count, Figures }
 import ./events { Action, Event }
 import ./geometry { Point }
 import ./ledger { SeasonReport }
@@ -22,15 +22,10 @@ pub fn report_text(report: Report, night: Night) -> Text {
 }
 
 fn count_text(report: Report, night: Night) -> Text {
-  // The first line has the count's own figures.
-  spec figures = report.count
-  spec flights = range(figures.fewest, figures.most)
-  spec arrivals = range(figures.reached_colony, figures.reached_colony_most)
-  claim result.starts_with("Flights counted: {flights} ({arrivals} heard reaching the colony)\n")
+  claim result.starts_with(headline("Flights counted", report.count.figures()))
 
   count = report.count
-  var text = "Flights counted: {range(count.fewest, count.most)} "
-  text.add("({range(count.reached_colony, count.reached_colony_most)} heard reaching the colony)\n")
+  var text = headline("Flights counted", count.figures())
   doubtful = Set.of(count.doubtful_arrivals)
   for track in report.tracks {
     if not doubtful.has(track.id) { continue }
@@ -55,6 +50,21 @@ fn count_text(report: Report, night: Night) -> Text {
   left_out = report.left_out(night)
   if left_out > 0 { text.add("Short tracks left out: {left_out}\n") }
   text + "Birds simulated: {report.truth.birds_flown} ({report.truth.birds_heard} heard)\n"
+}
+
+// The first line of a night's text or a season's.
+fn headline(title: Str, figures: Figures) -> Text {
+  spec flights = range(figures.fewest, figures.most)
+  spec arrivals = range(figures.reached_colony, figures.reached_colony_most)
+  claim result == "{title}: {flights} ({arrivals} heard reaching the colony)\n"
+
+  "{title}: {flight_range(figures)} ({arrival_range(figures)} heard reaching the colony)\n"
+}
+
+fn flight_range(figures: Figures) -> Text { range(figures.fewest, figures.most) }
+
+fn arrival_range(figures: Figures) -> Text {
+  range(figures.reached_colony, figures.reached_colony_most)
 }
 
 fn range(low: Int, high: Int) -> Text {
@@ -146,15 +156,9 @@ pub fn season_text(report: SeasonReport, season: Season) -> Text {
 }
 
 fn totals_text(report: SeasonReport) -> Text {
-  // The first line has the totals' own figures.
-  spec figures = report.count
-  spec flights = range(figures.fewest, figures.most)
-  spec arrivals = range(figures.reached_colony, figures.reached_colony_most)
-  claim result.starts_with("Season's flights: {flights} ({arrivals} heard reaching the colony)\n")
+  claim result.starts_with(headline("Season's flights", report.count))
 
-  count = report.count
-  var text = "Season's flights: {range(count.fewest, count.most)} "
-  text.add("({range(count.reached_colony, count.reached_colony_most)} heard reaching the colony)\n")
+  var text = headline("Season's flights", report.count)
   text.add("Whole nights: {report.whole_nights} of {report.nights.size}")
   if report.whole_nights > 0 {
     low = average(report.whole_count.reached_colony, report.whole_nights)
@@ -177,8 +181,8 @@ fn nights_text(report: SeasonReport, season: Season) -> Text {
     down = night.posts.filter(post => post.is_down_too_long(season.nights[at].duration))
     rows.push([
       "{at + 1}",
-      range(night.count.fewest, night.count.most),
-      range(night.count.reached_colony, night.count.reached_colony_most),
+      flight_range(night.count),
+      arrival_range(night.count),
       joules(night.posts.sum(post => post.used)),
       if down.is_empty() { "-" } else { down.map(post => "{post.post}").join(",") },
     ])

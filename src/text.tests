@@ -1,6 +1,6 @@
 import ./battery { Power }
 import ./invent { Recipe, invent }
-import ./ledger { Figures, Summary }
+import ./ledger { Summary }
 import ./night { run }
 import ./scenario { Scenario }
 
