@@ -6,17 +6,12 @@ import ./coast { Colony, Site }
 import ./invent { Recipe, invent }
 import ./night { run }
 import ./plain_doubts { plain_doubts }
+import ./printing { printed, text_of }
 import ./radio { Conditions }
 import ./report { Report }
 import ./samples { flight, point, straight_coast }
 import ./scenario { Scenario }
 import ./search { Assumptions }
-import ./text { report_text }
-
-fn printed(scenario: Scenario) -> Text {
-  night = run(scenario)
-  report_text(Report(night), night)
-}
 
 test "a busy night's arrivals go up to the number of tracks that arrive" {
   set_time_limit(120s)
@@ -272,7 +267,7 @@ test "the report marks just the arrivals that the rule calls doubtful" (seed: In
   for _ in 0..20 {
     night = run(draw_colony_night(edit rng))
     report = Report(night)
-    marked = report_text(report, night)
+    marked = text_of(report, night)
       .lines()
       .filter_map(line => (try line.strip_prefix("  doubtful arrival: T")).cut(' ').0.to_int())
     expect marked == plain_doubts(report.tracks, night).map(track => Int(track))
@@ -294,7 +289,7 @@ test "a track that follows a bird past a landed one that often calls is never a 
     night = run(Scenario { ..colony_night(birds), seed })
     report = Report(night)
     if not report.tracks[0].reached_colony { continue }
-    expect report_text(report, night).contains("doubtful arrival: T{Int(report.tracks[0].id)} ")
+    expect text_of(report, night).contains("doubtful arrival: T{Int(report.tracks[0].id)} ")
     taken_in += 1
   }
 

@@ -48,14 +48,17 @@ RunSeason is cli.Cli { file as "FILE", format as "--format" }
 
 fn night_output(finished: Night, format: Format) -> Text {
   claim match format {
-    :text => result == text.report_text(Report(finished), finished)
+    :text => result == text.report_text(Report(finished), Report(finished).left_out(finished))
     :json =>
       result.ends_with("\n") and json.spells(result.bytes[..result.size - 1], Report(finished))
     :log => result == text.log_text(finished.events)
   }
 
   match format {
-    :text => text.report_text(Report(finished), finished)
+    :text => {
+      report = Report(finished)
+      text.report_text(report, report.left_out(finished))
+    }
     :json => json.encode(Report(finished)) + "\n"
     :log => text.log_text(finished.events)
   }

@@ -7,11 +7,11 @@ import ./night { run }
 import ./plain_doubts { plain_doubts }
 import ./plain_night { Account, PlainNight }
 import ./plain_residents { plain_residents }
+import ./printing { text_of }
 import ./radio { Conditions, Percent }
 import ./samples { flight, point, straight_coast }
 import ./scenario { Crash, Scenario }
 import ./search { Assumptions, Trail }
-import ./text { report_text }
 
 // The report's tracks that reach the colony are those that the log follows in, and they end there.
 fn check_arrivals(night: Night, report: Report) {
@@ -31,7 +31,7 @@ fn check_arrivals(night: Night, report: Report) {
   }))
 
   figure =
-    report_text(report, night).lines()[0].cut_last('(').1 else panic("the arrivals are in brackets")
+    text_of(report, night).lines()[0].cut_last('(').1 else panic("the arrivals are in brackets")
   expect " {figure}".ends_with(" {followed_in.size} heard reaching the colony)")
 }
 

@@ -7,13 +7,14 @@ import ./invent { Recipe, invent }
 import ./ledger { SeasonReport }
 import ./night { run }
 import ./plain_residents { plain_residents }
+import ./printing { printed, text_of }
 import ./radio { Conditions }
 import ./report { Report }
 import ./samples { flight, point }
 import ./scenario { Scenario }
 import ./search { Assumptions }
 import ./season { Plan, Season }
-import ./text { report_text, season_text }
+import ./text { season_text }
 
 // One sentry, at the colony's centre.
 fn at_the_colony(birds: [Bird]) -> Scenario {
@@ -23,11 +24,6 @@ fn at_the_colony(birds: [Bird]) -> Scenario {
     posts: [Site { position: point(0, 0), sentry: true }],
     birds: copy birds,
   }
-}
-
-fn printed(scenario: Scenario) -> Text {
-  night = run(scenario)
-  report_text(Report(night), night)
 }
 
 fn sitter(x: Int, y: Int, from: Int, to: Int) -> Bird { flight([(from, x, y), (to, x, y)]) }
@@ -223,7 +219,7 @@ test "the report marks just the tracks that the rule calls possible residents" (
     })
 
     report = Report(night)
-    marked = report_text(report, night)
+    marked = text_of(report, night)
       .lines()
       .filter_map(line => (try line.strip_prefix("  possible resident: T")).to_int())
     expect marked == plain_residents(report.tracks, night).map(track => Int(track))

@@ -4,12 +4,13 @@ import ./birds { Bird }
 import ./coast { Site }
 import ./invent { Recipe, invent }
 import ./night { run }
+import ./printing { printed }
 import ./readings { TrackId }
 import ./report { Report }
 import ./samples { flight, point, straight_coast }
 import ./scenario { Scenario }
 import ./search { Assumptions, ReadingCount }
-import ./text { log_text, report_text }
+import ./text { log_text }
 
 // Four posts, with the colony at (1200, 0), and readings with no error.
 fn short_coast(fewest_readings: ReadingCount, birds: [Bird]) -> Scenario {
@@ -37,11 +38,6 @@ fn lone_sentry(fewest_readings: ReadingCount, duration: Int, birds: [Bird]) -> S
     duration,
     posts: [Site { position: point(0, 0), sentry: true }],
   }
-}
-
-fn printed(scenario: Scenario) -> Text {
-  night = run(scenario)
-  report_text(Report(night), night)
 }
 
 fn Report.names(self) -> List<Int> { @tracks.map(track => Int(track.id)) }

@@ -3,12 +3,13 @@ import random
 import ./birds { Bird, Period }
 import ./coast { Colony, Site }
 import ./night { run }
+import ./printing { printed }
 import ./radio { Conditions }
 import ./report { Report }
 import ./samples { flight, point, straight_coast }
 import ./scenario { Crash, Scenario }
 import ./search { Assumptions }
-import ./text { log_text, report_text }
+import ./text { log_text }
 
 // A late notice wakes post 6 for T0 just after it has given up on it.
 test "a track that was given up isn't followed in by a post that's left helping with it" {
@@ -39,15 +40,13 @@ test "a track that was given up isn't followed in by a post that's left helping 
 // It's heard at 15 seconds, and next from inside the colony at 105.
 fn back_after_90_seconds(give_up_after: Int) -> Text {
   bird = flight([(0, 440, 0), (110, 0, 0)])
-  night = run(Scenario {
+  printed(Scenario {
     duration: 200,
     assumptions: Assumptions { reading_error: 0, give_up_after },
     colony: Colony { position: point(0, 0) },
     posts: [Site { position: point(0, 0), sentry: true }],
     birds: [Bird { ..bird, silences: [Period { from: 16, until: 105 }] }],
   })
-
-  report_text(Report(night), night)
 }
 
 test "a bird that's unheard for exactly give_up_after still arrives" {

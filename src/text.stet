@@ -4,16 +4,16 @@ import ./count { Count, Figures }
 import ./events { Action, Event }
 import ./geometry { Point }
 import ./ledger { SeasonReport }
-import ./night { Night }
 import ./readings { Time, TrackId }
 import ./report { Energy, Report, TrackReport }
 import ./season { Season }
 
-pub fn report_text(report: Report, night: Night) -> Text {
-  claim result.starts_with(count_text(report, night))
+// `left_out` is the number of tracks that were too short to list.
+pub fn report_text(report: Report, left_out: Int) -> Text {
+  claim result.starts_with(count_text(report, left_out))
 
   sections: List<Text> = [
-    count_text(report, night),
+    count_text(report, left_out),
     tracks_text(report),
     energy_text(report.energy),
     radio_text(report),
@@ -21,7 +21,7 @@ pub fn report_text(report: Report, night: Night) -> Text {
   sections.filter(section => not section.is_empty()).join("\n")
 }
 
-fn count_text(report: Report, night: Night) -> Text {
+fn count_text(report: Report, left_out: Int) -> Text {
   claim result.starts_with(headline("Flights counted", report.count.figures()))
 
   count = report.count
@@ -47,7 +47,6 @@ fn count_text(report: Report, night: Night) -> Text {
 
   for track in count.possible_residents { text.add("  possible resident: {name(track)}\n") }
 
-  left_out = report.left_out(night)
   if left_out > 0 { text.add("Short tracks left out: {left_out}\n") }
   text + "Birds simulated: {report.truth.birds_flown} ({report.truth.birds_heard} heard)\n"
 }

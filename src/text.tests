@@ -41,7 +41,7 @@ test "the text has every track, every mark and every post's energy" (seed: Int, 
   })
 
   report = Report(night)
-  text = report_text(report, night)
+  text = report_text(report, report.left_out(night))
   count = report.count
   expect text.count("\nT") == report.tracks.size + min(report.tracks.size, 1)  // With the heading.
   for track in report.tracks { expect_track(text, track, count) }
