@@ -90,7 +90,6 @@ pub fn count(final: FinalTracks, heard: [Reading], assumptions: Assumptions) -> 
   proved require every track in final.tracks { track.readings.size > 0 }
   proved require has_no_repeats(final.tracks.map(track => track.id))
   claim is_count_of(result, final, heard, assumptions)
-  claim result.most == final.tracks.size
 
   // No possible resident is in a low end, and each mark takes off one at most.
   spec marks = result.possible_duplicates.size

@@ -69,12 +69,6 @@ pub fn Custody.next_move(
       or every post in 0..coast.sites.size { unavailable.has(post) }
   }
 
-  // A post is only passed over when it has left all of its offers unanswered.
-  claim every post, _ in unavailable {
-    (old unavailable).has(post)
-      or (old @role) is :offering(to, tries) and to == post and tries >= offer_tries
-  }
-
   claim if result is some(:repeat_offer(to)) {
     (old @role) is :offering(before, _) and to == before
   }
@@ -84,7 +78,8 @@ pub fn Custody.next_move(
     @role == old @role and (result is none or result == :repeat_grant(heir))
   }
 
-  // It does so when the third has had its time, and for 30 seconds. Nothing else changes the list.
+  // A post is passed over for 30 seconds once its third offer has had its time and gone unanswered.
+  // Nothing else changes the list.
   claim every post: PostId {
     unavailable.get(post)
       == if (old self).gives_up_on(post, outlook.now) {
@@ -94,7 +89,7 @@ pub fn Custody.next_move(
       }
   }
 
-  // Once it's free to choose, it doesn't put that off.
+  // Once an owner is free to choose, it doesn't put that off.
   claim (result is none | some(:offer(_)) and outlook.now >= old @due)
     == (old self).is_free_to_choose(outlook.now)
 
