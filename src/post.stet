@@ -438,12 +438,14 @@ fn Post.stand_down(
   held = @held.get(track) else return
   if term <= held.custody.term { return }
   notice = Notice { track, term, trail: held.trail }
-  @drop_outdated(track, term)
   @start_watch(heir, notice, now)
+  _ = @held.swap_remove(track)
   @withdraw_repeats(notice, now, briefing)
 }
 
 fn Post.start_watch(edit self, owner: PostId, notice: Notice, now: Time) {
+  proved require not @is_done_with(notice.track)
+
   if @missed_by(notice) is some(filing) { @send(owner, :missed(filing)) }
   @watches[notice.track] = Watch { owner, term: notice.term, trail: notice.trail, woken_at: now }
 }
