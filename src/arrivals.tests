@@ -2,14 +2,13 @@
 import json
 import random
 import ./birds { Bird }
-import ./coast { Colony, Site }
 import ./invent { Recipe, invent }
 import ./night { run }
 import ./plain_doubts { plain_doubts }
 import ./printing { printed, text_of }
 import ./radio { Conditions }
 import ./report { Report }
-import ./samples { flight, point, straight_coast }
+import ./samples { between, colony_night, flight, passer_by, sitter }
 import ./scenario { Scenario }
 import ./search { Assumptions }
 
@@ -54,21 +53,6 @@ test "tracks that may be one bird are one arrival at the low end, and two at the
 
     """
 }
-
-// Eight posts on a straight coast, with the colony at the fifth.
-fn colony_night(birds: [Bird]) -> Scenario {
-  Scenario {
-    duration: 400,
-    colony: Colony { position: point(1600, 0) },
-    posts: straight_coast(8).sites,
-    birds: copy birds,
-  }
-}
-
-fn sitter(x: Int, y: Int, from: Int, to: Int) -> Bird { flight([(from, x, y), (to, x, y)]) }
-
-// It stays 30 m outside the colony.
-fn passer_by() -> Bird { flight([(1, 0, 180), (201, 2800, 180)]) }
 
 test "a passer-by whose track ends on a landed bird's call is a doubtful arrival" {
   expect printed(colony_night([passer_by(), sitter(1600, 100, 0, 400)])) == """
@@ -232,9 +216,6 @@ test "the JSON has both ends and the doubtful arrivals, whose tracks still reach
       + `{"id":53,"post":4,"time":105,"position":{"x":1470,"y":0}}]}]}`
 }
 
-// Both ends are included.
-fn between(low: Int, high: Int, edit rng: random.Rng) -> Int { low + rng.below(high - low + 1) }
-
 // Birds land or fly past, among others that call from the ground for a while, in the colony or
 // around its edge. Some land on the very spot where another sits.
 fn draw_colony_night(edit rng: random.Rng) -> Scenario {
@@ -306,19 +287,4 @@ test "a track that ends on the call of a bird that's still flying in can be a su
   birds = track.readings.map(reading => night.calls[Int(reading.id)].bird)
   expect Int(track.id) == 197 and track.reached_colony
   expect birds.count(bird => bird == birds.last()) == 1
-}
-
-test "if such a track begins close in, it's a possible resident" {
-  text = printed(invent(Recipe { seed: 896, posts: 13, birds: 8, crashes: 3 }))
-  expect text.starts_with("Flights counted: 8 to 9 (8 to 9 heard reaching the colony)\n")
-  expect text.contains("  possible resident: T314\n")
-}
-
-test "so is a second track that a sentry begins for a passer-by" {
-  scenario = colony_night([passer_by(), sitter(1600, 100, 0, 400)])
-  posts = scenario.posts.map(site => Site { ..site, sentry: true })
-  counts =
-    List.filled_by(100, at => Report(run(Scenario { ..scenario, posts, seed: 1 + at })).count)
-  expect counts.all(count => count.doubtful_arrivals.size == 1 and count.reached_colony == 0)
-  expect counts.count(count => count.reached_colony_most > 1) == 48
 }

@@ -7,7 +7,7 @@ import ./geometry { Point }
 import ./night { run }
 import ./radio { Conditions, Percent }
 import ./report { Report }
-import ./samples { flight, point }
+import ./samples { flight, one_of, point }
 import ./scenario { Scenario }
 
 fn expect_one_bird(report: Report) {
@@ -161,8 +161,6 @@ test "of birds that fly one after another, the arrivals figure has just those th
   expect count.reached_colony_most == count.reached_colony
   expect count.most == plans.size + plans.count(plan => plan == :falls_silent_for_a_while)
 }
-
-fn one_of(choices: [Int], edit rng: random.Rng) -> Int { choices[rng.below(choices.size)] }
 
 // A grid of posts that between them can hear all of it. The one at (0, 0) is always a sentry.
 fn draw_grid(columns: Int, rows: Int, spacing: Int, edit rng: random.Rng) -> List<Site> {

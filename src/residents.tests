@@ -10,7 +10,7 @@ import ./plain_residents { plain_residents }
 import ./printing { printed, text_of }
 import ./radio { Conditions }
 import ./report { Report }
-import ./samples { flight, point }
+import ./samples { between, colony_night, flight, passer_by, point, sitter }
 import ./scenario { Scenario }
 import ./search { Assumptions }
 import ./season { Plan, Season }
@@ -25,8 +25,6 @@ fn at_the_colony(birds: [Bird]) -> Scenario {
     birds: copy birds,
   }
 }
-
-fn sitter(x: Int, y: Int, from: Int, to: Int) -> Bird { flight([(from, x, y), (to, x, y)]) }
 
 // One is 50 m outside the colony, and the other is inside it.
 fn two_sitters() -> List<Bird> {
@@ -114,6 +112,21 @@ test "the JSON's count ends with the possible residents, and each limit includes
       + `"possible_residents":[2]}`
 }
 
+test "a track that begins close in, and ends on another bird's call, is a possible resident" {
+  text = printed(invent(Recipe { seed: 896, posts: 13, birds: 8, crashes: 3 }))
+  expect text.starts_with("Flights counted: 8 to 9 (8 to 9 heard reaching the colony)\n")
+  expect text.contains("  possible resident: T314\n")
+}
+
+test "a second track that a sentry begins for a passer-by is never a sure arrival" {
+  scenario = colony_night([passer_by(), sitter(1600, 100, 0, 400)])
+  posts = scenario.posts.map(site => Site { ..site, sentry: true })
+  counts =
+    List.filled_by(100, at => Report(run(Scenario { ..scenario, posts, seed: 1 + at })).count)
+  expect counts.all(count => count.doubtful_arrivals.size == 1 and count.reached_colony == 0)
+  expect counts.count(count => count.reached_colony_most > 1) == 48
+}
+
 test "possible residents add to neither of a season's low ends" {
   coast = at_the_colony([])
   season = Season {
@@ -138,9 +151,6 @@ test "possible residents add to neither of a season's low ends" {
 
     """
 }
-
-// Both ends are included.
-fn between(low: Int, high: Int, edit rng: random.Rng) -> Int { low + rng.below(high - low + 1) }
 
 // From one spot to another, with neither over `reach` from the centre on either axis.
 fn draw_wanderer(reach: Int, edit rng: random.Rng) -> Bird {

@@ -1,4 +1,5 @@
-// Values that the tests of several modules share.
+// Values that the tests of several modules share, and ways to draw them.
+import random
 import ./birds { Bird, Waypoint }
 import ./coast { Coast, Colony, Site }
 import ./geometry { Point }
@@ -35,6 +36,9 @@ pub fn flight(route: [(Int, Int, Int)]) -> Bird {
   Bird { route: route.map(((time, x, y)) => Waypoint { time, position: point(x, y) }) }
 }
 
+// A bird that stays in one place between these times.
+pub fn sitter(x: Int, y: Int, from: Int, to: Int) -> Bird { flight([(from, x, y), (to, x, y)]) }
+
 // Ten minutes on a straight coast of ten posts, with the colony at (3600, 0), and no faults.
 pub fn calm_night(birds: [Bird]) -> Scenario {
   coast = straight_coast(10)
@@ -43,3 +47,21 @@ pub fn calm_night(birds: [Bird]) -> Scenario {
 
 // Flies the length of that coast in four minutes.
 pub fn commuter() -> Bird { flight([(0, 0, 0), (240, 3600, 0)]) }
+
+// Eight posts on a straight coast, with the colony at the fifth.
+pub fn colony_night(birds: [Bird]) -> Scenario {
+  Scenario {
+    duration: 400,
+    colony: Colony { position: point(1600, 0) },
+    posts: straight_coast(8).sites,
+    birds: copy birds,
+  }
+}
+
+// Flies along that coast, and stays 30 m outside the colony.
+pub fn passer_by() -> Bird { flight([(1, 0, 180), (201, 2800, 180)]) }
+
+// Both ends are included.
+pub fn between(low: Int, high: Int, edit rng: random.Rng) -> Int { low + rng.below(high - low + 1) }
+
+pub fn one_of(choices: [Int], edit rng: random.Rng) -> Int { choices[rng.below(choices.size)] }

@@ -6,7 +6,7 @@ import ./night { run }
 import ./printing { printed }
 import ./radio { Conditions }
 import ./report { Report }
-import ./samples { flight, point, straight_coast }
+import ./samples { flight, one_of, point, straight_coast }
 import ./scenario { Crash, Scenario }
 import ./search { Assumptions }
 import ./text { log_text }
@@ -67,8 +67,6 @@ test "a bird that's unheard for exactly give_up_after still arrives" {
 
     """
 }
-
-fn one_of(choices: [Int], edit rng: random.Rng) -> Int { choices[rng.below(choices.size)] }
 
 // A lone bird is silent for about `give_up_after`, until it's in or near the colony, where it goes
 // on calling. Its track is often changing hands as the time runs out.
