@@ -80,7 +80,7 @@ test "a passer-by whose track ends on a landed bird's call is a doubtful arrival
     """
 }
 
-test "it is whatever the readings' errors" {
+test "a passer-by that ends on a landed bird's call is doubtful, whatever the readings' errors" {
   scenario = colony_night([passer_by(), sitter(1600, 100, 0, 400)])
   for seed in 1..=100 {
     expect printed(Scenario { ..scenario, seed })
@@ -124,7 +124,7 @@ fn landing_after_calls(from: Int, to: Int) -> Scenario {
   }
 }
 
-test "one that lands where another called 30 and 20 seconds before is doubtful" {
+test "a bird that lands where another called 30 and 20 seconds before is a doubtful arrival" {
   expect printed(landing_after_calls(75, 85)) == """
     Flights counted: 1 (0 to 1 heard reaching the colony)
       doubtful arrival: T0 at 0:01:45, near (1470, 0), where another bird was calling
@@ -150,7 +150,7 @@ test "one that lands where another called 30 and 20 seconds before is doubtful" 
     """
 }
 
-test "it isn't if the calls began too early, or were too close together" {
+test "an arrival is sure if another bird's calls there were too early, or too close together" {
   (from, to) = each((70, 80), (95, 100))
   expect printed(landing_after_calls(from, to)) == """
     Flights counted: 1 (1 heard reaching the colony)

@@ -11,7 +11,7 @@ test "the nearest post is chosen, and then the next nearest" {
   expect coast.nearest_available(target, passing_over([0, 1, 2, 3])) is none
 }
 
-test "a tie goes to the post that's listed first" {
+test "of two posts that are equally near, the one that's listed first is chosen" {
   expect straight_coast(4).nearest_available(point(600, 0), passing_over([])) == 1
 }
 

@@ -50,7 +50,7 @@ test "a track that takes up where a lost one left off is a possible duplicate" {
   expect result.ambiguous_crossings.is_empty()
 }
 
-test "it isn't if the bird couldn't have got there, or if it's too long after" {
+test "a later track is no duplicate if the bird couldn't have got there, or it's too long after" {
   lost = Leg { from: 0, to: 100 }
   expect count_legs([lost, Leg { from: 110, to: 150, x: 1781 }]).fewest == 2
   expect count_legs([lost, Leg { from: 110, to: 150, x: 1780 }]).fewest == 1
@@ -67,7 +67,7 @@ test "a lost track accounts for only the likeliest of two later flights" {
   expect result.numbers() == (2, 3, 2) and result.possible_duplicates == [duplicate(2, 0)]
 }
 
-test "three pieces may be one flight" {
+test "three tracks that follow on from each other may be one flight" {
   result = count_legs([
     Leg { from: 0, to: 50 },
     Leg { from: 80, to: 130, x: 1200 },
@@ -82,7 +82,7 @@ test "two tracks that stay side by side may be one bird" {
     == (1, 2, 1)
 }
 
-test "if both arrive, they're one arrival or two" {
+test "two tracks that arrive side by side are one arrival or two" {
   result = count_legs([Leg { from: 0, to: 235 }, Leg { from: 0, to: 235, y: 20 }])
   expect (result.reached_colony, result.reached_colony_most) == (1, 2)
 }
@@ -112,7 +112,7 @@ test "a possible resident adds nothing to the low ends, and still links its poss
   expect result.numbers() == (1, 3, 1)
 }
 
-test "the call may be read twice the error outside the colony, and must come a second before" {
+test "a call makes a resident from twice the error outside the colony, if it's a second earlier" {
   (time, x, residents) = each((99, 3780, 1), (99, 3781, 0), (100, 3780, 0))
   result = count_legs([Leg { from: 100, to: 115, x: 3250 }], [reading(1000, time, x)])
   expect result.possible_residents.size == residents
@@ -158,7 +158,7 @@ test "a track that begins within a new one's first search is marked as crossing 
     .is_empty()
 }
 
-test "so is one that begins where another would have been, had it not turned sharply" {
+test "a track crosses another if it begins where that would have been but for a sharp turn" {
   turning: List<Leg> = [
     Leg { from: 0, to: 60 },
     Leg { from: 65, to: 100, x: 825, east: -15, is_a_turn: true },

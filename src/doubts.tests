@@ -14,20 +14,20 @@ fn is_doubted(calls: [(Int, Int, Int)], colony_x: Int = 100) -> Bool {
   doubtful_arrivals(final, heard, Assumptions {}) == [track]
 }
 
-test "it takes two calls, at least 10 seconds apart" {
+test "it takes two calls, at least 10 seconds apart, to put an arrival in doubt" {
   expect not is_doubted([]) and not is_doubted([(80, 0, 0)])
   expect not is_doubted([(80, 0, 0), (80, 5, 5), (89, 0, 0)])
   expect is_doubted([(80, 0, 0), (90, 0, 0)])
   expect is_doubted([(80, 0, 0), (85, 0, 0), (90, 0, 0)])
 }
 
-test "the earlier can be 30 seconds before the last reading, and no more" {
+test "a call can raise a doubt from 30 seconds before the arrival, and no earlier" {
   expect is_doubted([(70, 0, 0), (80, 0, 0)])
   expect not is_doubted([(69, 0, 0), (80, 0, 0)])
   expect is_doubted([(69, 0, 0), (70, 0, 0), (80, 0, 0)])
 }
 
-test "each has to be read within twice the reading error of the last reading" {
+test "a call only raises a doubt if it's read within twice the reading error of the arrival" {
   expect is_doubted([(80, 18, 24), (90, -30, 0)])
   expect not is_doubted([(80, 30, 1), (90, 0, 0)])
   expect not is_doubted([(80, 0, 0), (90, -30, 1)])
@@ -44,7 +44,7 @@ test "a track that doesn't arrive isn't a doubtful arrival" {
 }
 
 // The track's last two readings are a second apart, and as far apart as the speed allows.
-test "the later call can be a second before the last reading, and no later" {
+test "a call can raise a doubt until a second before the arrival, and no later" {
   own: List<Reading> = [reading(0, 80, -425), reading(1, 99, -25), reading(2, 100, 0)]
   time = each(99, 100, 101)
   heard = (own + [reading(3, 80, 30), reading(4, time, 30)]).sorted_by(reading => reading.time)

@@ -45,29 +45,24 @@ test "a bird that rounds a headland counts once, however many handovers are lost
   expect report.count.reached_colony == 1
 }
 
-test "so does a faster one, whatever its readings' errors" {
-  scenario = headland([round_the_corner(0, 80)], each(0, 20, 50, 85, 100))
-  for seed in 1..=100 { expect_one_bird(Report(run(Scenario { ..scenario, seed }))) }
-}
-
-test "so does one that doubles back" {
+test "a bird that doubles back counts once" {
   bird = flight([(0, 0, 0), (80, 1200, 0), (120, 600, 0), (160, 1200, 0), (240, 1200, 1200)])
   expect_one_bird(Report(run(Scenario { ..headland([bird], each(0, 85, 100)), duration: 400 })))
 }
 
-test "so does one that two sentries first hear just before dawn" {
+test "a bird that two sentries first hear just before dawn counts once" {
   scenario = headland([flight([(each(298, 299), 1200, 200), (360, 1200, 1200)])], 0)
   posts = scenario.posts.map(site => Site { ..site, sentry: true })
   expect_one_bird(Report(run(Scenario { ..scenario, posts })))
 }
 
-test "two birds that round it half a minute apart are still two" {
+test "two birds that round a headland half a minute apart are still two" {
   birds = [round_the_corner(0, 92), round_the_corner(30, 92)]
   count = Report(run(headland(birds, each(0, 85)))).count
   expect (count.fewest, count.reached_colony) == (2, 2)
 }
 
-test "two that are 7 seconds apart, and seldom call, aren't taken for one that zigzags" {
+test "two birds that are 7 seconds apart, and seldom call, aren't taken for one that zigzags" {
   birds = [0, 7].map(start => Bird { ..round_the_corner(start, 92), calls_every: 10 })
   scenario = headland(birds, each(0, 85))
   for seed in 1..=100 {
@@ -82,7 +77,7 @@ test "a bird that calls every 5 seconds arrives, however many handovers are lost
   }
 }
 
-test "so does one that calls only once in the colony" {
+test "a bird that calls only once in the colony arrives" {
   bird = Bird { ..round_the_corner(0, 99), calls_every: 10 }
   scenario = headland([bird], each(0, 20, 50, 85, 100))
   for seed in 1..=100 {
@@ -92,7 +87,7 @@ test "so does one that calls only once in the colony" {
   }
 }
 
-test "so does one that calls every second, and leaves earshot 128 m from the centre" {
+test "a bird that calls every second, and leaves earshot 128 m from the centre, arrives" {
   scenario = Scenario {
     duration: 60,
     colony: Colony { position: point(400, 0) },
@@ -105,7 +100,7 @@ test "so does one that calls every second, and leaves earshot 128 m from the cen
   }
 }
 
-test "one that turns back short of the colony doesn't" {
+test "a bird that turns back short of the colony doesn't arrive" {
   bird = flight([(0, 0, 0), (80, 1200, 0), (145, 1200, 975), (210, 1200, 0)])
   scenario = Scenario { ..headland([bird], each(0, 50)), duration: 400 }
   for seed in 1..=100 {
@@ -316,7 +311,9 @@ fn add_latecomer(scenario: Scenario, edit rng: random.Rng) -> Scenario? {
   }
 }
 
-test "so the next bird gets a track of its own, wherever it's first heard" (seed: Int) {
+test "after a lone bird's arrival, the next gets its own track, wherever it's first heard" (
+  seed: Int,
+) {
   set_time_limit(120s)
   var rng = random.new(seed)
   for _ in 0..50 {

@@ -117,7 +117,7 @@ test "a tentative track isn't withdrawn for one whose bird was heard elsewhere a
   expect post.card.begun == [TrackId(6)]
 }
 
-test "nor is one whose owner has been down, for a bird that comes long after it" {
+test "a tentative track whose owner was down isn't withdrawn for a bird that comes long after" {
   var post = Post(1)
   post.hear(reading(1, 1, 0), briefing)
   post.crash()
@@ -244,7 +244,7 @@ test "a new owner is told of a reading that went to the old one, and doesn't fil
   expect helper.sent().is_empty()
 }
 
-test "so is it of one that the stand-in heard after it sent the grant" {
+test "a new owner is told of a reading that the stand-in heard after it sent the grant" {
   var (owner, heir) = about_to_grant()
   filing = Filing { track: bird, reading: reading(19, 19, 285) }
   owner.hear(filing.reading, briefing)
@@ -294,7 +294,7 @@ test "an old owner files the arrival that was sent to it, once, and the new owne
   expect not heir.owns(bird) and heir.take_outbox().events.is_empty()
 }
 
-test "it files it even if the new owner's notice has it already" {
+test "an old owner files an arrival even if the new owner's notice has it already" {
   var (owner, heir) = handed_over()
   arrival = reading(19, 19, 310)
   heir.deliver(2, :missed(Filing { track: bird, reading: arrival }), 20)
@@ -303,13 +303,13 @@ test "it files it even if the new owner's notice has it already" {
   expect owner.card.filed.last()?.reading == arrival
 }
 
-test "it doesn't file a reading from outside the colony, or one that its bird couldn't have made" {
+test "an old owner files no reading from outside the colony, or that its bird couldn't have made" {
   var (owner, _) = handed_over()
   owner.report_near_colony(reading(19, 19, each(299, 400)))
   expect owner.card.filed.size == 4 and owner.take_outbox() == Outbox {}
 }
 
-test "it files an arrival after 90 seconds of silence, and no later" {
+test "an old owner files an arrival after 90 seconds of silence, and no later" {
   var (owner, _) = handed_over()
   silence = each(90, 91)
   owner.report_near_colony(reading(99, 15 + silence, 450))
@@ -317,7 +317,7 @@ test "it files an arrival after 90 seconds of silence, and no later" {
   expect (owner.take_outbox() == Outbox {}) == (silence == 91)
 }
 
-test "the silence runs from the last reading that it filed, even if the new owner lacks that" {
+test "an old owner times a silence from its own last filing, even if the new owner lacks that" {
   var (owner, heir) = about_to_grant()
   owner.hear(reading(18, 18, 270), briefing)
   _ = relay(edit owner, edit heir, 19)
@@ -445,7 +445,7 @@ test "a post that declined a track which has since ended isn't offered the next"
   expect owner.offered_by_tick(47) == [1]
 }
 
-test "the half minute runs from the latest decline to come" {
+test "a post is unavailable for half a minute from the latest of its declines to come" {
   var owner = offering_owner()
   for time in [17, 18] { owner.deliver(1, :decline(bird, 0), time) }
   expect owner.offered_by_tick(47).is_empty()

@@ -197,7 +197,9 @@ test "birds that stay around a colony where one is calling are no sure flight or
   }
 }
 
-test "nor is a bird that's steadily heard as it flies out to sea" (seed: Int) {
+test "a bird that's steadily heard as it flies out to sea is no sure flight or arrival" (
+  seed: Int,
+) {
   set_time_limit(120s)
   var rng = random.new(seed)
   for _ in 0..5 {

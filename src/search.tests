@@ -68,6 +68,6 @@ test "an arrival may be too far from the latest reading, by no more than errors 
   expect trail.can_end_with(reading(9, 25, 225 + 250), usual)
 }
 
-test "it has to keep to the stated speed from some reading, which the track can be cut back to" {
+test "an arrival has to keep to the speed from some reading, which the track can be cut back to" {
   expect not Trail(reading(1, 15, 225)).can_end_with(reading(9, 16, 225 + 26), usual)
 }

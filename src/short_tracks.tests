@@ -77,7 +77,7 @@ test "the text says how many tracks were left out" {
     """
 }
 
-test "it says nothing if none was" {
+test "the text doesn't mention short tracks if none was left out" {
   expect printed(long_and_short(2)) == """
     Flights counted: 2 (1 heard reaching the colony)
     Birds simulated: 2 (2 heard)
@@ -99,7 +99,7 @@ test "it says nothing if none was" {
     """
 }
 
-test "every track may be left out" {
+test "every track of a night may be left out as short" {
   birds = [flight([(0, 0, 0), (1, 10, 0)]), flight([(700, 0, 0), (705, 50, 0)])]
   expect printed(lone_sentry(100, 900, birds)) == """
     Flights counted: 0 (0 heard reaching the colony)
@@ -200,7 +200,7 @@ test "the log still has a track that's left out" {
 }
 
 // Crowds and crashes break flights into pieces of every length.
-test "the setting only takes short tracks away, and changes nothing that the posts do" (
+test "fewest_readings only takes short tracks away, and changes nothing that the posts do" (
   seed: Int,
   fewest_readings: ReadingCount,
 ) {
