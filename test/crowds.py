@@ -1,18 +1,10 @@
 #!/usr/bin/env python3
 # README.md says that the flights' range holds 4,000 birds, and is too low for 6,000.
-import json
-import os
-import subprocess
-
-
-def seabirds(*arguments, text=None):
-    command = [os.environ["PROGRAM"], *arguments]
-    return subprocess.run(command, input=text, stdout=subprocess.PIPE, check=True, timeout=60).stdout
+from program import invent, report_of
 
 
 def flights(birds, seed):
-    scenario = seabirds("invent", "--birds", str(birds), "--seed", str(seed))
-    count = json.loads(seabirds("run", "--format", "json", text=scenario))["count"]
+    count = report_of("run", invent("--birds", str(birds), "--seed", str(seed)))["count"]
     return count["fewest"], count["most"]
 
 

@@ -1,21 +1,12 @@
 #!/usr/bin/env python3
 # Runs the built program, $PROGRAM, on large nights and on the ends of every range.
-import json
-import os
 import random
-import subprocess
 
-
-# Each run takes a few seconds at most, so the time limit leaves room for a slow machine.
-def seabirds(*arguments, scenario=None):
-    text = None if scenario is None else json.dumps(scenario)
-    command = [os.environ["PROGRAM"], *arguments]
-    done = subprocess.run(command, input=text, text=True, stdout=subprocess.PIPE, check=True, timeout=60)
-    return json.loads(done.stdout)
+from program import invent, report_of
 
 
 def run_and_check(scenario):
-    report = seabirds("run", "--format", "json", scenario=scenario)
+    report = report_of("run", scenario)
     ids = [reading["id"] for track in report["tracks"] for reading in track["readings"]]
     assert ids and len(ids) == len(set(ids))
     for track in report["tracks"]:
@@ -27,7 +18,7 @@ def run_and_check(scenario):
 
 
 for options in ["--posts 1000 --birds 20 --crashes 500", "--birds 3000 --crashes 100"]:
-    report = run_and_check(seabirds("invent", *options.split()))
+    report = run_and_check(invent(*options.split()))
     assert report["count"]["fewest"] <= report["truth"]["birds_heard"] <= report["count"]["most"]
 
 # A bird at top speed heads off the corner of the map, and is searched for until the day is out.

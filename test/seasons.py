@@ -1,18 +1,10 @@
 #!/usr/bin/env python3
 # Runs the built program, $PROGRAM, on the longest seasons and on the ends of a season's ranges.
-import json
-import os
-import subprocess
-
-
-def seabirds(*arguments, given=None):
-    text = None if given is None else json.dumps(given)
-    command = [os.environ["PROGRAM"], *arguments]
-    return subprocess.run(command, input=text, text=True, stdout=subprocess.PIPE, check=True, timeout=60).stdout
+from program import invent, report_of, seabirds
 
 
 def run_and_check(season):
-    report = json.loads(seabirds("season", "--format", "json", given=season))
+    report = report_of("season", season)
     assert len(report["nights"]) == len(season["nights"])
     full = season["power"]["battery"]
     left = [full] * len(season["posts"])
@@ -30,7 +22,7 @@ def run_and_check(season):
 
 
 # Left alone, the sentries die in their fifth night, and nothing is heard for the rest of the year.
-year = json.loads(seabirds("invent", "--nights", "366"))
+year = invent("--nights", "366")
 report = run_and_check(year)
 assert [night["is_whole"] for night in report["nights"]] == [True] * 4 + [False] * 362
 assert all(night["count"]["most"] == 0 for night in report["nights"][5:])
@@ -65,7 +57,7 @@ assert seabirds("season", given=extreme).splitlines()[-2:] == [
 ]
 
 # A long coast, with a panel on every post.
-wide = json.loads(seabirds("invent", "--nights", "366", "--posts", "1000", "--birds", "0"))
+wide = invent("--nights", "366", "--posts", "1000", "--birds", "0")
 wide["panels"] = [{"post": post, "gives": post} for post in range(1000)]
 for night in wide["nights"]:
     night["duration"] = 100

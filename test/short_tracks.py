@@ -1,22 +1,14 @@
 #!/usr/bin/env python3
 # Runs the built program, $PROGRAM, on a crowded night and a whole year, with short tracks left out.
-import json
-import os
-import subprocess
-
-
-def seabirds(*arguments, given=None):
-    text = None if given is None else json.dumps(given)
-    command = [os.environ["PROGRAM"], *arguments]
-    return subprocess.run(command, input=text, text=True, stdout=subprocess.PIPE, check=True, timeout=60).stdout
+from program import invent, report_of
 
 
 def report(command, given, fewest_readings):
     given["assumptions"]["fewest_readings"] = fewest_readings
-    return json.loads(seabirds(command, "--format", "json", given=given))
+    return report_of(command, given)
 
 
-crowd = json.loads(seabirds("invent", "--birds", "3000", "--crashes", "100"))
+crowd = invent("--birds", "3000", "--crashes", "100")
 usual = report("run", crowd, 1)
 for fewest_readings in [4, 100]:
     night = report("run", crowd, fewest_readings)
@@ -28,7 +20,7 @@ for fewest_readings in [4, 100]:
     assert all(night[name] == usual[name] for name in ["truth", "handovers", "messages", "energy"])
 
 # The panels keep the sentries going all year.
-year = json.loads(seabirds("invent", "--nights", "366"))
+year = invent("--nights", "366")
 year["panels"] = [{"post": post, "gives": 3_000_000} for post in range(13)]
 usual, season = report("season", year, 1), report("season", year, 100)
 assert season["count"]["most"] == sum(night["count"]["most"] for night in season["nights"]) < usual["count"]["most"]
