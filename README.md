@@ -126,6 +126,11 @@ In a night's JSON, the count's `possible_residents` lists the tracks.
   track's readings can, rarely, be further apart than that.
 - Crowds are undercounted, with no warning. With `invent`'s 13 posts and seeds 0 to 3, the flights' range
   holds 4,000 birds, but is too low for 6,000.
+- `max_speed` needs room above the birds' real speed. With the defaults, a bird at 25 m/s along a line of
+  posts had its arrival missed on 100 of 100 nights.
+- With the defaults, a bird that calls less often than every 30 seconds isn't followed in.
+- Many posts and many birds together are slow. `invent --posts 100 --birds 3000` takes about a minute and
+  1 GB to run.
 
 ## A scenario
 It's JSON, in whole metres, seconds since dusk and millijoules. `invent` prints one with every field.

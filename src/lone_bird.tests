@@ -7,7 +7,7 @@ import ./geometry { Point }
 import ./night { run }
 import ./radio { Conditions, Percent }
 import ./report { Report }
-import ./samples { flight, one_of, point }
+import ./samples { calm_night, flight, one_of, point }
 import ./scenario { Scenario }
 
 fn expect_one_bird(report: Report) {
@@ -108,6 +108,24 @@ test "a bird that turns back short of the colony doesn't arrive" {
     expect_one_bird(report)
     expect report.count.reached_colony == 0
   }
+}
+
+// On how many of 100 nights this bird is followed in, along a line of ten posts.
+fn nights_followed_in(bird: Bird) -> Int {
+  List
+    .filled_by(100, at => Scenario { ..calm_night([bird]), seed: 1 + at })
+    .count(scenario => Report(run(scenario)).count.reached_colony_most > 0)
+}
+
+// README.md gives these two as limits, so change it with them.
+test "a bird that flies at the stated speed has its arrival missed" {
+  expect nights_followed_in(flight([(0, 0, 0), (144, 3600, 0)])) == 0
+}
+
+test "a bird that calls less often than every 30 seconds isn't followed in" {
+  lander = flight([(0, 0, 0), (240, 3600, 0), (340, 3600, 0)])
+  expect nights_followed_in(Bird { ..lander, calls_every: 30 }) > 50
+  expect nights_followed_in(Bird { ..lander, calls_every: 31 }) == 0
 }
 
 // The first bird arrives while its track is changing hands. The second is first heard 51 seconds
