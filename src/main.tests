@@ -1,6 +1,8 @@
 // These tests run the real main on a simulated machine.
 import server/scenarios { CommandResult, run_command, write_file }
 
+const readme: [u8] = embed "../README.md"
+const one_bird: [u8] = embed "../examples/one_bird.json"
 const crossing: [u8] = embed "../examples/crossing.json"
 const crossing_report: [u8] = embed "../examples/crossing.txt"
 
@@ -11,6 +13,20 @@ const tiny =
     + `{"time":0,"position":{"x":0,"y":0}},{"time":5,"position":{"x":100,"y":0}}]}]}`
 
 fn with_tool(scene: fn()) { scenarios.run(main, autostart: false, scene) }
+
+fn is_shown_in_readme(lines: [Str]) -> Bool {
+  readme.contains(lines.map(line => if line.is_empty() { "\n" } else { "    {line}\n" }).join(""))
+}
+
+test "README.md's examples of a night run as they're shown" with scenarios {
+  with_tool(() => {
+    input = one_bird.utf8_lossy()
+    result = run_command("run", input: input)
+    expect result.exit_code == 0
+    expect is_shown_in_readme(input.lines()) and is_shown_in_readme(result.stdout.lines())
+    expect is_shown_in_readme(crossing_report.utf8_lossy().lines()[..4])
+  })
+}
 
 test "the example's report marks its crossing and its possible duplicate" with scenarios {
   with_tool(() => {

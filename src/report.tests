@@ -1,5 +1,4 @@
-// Whole nights, held against the rules by night_checks.tests, and against what the birds really
-// did.
+// Whole nights, held against the rules and against what the birds really did.
 import ./battery { Power }
 import ./birds { Bird, Period, Waypoint }
 import ./coast { Colony, Site }
