@@ -247,11 +247,15 @@ fn Post.file(edit self, filing: Filing, now: Time, briefing: Briefing) {
     if (old self).keeps_to(register) and register.has_filing(filing) { @keeps_to(register) }
   }
 
+  // Of a track that it doesn't hold, it can only file the arrival. That test comes first, as
+  // `is_too_late` may search the whole card for such a track.
+  is_arrival = briefing.coast.colony.contains(filing.reading.position)
+  if not is_arrival and not @held.has(filing.track) { return }
   if @is_too_late(filing.track, filing.reading.time, briefing.assumptions) { return }
-  if briefing.coast.colony.contains(filing.reading.position) {
+
+  if is_arrival {
     @follow_in(filing, now, briefing)
-  } else if edit @held.get(filing.track) is some(held)
-      and held.trail.add(filing.reading, briefing.assumptions.max_speed) {
+  } else if @held[filing.track].trail.add(filing.reading, briefing.assumptions.max_speed) {
     @card.filed.push(filing)
   }
 }
@@ -397,9 +401,9 @@ fn Post.missed_by(self, notice: Notice) -> Filing? {
 
 // The reading only moves the search on. It isn't filed, since the old owner may have done that.
 fn Post.catch_up(edit self, filing: Filing, briefing: Briefing) {
+  if not @held.has(filing.track) { return }
   if @is_too_late(filing.track, filing.reading.time, briefing.assumptions) { return }
-  edit held = @held.get(filing.track) else return
-  _ = held.trail.add(filing.reading, briefing.assumptions.max_speed)
+  _ = @held[filing.track].trail.add(filing.reading, briefing.assumptions.max_speed)
 }
 
 // Drops what this post has of a track if word from that term overtakes it. It tells no other post,
@@ -624,7 +628,7 @@ fn Post.wake_helpers(edit self, track: TrackId, now: Time, briefing: Briefing) {
 fn Post.stop_following(edit self, track: TrackId, now: Time, briefing: Briefing) {
   claim leaves_the_rest(track, old self, self) and not @held.has(track)
 
-  held = @held.swap_remove(track) else panic("only a track that's held is followed")
+  held = @held.swap_remove(track) else panic("a post only stops following a track that it holds")
 
   // A helper that wasn't told would go on giving the bird's readings to a track that was withdrawn.
   var helpers = Set.of(@helpers(held.trail, now, briefing))
